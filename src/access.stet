@@ -1,11 +1,17 @@
 // Who is calling, and which rows they may reach. A statement takes each table from one of these
 // functions, and the library adds the restaurant's condition, so a handler can't forget it.
 
+import error
+import json { Json }
 import keys
+import sql { Row }
 import server/auth
 import server/db { Tx }
-import server/http
+import server/http { SignedIn }
+import server/owned
 import server/tables
+import server/verbs
+import ./names { Id }
 
 // ## Signing in
 
@@ -15,19 +21,29 @@ pub type Host = http.Staff<Text>
 pub const host_rank = 1
 const host_id: Str = "host"
 
-// The host's token is a setting.
+data TokenOwner is Row { id: Text }
+
+// The host's token is a setting. Every other is stored, as its hash.
 pub fn sign_in(request: http.SignInRequest, host_token: keys.Key) -> auth.SignIn<Text> {
   proof = auth.verify_key("ADMIN_TOKEN", request.bearer(), host_token) catch e {
     return auth.key_unavailable(e)
   }
 
-  auth.by_proof_lookup(proof, _ => :found(copy host_id, host_rank))
+  if proof is not none {
+    return auth.by_proof_lookup(proof, _ => :found(copy host_id, host_rank))
+  }
+
+  auth.by_hash(request.bearer(), hash => {
+    person = People.whole().find_by_token<TokenOwner>("token_hash", hash) else return :unknown
+    :found(person.id, 0)
+  })
 }
 
 // ## Restaurants
 
 pub type Restaurant {}
 pub Restaurant is auth.TenantKind { name = "restaurant" }
+type Tenant = owned.TenantOf<Restaurant>
 
 pub type Restaurants {}
 
@@ -37,7 +53,54 @@ Restaurants is tables.OfTenant {
   tenant_column = "id"
 }
 
-// Fails with 409 if the id is taken.
+// The host is an owner of every restaurant. Fails with 409 if the id is taken.
 pub fn add_restaurant(_: Host, edit tx: Tx, id: Str, name: Str) {
-  _ = Restaurants.add_tenant(edit tx, "id = {id}, name = {name}")
+  restaurant = Restaurants.add_tenant(edit tx, "id = {id}, name = {name}")
+  tx.execute("""
+    insert into {People.writable(restaurant)} (id, name, role) values ({host_id}, 'Host', 'owner')
+    """)
+}
+
+pub fn all_restaurants(host: Host) -> sql.Rows<Restaurants> {
+  Restaurants.whole().for_staff(host).read_only()
+}
+
+// ## A restaurant's staff
+
+pub type Role = cook | owner
+pub Role is Json, Row
+
+pub type People {}
+
+People is tables.OfTenant {
+  Tenant = Restaurant
+  name = "staff"
+  tenant_column = "restaurant_id"
+}
+
+pub data Membership is Row { role: Role }
+
+People is tables.Admits {
+  Row = Membership
+  member_column = "id"
+}
+
+pub data InRestaurant { restaurant: Id }
+
+// An owner of the restaurant in the path. Its cooks get 403, and anyone else gets 404.
+pub check Owner { restaurant: Tenant }
+
+pub Owner is verbs.Caller<Text> {
+  checks = ["staff", "owner"]
+
+  fn admit(take by: SignedIn<Text>, given: InRestaurant, edit tx: Tx) -> Owner {
+    (restaurant, membership) = People.admit_in(edit tx, by.owner(), given.restaurant)
+    if membership.role is not :owner { fail error.forbidden() }
+    Owner { restaurant }
+  }
+}
+
+// This leaves out the host, so that a restaurant can't lock itself out.
+pub fn Owner.staff(self) -> sql.Writable<People> {
+  People.writable(@restaurant).where("id <> {host_id}")
 }

@@ -12,5 +12,17 @@ pub Migrations is db.Schema {
       "create_restaurant",
       "create table restaurant (id text primary key, name text not null)",
     ),
+    db.step(
+      "create_staff",
+      """
+        create table staff (
+          restaurant_id text not null references restaurant,
+          id text not null,
+          name text not null,
+          role text not null check (role in ('cook', 'owner')),
+          token_hash bytea unique,
+          primary key (restaurant_id, id))
+        """,
+    ),
   ]
 }

@@ -1,4 +1,5 @@
 // What the scenes share. Each runs the real server beside an empty database.
+import json
 import keys { FakeKeys }
 import server/db { Schema }
 import server/scenarios { TestClient, as_user }
@@ -20,3 +21,18 @@ pub fn with_token(name: Str, token: Str) -> TestClient {
 }
 
 pub fn host() -> TestClient { with_token("host", host_token) }
+
+pub data Team { owner: TestClient, cook: TestClient }
+
+// Opens a restaurant, and returns clients for its staff.
+pub fn open_restaurant(id: Str) -> Team {
+  expect host().post("/restaurants", json.object().put("id", id).put("name", id).finish()).status()
+    == 201
+  owner = hire(host(), id, "{id} owner", "owner")
+  Team { cook: hire(owner, id, "{id} cook", "cook"), owner }
+}
+
+pub fn hire(by: TestClient, restaurant: Str, name: Str, role: Str) -> TestClient {
+  body = json.object().put("name", name).put("role", role).finish()
+  with_token(name, by.post("/restaurants/{restaurant}/staff", body).text_at("token"))
+}

@@ -35,6 +35,8 @@ fn main() {
   // Check the settings first, since a migration can't be undone.
   http_config.validate(host)
 
+  // A restaurant's writes take turns, across all copies of the server, since admitting a member of
+  // its staff locks it. So what a handler has checked is still true when it commits.
   var opened = db.open_from_settings(db.all_read_committed())
   opened.migrate<database.Migrations>()
 
