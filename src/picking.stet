@@ -1,0 +1,74 @@
+// Filling one choice from what's on offer. It's the same job for a dish's options and for a set
+// meal's courses.
+import ./names { Id }
+
+part proofs/picking
+
+// What can be picked right now, in the owner's order, with the least that each adds to the bill.
+pub type Offers = Map<Id, Size>
+
+pub spec fn cost(offers: Offers, picks: [Id]) -> Int { picks.sum(id => offers.get(id) else 0) }
+
+// Each pick is on offer, and none is made twice.
+pub spec fn are_offered(offers: Offers, picks: [Id]) -> Bool {
+  picks.all_distinct(id => id) and every id in picks { offers.has(id) }
+}
+
+// The `count` cheapest offers that aren't taken, or all of them if there are fewer. A tie goes to
+// the one that the owner listed first.
+fn cheapest_spares(offers: Offers, taken: [Id], count: Size) -> List<Id> {
+  claim are_offered(offers, result) and every id in result { not taken.has(id) }
+  claim result.size <= count
+  claim result.size == count or every id, _ in offers { taken.has(id) or result.has(id) }
+  claim every id, cents in offers {
+    taken.has(id) or result.has(id) or every pick in result { offers[pick] <= cents }
+  }
+
+  var spares = offers.keys().filter(id => not taken.has(id))
+  spares.sort_by(id => offers[id])
+  spares.truncate(count)
+  spares
+}
+
+// The cheapest way to make at least `count` picks, or none if too few are on offer.
+pub fn cheapest(offers: Offers, count: Size) -> List<Id>? {
+  claim (result is none) == (offers.size < count)
+  claim if result is some(picks) { are_offered(offers, picks) and picks.size == count }
+  claim every other: List<Id> {
+    if are_offered(offers, other) and other.size >= count {
+      result is some(picks) and cost(offers, picks) <= cost(offers, other)
+    }
+  }
+
+  proof picks_are_limited(offers)
+  if offers.size < count { return none }
+
+  picks = cheapest_spares(offers, [], count)
+  proof all_picked(offers, picks)
+  prove every other: List<Id> {
+    if are_offered(offers, other) and other.size >= count {
+      cost(offers, picks) <= cost(offers, other)
+    }
+  } by {
+    cheapest_cost_least(offers, picks, other)
+  }
+
+  picks
+}
+
+// What's ticked before the guest touches anything. It keeps the owner's defaults that are on offer,
+// and adds the cheapest other offers to replace the rest, or to make up `least` picks.
+pub fn defaults(offers: Offers, preferred: [Id], least: Size) -> List<Id> {
+  proved require preferred.all_distinct(id => id)
+  claim are_offered(offers, result)
+  claim result.size == min(max(preferred.size, least), offers.size)
+  claim every id in preferred { result.has(id) == offers.has(id) }
+  claim every pick in result {
+    preferred.has(pick) or every id, cents in offers { result.has(id) or offers[pick] <= cents }
+  }
+
+  kept = preferred.filter(id => offers.has(id))
+  picks = kept + cheapest_spares(offers, kept, max(preferred.size, least) - kept.size)
+  proof all_picked(offers, picks)
+  picks
+}
