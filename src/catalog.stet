@@ -1,0 +1,49 @@
+// All that a restaurant has written down: what it sells, what's in stock and what's hidden by hand.
+// Nothing here is worked out, so nothing can go stale. menu.stet works out what guests see.
+import json { Json }
+import ./names { Id, Name }
+
+pub type Cents = Int where 0 <= it <= 100_000_000
+pub type PickCount = Int where 0 <= it <= 20
+
+pub type Ids = List<Id>
+  where it.size <= 30 and Set.of(it).size == it.size, "must have at most 30 ids, and none twice"
+
+pub data Ingredient is Json { name: Name }
+
+pub data Option is Json { name: Name, price_cents: Cents = 0, ingredients: Ids = [] }
+
+pub type Options = Map<Id, Option> where it.size <= 50, "must have at most 50 options"
+
+// Options that any number of dishes can share, such as sides or sauces.
+pub data Group is Json { name: Name, options: Options }
+
+// How many different things a guest picks, and which the owner would have ticked for them.
+pub data Choice is Json { min: PickCount, max: PickCount, defaults: Ids = [] }
+  where min <= max and defaults.size <= max, "must have a max that allows its min and its defaults"
+
+pub type Choices = Map<Id, Choice> where it.size <= 10, "must have at most 10 choices"
+
+// Each choice is under the id of the group that it picks from.
+pub data Dish is Json {
+  name: Name,
+  price_cents: Cents,
+  ingredients: Ids = [],
+  choices: Choices = Map(),
+}
+
+// Something that can be on or off the menu.
+pub type Item = option(group: Id, id: Id) | dish(Id)
+
+pub data Catalog {
+  ingredients: Map<Id, Ingredient> = Map(),
+  groups: Map<Id, Group> = Map(),
+  dishes: Map<Id, Dish> = Map(),
+  in_stock: Set<Id> = Set(),
+  hidden: Set<Item> = Set(),
+}
+
+// Whether the item itself can be served, leaving aside any choices that it needs.
+pub fn Catalog.can_serve(self, item: Item, ingredients: [Id]) -> Bool {
+  not @hidden.has(item) and ingredients.all(id => @in_stock.has(id))
+}

@@ -1,0 +1,32 @@
+import json
+import ./diner
+
+fn picks(text: Str) -> Picks { json.decode<Picks>(text) }
+
+fn burger(order: Str) -> Int { quote_dish(diner.catalog(), "burger", picks(order)) }
+
+test "a dish costs its price and its options" {
+  expect quote_dish(diner.catalog(), "soup", Map()) == 500
+  expect burger(`{"sides":["slaw"],"toppings":["bacon","cheese"]}`) == 1300
+}
+
+test "an order has to fit the dish's choices" {
+  expect burger(`{}`) fails Refusal { problem: :too_few, at: "sides" }
+  expect burger(`{"sides":["fries","slaw"]}`) fails Refusal { problem: :too_many, at: "sides" }
+  expect burger(`{"sides":["cheese"]}`) fails Refusal { problem: :unavailable, at: "cheese" }
+  expect burger(`{"sides":["fries"],"sauces":[]}`) fails Refusal { problem: :no_such_choice, .. }
+  expect burger(`{"sides":["fries"],"toppings":["cheese","cheese"]}`) fails Refusal {
+    problem: :picked_twice,
+    at: "toppings",
+  }
+}
+
+test "nothing that's gone or hidden can be ordered" {
+  order = picks(`{"sides":["fries"]}`)
+  expect quote_dish(diner.catalog(["bun"]), "burger", order) fails Refusal { at: "burger", .. }
+  expect quote_dish(diner.catalog(["potato"]), "burger", order) fails Refusal { at: "fries", .. }
+
+  var catalog = diner.catalog()
+  catalog.hidden.add(:option("sides", "fries"))
+  expect quote_dish(catalog, "burger", order) fails Refusal { at: "fries", .. }
+}
