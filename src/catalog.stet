@@ -32,13 +32,26 @@ pub data Dish is Json {
   choices: Choices = Map(),
 }
 
+// In a set meal, a dish costs its supplement and its options, but not its own price.
+pub data Serving is Json { supplement_cents: Cents = 0 }
+
+// A dish that's deleted stays listed here, so that staff can be told why a course is short.
+pub type Servings = Map<Id, Serving> where it.size <= 50, "must have at most 50 dishes"
+
+pub data Course is Json { name: Name, choice: Choice, dishes: Servings }
+
+pub type Courses = Map<Id, Course> where it.size <= 10, "must have at most 10 courses"
+
+pub data Meal is Json { name: Name, price_cents: Cents, courses: Courses }
+
 // Something that can be on or off the menu.
-pub type Item = option(group: Id, id: Id) | dish(Id)
+pub type Item = option(group: Id, id: Id) | dish(Id) | meal(Id)
 
 pub data Catalog {
   ingredients: Map<Id, Ingredient> = Map(),
   groups: Map<Id, Group> = Map(),
   dishes: Map<Id, Dish> = Map(),
+  meals: Map<Id, Meal> = Map(),
   in_stock: Set<Id> = Set(),
   hidden: Set<Item> = Set(),
 }

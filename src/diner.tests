@@ -1,6 +1,6 @@
 // A small restaurant for tests, written as its owner would send it.
 import json
-import ./catalog { Catalog, Dish, Group, Ingredient }
+import ./catalog { Catalog, Dish, Group, Ingredient, Meal }
 import ./names { Id }
 
 pub const ingredients: List<Id> = ["beef", "bun", "potato", "cabbage", "cheddar", "bacon", "leek"]
@@ -28,12 +28,24 @@ pub const dishes: Str = `
   }
   `
 
+pub const meals: Str = `
+  {
+  "lunch": {"name": "Lunch", "price_cents": 1500, "courses": {
+    "starter": {"name": "Starter", "choice": {"min": 0, "max": 1}, "dishes": {"soup": {}}},
+    "main": {"name": "Main", "choice": {"min": 1, "max": 1, "defaults": ["steak"]},
+      "dishes": {"steak": {}, "burger": {"supplement_cents": 120}}}}},
+  "supper": {"name": "Supper", "price_cents": 700, "courses": {
+    "main": {"name": "Main", "choice": {"min": 1, "max": 1}, "dishes": {"soup": {}}}}}
+  }
+  `
+
 // The diner, with everything in stock but what's `gone`.
 pub fn catalog(gone: [Str] = []) -> Catalog {
   Catalog {
     ingredients: Map.of(ingredients, id => (id, Ingredient { name: id })),
     groups: json.decode<Map<Id, Group>>(groups),
     dishes: json.decode<Map<Id, Dish>>(dishes),
+    meals: json.decode<Map<Id, Meal>>(meals),
     in_stock: Set.of(ingredients.filter(id => not gone.has(id))),
   }
 }

@@ -1,10 +1,16 @@
 // What a valid order is, and what it costs. The menu's claims are stated in these terms, so the
 // spec functions read the catalog alone, and call none of the code that they judge.
-import ./catalog { Catalog, Choice, Option }
+import ./catalog { Catalog, Choice, Course, Meal, Option }
 import ./names { Id }
 
 // The options that a guest picked for a dish, by group. A group that's left out has no picks.
 pub type Picks = Map<Id, List<Id>>
+
+// The dishes that a guest picked for one course of a set meal, each with its options.
+pub type CoursePicks = Map<Id, Picks>
+
+// By course. A course that's left out has no dishes.
+pub type MealPicks = Map<Id, CoursePicks>
 
 // ## The rules
 
@@ -49,6 +55,36 @@ pub spec fn dish_price(catalog: Catalog, id: Id, picks: Picks) -> Int {
   (catalog.dishes.get(id)?.price_cents else 0) + options_price(catalog, id, picks)
 }
 
+pub spec fn served(picks: MealPicks, course: Id) -> CoursePicks { picks.get(course) else Map() }
+
+pub spec fn is_valid_course(catalog: Catalog, course: Course, dishes: CoursePicks) -> Bool {
+  course.choice.min <= dishes.size <= course.choice.max
+    and every id, picks in dishes { course.dishes.has(id) and is_valid_dish(catalog, id, picks) }
+}
+
+pub spec fn is_valid_meal(catalog: Catalog, id: Id, picks: MealPicks) -> Bool {
+  meal = catalog.meals.get(id) else return false
+  not catalog.hidden.has(:meal(id))
+    and (every key, _ in picks { meal.courses.has(key) })
+    and every key, course in meal.courses { is_valid_course(catalog, course, served(picks, key)) }
+}
+
+pub spec fn serving_price(catalog: Catalog, course: Course, dishes: CoursePicks, id: Id) -> Int {
+  picks = dishes.get(id) else return 0
+  (course.dishes.get(id)?.supplement_cents else 0) + options_price(catalog, id, picks)
+}
+
+pub spec fn course_price(catalog: Catalog, meal: Meal, picks: MealPicks, key: Id) -> Int {
+  course = meal.courses.get(key) else return 0
+  dishes = served(picks, key)
+  dishes.keys().sum(id => serving_price(catalog, course, dishes, id))
+}
+
+pub spec fn meal_price(catalog: Catalog, id: Id, picks: MealPicks) -> Int {
+  meal = catalog.meals.get(id) else return 0
+  meal.price_cents + meal.courses.keys().sum(key => course_price(catalog, meal, picks, key))
+}
+
 // ## Checking an order
 
 // `unavailable` also covers what's hidden or doesn't exist, since a guest mustn't tell those apart.
@@ -64,6 +100,54 @@ pub fn quote_dish(catalog: Catalog, id: Id, picks: Picks) -> Int {
 
   options_cents = quote_options(catalog, id, picks)
   catalog.dishes[id].price_cents + options_cents
+}
+
+// Returns the price of an order for a set meal, or fails with a Refusal.
+pub fn quote_meal(catalog: Catalog, id: Id, picks: MealPicks) -> Int {
+  claim succeeds == is_valid_meal(catalog, id, picks)
+  claim if succeeds { result == meal_price(catalog, id, picks) }
+
+  meal = catalog.meals.get(id) else fail Refusal { problem: :unavailable, at: id }
+  if catalog.hidden.has(:meal(id)) { fail Refusal { problem: :unavailable, at: id } }
+  for key, _ in picks {
+    if not meal.courses.has(key) { fail Refusal { problem: :no_such_choice, at: key } }
+  }
+
+  nothing = CoursePicks()
+  keys = meal.courses.keys()
+  var cents = 0
+  for at, key in keys {
+    invariant cents == keys[..at].sum(done => course_price(catalog, meal, picks, done))
+    invariant every done in keys[..at] {
+      is_valid_course(catalog, meal.courses[done], served(picks, done))
+    }
+
+    cents += quote_course(catalog, key, meal.courses[key], picks.get(key) else nothing)
+  }
+
+  meal.price_cents + cents
+}
+
+fn quote_course(catalog: Catalog, key: Id, course: Course, dishes: CoursePicks) -> Int {
+  claim succeeds == is_valid_course(catalog, course, dishes)
+  claim if succeeds {
+    result == dishes.keys().sum(id => serving_price(catalog, course, dishes, id))
+  }
+
+  check_count(key, course.choice, dishes.size)
+  ids = dishes.keys()
+  var cents = 0
+  for at, id in ids {
+    invariant cents == ids[..at].sum(done => serving_price(catalog, course, dishes, done))
+    invariant every done in ids[..at] {
+      course.dishes.has(done) and is_valid_dish(catalog, done, dishes[done])
+    }
+
+    serving = course.dishes.get(id) else fail Refusal { problem: :unavailable, at: id }
+    cents += serving.supplement_cents + quote_options(catalog, id, dishes[id])
+  }
+
+  cents
 }
 
 fn quote_options(catalog: Catalog, id: Id, picks: Picks) -> Int {

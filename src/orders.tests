@@ -30,3 +30,23 @@ test "nothing that's gone or hidden can be ordered" {
   catalog.hidden.add(:option("sides", "fries"))
   expect quote_dish(catalog, "burger", order) fails Refusal { at: "fries", .. }
 }
+
+fn lunch(order: Str, gone: [Str] = []) -> Int {
+  quote_meal(diner.catalog(gone), "lunch", json.decode<MealPicks>(order))
+}
+
+test "a set meal costs its price, its supplements and its dishes' options" {
+  expect lunch(`{"starter":{"soup":{}},"main":{"steak":{"sides":["fries","slaw"]}}}`) == 1750
+  expect lunch(`{"main":{"burger":{"sides":["hash"],"toppings":["cheese"]}}}`) == 1995
+}
+
+test "a set meal's order has to fit its courses, and each dish's choices" {
+  expect lunch(`{"starter":{"soup":{}}}`) fails Refusal { problem: :too_few, at: "main" }
+  expect lunch(`{"main":{"soup":{}}}`) fails Refusal { problem: :unavailable, at: "soup" }
+  expect lunch(`{"main":{"burger":{}}}`) fails Refusal { problem: :too_few, at: "sides" }
+  expect lunch(`{"dessert":{}}`) fails Refusal { problem: :no_such_choice, at: "dessert" }
+  expect lunch(`{"main":{"burger":{"sides":["slaw"]}}}`, gone: ["bun"]) fails Refusal {
+    problem: :unavailable,
+    at: "burger",
+  }
+}
