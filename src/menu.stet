@@ -1,8 +1,11 @@
-// Works out what guests see from the catalog: first the options that remain, and then the dishes
-// that those can fill.
-import ./catalog { Catalog, Choice }
+// Works out what guests see from the catalog: first the options that remain, then the dishes that
+// those can fill, and then the set meals that those dishes can fill.
+import ./catalog { Catalog, Choice, Course, Meal }
 import ./names { Id }
-import ./orders { Picks, dish_price, is_available, is_valid_dish, option_in, options_price, picked }
+import ./orders {
+  CoursePicks, MealPicks, Picks, dish_price, is_available, is_valid_dish, is_valid_meal, meal_price,
+  option_in, options_price, picked, served,
+}
 import ./picking { Offers, are_offered, cost }
 
 part proofs/menu
@@ -15,15 +18,34 @@ pub data Listing {
   defaults: Picks,
 }
 
+// The two orders that the menu suggests for each item.
+pub type Preset = cheapest | defaults
+
+pub fn Listing.picks(self, preset: Preset) -> read Picks {
+  match preset {
+    :cheapest => @cheapest
+    :defaults => @defaults
+  }
+}
+
+// Its listing picks a dish for each course, and `meal_order` adds those dishes' options.
+pub data ListedMeal { listing: Listing, courses: Map<Id, Offers> }
+
 // Only what can be ordered is in it.
-pub type Menu { pub readonly options: Map<Id, Offers>, pub readonly dishes: Map<Id, Listing> }
+pub type Menu {
+  pub readonly options: Map<Id, Offers>,
+  pub readonly dishes: Map<Id, Listing>,
+  pub readonly meals: Map<Id, ListedMeal>,
+}
 
 pub fn Menu.new(catalog: Catalog) -> Menu {
   claim are_options_right(catalog, result.options)
   claim are_dishes_right(catalog, result.dishes)
+  claim are_meals_right(catalog, result.dishes, result.meals)
 
   options = open_options(catalog)
-  Menu { dishes: list_dishes(catalog, options), options }
+  dishes = list_dishes(catalog, options)
+  Menu { meals: list_meals(catalog, dishes), dishes, options }
 }
 
 // ## What it promises
@@ -58,6 +80,73 @@ pub spec fn is_lowest_for_dish(catalog: Catalog, id: Id, listing: Listing?) -> B
     if is_valid_dish(catalog, id, picks) {
       listing is some(listed) and listed.from_cents <= dish_price(catalog, id, picks)
     }
+  }
+}
+
+pub spec fn are_meals_right(
+  catalog: Catalog,
+  dishes: Map<Id, Listing>,
+  meals: Map<Id, ListedMeal>,
+) -> Bool {
+  (every id, meal in meals { can_order_meal(catalog, dishes, id, meal.listing) })
+    and every id, _ in catalog.meals { is_lowest_for_meal(catalog, id, meals.get(id)) }
+}
+
+// A listed meal can be ordered for its starting price, and with its defaults.
+pub spec fn can_order_meal(
+  catalog: Catalog,
+  dishes: Map<Id, Listing>,
+  id: Id,
+  listing: Listing,
+) -> Bool {
+  (every preset: Preset { are_listed(dishes, listing.picks(preset)) })
+    and (every order: MealPicks {
+      if spells_out(order, dishes, listing.cheapest, :cheapest) {
+        is_valid_meal(catalog, id, order) and meal_price(catalog, id, order) == listing.from_cents
+      }
+    })
+    and every order: MealPicks {
+      if spells_out(order, dishes, listing.defaults, :defaults) {
+        is_valid_meal(catalog, id, order)
+      }
+    }
+}
+
+// If the meal has any valid order then it's listed, and for no more than that order costs.
+pub spec fn is_lowest_for_meal(catalog: Catalog, id: Id, meal: ListedMeal?) -> Bool {
+  every order: MealPicks {
+    if is_valid_meal(catalog, id, order) {
+      meal is some(listed) and listed.listing.from_cents <= meal_price(catalog, id, order)
+    }
+  }
+}
+
+pub spec fn are_listed(dishes: Map<Id, Listing>, courses: Picks) -> Bool {
+  every _, ids in courses {
+    ids.all_distinct(id => id) and every id in ids { dishes.has(id) }
+  }
+}
+
+// The order has just the dishes in `courses`, each with its preset options.
+pub spec fn spells_out(
+  order: MealPicks,
+  dishes: Map<Id, Listing>,
+  courses: Picks,
+  preset: Preset,
+) -> Bool {
+  (every key: Id { order.has(key) == courses.has(key) }) and every key, course in order {
+    spells_out_course(course, dishes, picked(courses, key), preset)
+  }
+}
+
+pub spec fn spells_out_course(
+  course: CoursePicks,
+  dishes: Map<Id, Listing>,
+  ids: [Id],
+  preset: Preset,
+) -> Bool {
+  course.keys() == ids and every id, picks in course {
+    dishes.get(id) is some(dish) and identical(picks, dish.picks(preset))
   }
 }
 
@@ -127,6 +216,115 @@ fn list_dish(catalog: Catalog, options: Map<Id, Offers>, id: Id) -> Listing? {
   listing = fill(dish.price_cents, dish.choices, options)
   proof dish_follows_from_fill(catalog, options, id, listing)
   listing
+}
+
+// ## Set meals
+
+fn list_meals(catalog: Catalog, dishes: Map<Id, Listing>) -> Map<Id, ListedMeal> {
+  proved require are_dishes_right(catalog, dishes)
+  claim are_meals_right(catalog, dishes, result)
+
+  var meals = Map<Id, ListedMeal>()
+  for id, _ in catalog.meals {
+    invariant every done, meal in meals {
+      can_order_meal(catalog, dishes, done, meal.listing) and not _rest.has(done)
+    }
+
+    invariant every done, _ in catalog.meals {
+      _rest.has(done) or is_lowest_for_meal(catalog, done, meals.get(done))
+    }
+
+    if list_meal(catalog, dishes, id) is some(meal) { meals[id] = meal }
+  }
+
+  meals
+}
+
+fn list_meal(catalog: Catalog, dishes: Map<Id, Listing>, id: Id) -> ListedMeal? {
+  proved require are_dishes_right(catalog, dishes) and catalog.meals.has(id)
+  claim if result is some(meal) { can_order_meal(catalog, dishes, id, meal.listing) }
+  claim is_lowest_for_meal(catalog, id, result)
+
+  if catalog.hidden.has(:meal(id)) { return none }
+
+  meal = catalog.meals[id]
+  (choices, courses) = open_courses(meal, dishes)
+  listing = fill(meal.price_cents, choices, courses)
+  proof meal_is_lowest(catalog, dishes, id, choices, courses, listing)
+  filled = try listing
+  proof meal_can_be_ordered(catalog, dishes, id, choices, courses, filled)
+  ListedMeal { listing: filled, courses }
+}
+
+// Each course's choice, and what it has on offer.
+fn open_courses(meal: Meal, dishes: Map<Id, Listing>) -> (Map<Id, Choice>, Map<Id, Offers>) {
+  claim are_courses_right(meal, dishes, result.0, result.1)
+
+  keys = meal.courses.keys()
+  var choices = Map<Id, Choice>(), courses = Map<Id, Offers>()
+  for at, key in keys {
+    invariant choices.keys() == keys[..at]
+    invariant every done in keys[..at] {
+      choices.get(done) == some(meal.courses[done].choice)
+        and courses.get(done) is some(offers)
+        and is_course_right(meal.courses[done], dishes, offers)
+    }
+
+    course = meal.courses[key]
+    choices[key] = course.choice
+    courses[key] = course_offers(course, dishes)
+  }
+
+  (choices, courses)
+}
+
+// A dish with no supplement can still be the dearer one, because of the options that it requires.
+fn course_offers(course: Course, dishes: Map<Id, Listing>) -> Offers {
+  claim is_course_right(course, dishes, result)
+
+  ids = course.dishes.keys()
+  var offers = Offers()
+  for at, id in ids {
+    invariant every each: Id {
+      offers.has(each) == (ids[..at].has(each) and dishes.has(each))
+    }
+
+    invariant every each, cents in offers {
+      cents == course.dishes[each].supplement_cents + dishes[each].choices_cents
+    }
+
+    if dishes.get(id) is some(dish) {
+      offers[id] = course.dishes[id].supplement_cents + dish.choices_cents
+    }
+  }
+
+  offers
+}
+
+// A whole order for a meal that's on this menu.
+pub fn Menu.meal_order(self, meal: ListedMeal, preset: Preset) -> MealPicks {
+  claim if are_listed(@dishes, meal.listing.picks(preset)) {
+    spells_out(result, @dishes, meal.listing.picks(preset), preset)
+  }
+
+  var order = MealPicks()
+  for key, ids in meal.listing.picks(preset) { order[key] = course_order(@dishes, ids, preset) }
+  order
+}
+
+fn course_order(dishes: Map<Id, Listing>, ids: [Id], preset: Preset) -> CoursePicks {
+  claim if ids.all_distinct(id => id) { spells_out_course(result, dishes, ids, preset) }
+
+  var course = CoursePicks()
+  for at, id in ids {
+    invariant if ids.all_distinct(each => each) {
+      spells_out_course(course, dishes, ids[..at], preset)
+    }
+
+    course[id] = dishes[id].picks(preset)
+  }
+
+  course
 }
 
 // ## Filling an item's choices

@@ -95,3 +95,218 @@ proof fn dish_follows_from_fill(
     }
   }
 }
+
+// ## Set meals
+
+spec fn is_course_right(course: Course, dishes: Map<Id, Listing>, offers: Offers) -> Bool {
+  (every id: Id { offers.has(id) == (course.dishes.has(id) and dishes.has(id)) })
+    and every id, cents in offers {
+      cents == course.dishes[id].supplement_cents + dishes[id].choices_cents
+    }
+}
+
+spec fn are_courses_right(
+  meal: Meal,
+  dishes: Map<Id, Listing>,
+  choices: Map<Id, Choice>,
+  courses: Map<Id, Offers>,
+) -> Bool {
+  choices.keys() == meal.courses.keys() and every key, course in meal.courses {
+    choices.get(key) == some(course.choice)
+      and courses.get(key) is some(offers)
+      and is_course_right(course, dishes, offers)
+  }
+}
+
+// A valid course only has dishes that are on offer, and costs at least what they're offered for.
+proof fn course_is_offered(
+  catalog: Catalog,
+  dishes: Map<Id, Listing>,
+  course: Course,
+  offers: Offers,
+  order: CoursePicks,
+) {
+  require are_dishes_right(catalog, dishes), is_course_right(course, dishes, offers)
+  require orders.is_valid_course(catalog, course, order)
+  claim are_offered(offers, order.keys())
+  claim cost(offers, order.keys())
+    <= order.keys().sum(id => orders.serving_price(catalog, course, order, id))
+
+  prove every id, picks in order {
+    dishes.get(id) is some(dish) and dish.choices_cents <= options_price(catalog, id, picks)
+  } by {
+    prove is_lowest_for_dish(catalog, id, dishes.get(id))
+  }
+
+  sum_le(
+    order.keys(),
+    id => offers.get(id) else 0,
+    id => orders.serving_price(catalog, course, order, id),
+  )
+}
+
+// Dishes that are on offer make a valid course, and with their cheapest options it costs just that.
+proof fn offers_make_a_course(
+  catalog: Catalog,
+  dishes: Map<Id, Listing>,
+  course: Course,
+  offers: Offers,
+  ids: [Id],
+  order: CoursePicks,
+  preset: Preset,
+) {
+  require are_dishes_right(catalog, dishes), is_course_right(course, dishes, offers)
+  require are_offered(offers, ids), course.choice.min <= ids.size <= course.choice.max
+  require spells_out_course(order, dishes, ids, preset)
+  claim orders.is_valid_course(catalog, course, order)
+  claim if preset is :cheapest {
+    cost(offers, ids) == order.keys().sum(id => orders.serving_price(catalog, course, order, id))
+  } by {
+    sum_same(
+      ids,
+      id => offers.get(id) else 0,
+      id => orders.serving_price(catalog, course, order, id),
+    )
+  }
+}
+
+proof fn meal_is_lowest(
+  catalog: Catalog,
+  dishes: Map<Id, Listing>,
+  id: Id,
+  choices: Map<Id, Choice>,
+  courses: Map<Id, Offers>,
+  filled: Listing?,
+) {
+  require are_dishes_right(catalog, dishes), catalog.meals.has(id)
+  require are_courses_right(catalog.meals[id], dishes, choices, courses)
+  require is_filled(catalog.meals[id].price_cents, choices, courses, filled)
+  claim every order: MealPicks {
+    if is_valid_meal(catalog, id, order) {
+      filled is some(listing) and listing.from_cents <= meal_price(catalog, id, order)
+    }
+  } by {
+    order_costs_at_least(catalog, dishes, id, choices, courses, filled, order)
+  }
+}
+
+proof fn order_costs_at_least(
+  catalog: Catalog,
+  dishes: Map<Id, Listing>,
+  id: Id,
+  choices: Map<Id, Choice>,
+  courses: Map<Id, Offers>,
+  filled: Listing?,
+  order: MealPicks,
+) {
+  require are_dishes_right(catalog, dishes), catalog.meals.has(id)
+  require are_courses_right(catalog.meals[id], dishes, choices, courses)
+  require is_filled(catalog.meals[id].price_cents, choices, courses, filled)
+  require is_valid_meal(catalog, id, order)
+  claim filled is some(listing) and listing.from_cents <= meal_price(catalog, id, order)
+
+  meal = catalog.meals[id]
+  prove every key, course in meal.courses {
+    fits(courses, key, course.choice, served(order, key).keys())
+      and cost_at(courses, key, served(order, key).keys())
+        <= orders.course_price(catalog, meal, order, key)
+  } by {
+    course_is_offered(catalog, dishes, course, courses[key], served(order, key))
+  }
+
+  prove every key, choice in choices { fits(courses, key, choice, served(order, key).keys()) }
+  if filled is some(listing) {
+    sum_le(
+      choices.keys(),
+      key => cost_at(courses, key, picked(listing.cheapest, key)),
+      key => orders.course_price(catalog, meal, order, key),
+    )
+  }
+}
+
+proof fn meal_can_be_ordered(
+  catalog: Catalog,
+  dishes: Map<Id, Listing>,
+  id: Id,
+  choices: Map<Id, Choice>,
+  courses: Map<Id, Offers>,
+  listing: Listing,
+) {
+  require are_dishes_right(catalog, dishes),
+    catalog.meals.has(id),
+    not catalog.hidden.has(:meal(id))
+  require are_courses_right(catalog.meals[id], dishes, choices, courses)
+  require is_filled(catalog.meals[id].price_cents, choices, courses, listing)
+  claim can_order_meal(catalog, dishes, id, listing)
+
+  prove are_listed(dishes, listing.cheapest)
+  prove are_listed(dishes, listing.defaults)
+  prove every order: MealPicks {
+    if spells_out(order, dishes, listing.cheapest, :cheapest) {
+      is_valid_meal(catalog, id, order) and meal_price(catalog, id, order) == listing.from_cents
+    }
+  } by {
+    preset_is_valid(catalog, dishes, id, choices, courses, listing, order, :cheapest)
+  }
+
+  prove every order: MealPicks {
+    if spells_out(order, dishes, listing.defaults, :defaults) { is_valid_meal(catalog, id, order) }
+  } by {
+    preset_is_valid(catalog, dishes, id, choices, courses, listing, order, :defaults)
+  }
+}
+
+proof fn preset_is_valid(
+  catalog: Catalog,
+  dishes: Map<Id, Listing>,
+  id: Id,
+  choices: Map<Id, Choice>,
+  courses: Map<Id, Offers>,
+  listing: Listing,
+  order: MealPicks,
+  preset: Preset,
+) {
+  require are_dishes_right(catalog, dishes),
+    catalog.meals.has(id),
+    not catalog.hidden.has(:meal(id))
+  require are_courses_right(catalog.meals[id], dishes, choices, courses)
+  require is_filled(catalog.meals[id].price_cents, choices, courses, listing)
+  require spells_out(order, dishes, listing.picks(preset), preset)
+  claim is_valid_meal(catalog, id, order)
+  claim if preset is :cheapest { meal_price(catalog, id, order) == listing.from_cents } by {
+    sum_same(
+      choices.keys(),
+      key => cost_at(courses, key, picked(listing.cheapest, key)),
+      key => orders.course_price(catalog, catalog.meals[id], order, key),
+    )
+  }
+
+  meal = catalog.meals[id]
+  picks = listing.picks(preset)
+  prove every key: Id { choices.has(key) == meal.courses.has(key) } by {
+    prove choices.keys().has(key) == choices.has(key)
+    prove meal.courses.keys().has(key) == meal.courses.has(key)
+  }
+
+  prove every key, _ in order { meal.courses.has(key) } by {
+    prove picks.has(key)
+    prove choices.has(key) by { cases preset }
+  }
+
+  prove every key, course in meal.courses {
+    orders.is_valid_course(catalog, course, served(order, key))
+      and (preset is :defaults
+        or cost_at(courses, key, picked(picks, key))
+          == orders.course_price(catalog, meal, order, key))
+  } by {
+    offers_make_a_course(
+      catalog,
+      dishes,
+      course,
+      courses[key],
+      picked(picks, key),
+      served(order, key),
+      preset,
+    )
+  }
+}
