@@ -60,3 +60,18 @@ pub data Catalog {
 pub fn Catalog.can_serve(self, item: Item, ingredients: [Id]) -> Bool {
   not @hidden.has(item) and ingredients.all(id => @in_stock.has(id))
 }
+
+// The catalog as it would be if this one ingredient came back.
+pub fn Catalog.restocked(self, ingredient: Id) -> Catalog {
+  claim is_restock(self, result, ingredient)
+
+  var in_stock = copy @in_stock
+  in_stock.add(ingredient)
+  Catalog { ..copy self, in_stock }
+}
+
+pub spec fn is_restock(before: Catalog, after: Catalog, ingredient: Id) -> Bool {
+  identical(after.groups, before.groups) and identical(after.dishes, before.dishes)
+    and identical(after.meals, before.meals) and identical(after.hidden, before.hidden)
+    and every id: Id { after.in_stock.has(id) == (id == ingredient or before.in_stock.has(id)) }
+}

@@ -63,6 +63,7 @@ pub spec fn are_offers_right(catalog: Catalog, group: Id, offers: Offers) -> Boo
 
 pub spec fn are_dishes_right(catalog: Catalog, dishes: Map<Id, Listing>) -> Bool {
   (every id, listing in dishes { can_order_dish(catalog, id, listing) })
+    and (every id, listing in dishes { keeps_dish_defaults(catalog, id, listing) })
     and every id, _ in catalog.dishes { is_lowest_for_dish(catalog, id, dishes.get(id)) }
 }
 
@@ -72,6 +73,15 @@ pub spec fn can_order_dish(catalog: Catalog, id: Id, listing: Listing) -> Bool {
     and dish_price(catalog, id, listing.cheapest) == listing.from_cents
     and options_price(catalog, id, listing.cheapest) == listing.choices_cents
     and is_valid_dish(catalog, id, listing.defaults)
+}
+
+// Each of the owner's defaults is ticked just if it's available.
+pub spec fn keeps_dish_defaults(catalog: Catalog, id: Id, listing: Listing) -> Bool {
+  catalog.dishes.get(id) is some(dish) and every group, choice in dish.choices {
+    every option in choice.defaults {
+      picked(listing.defaults, group).has(option) == is_available(catalog, group, option)
+    }
+  }
 }
 
 // If the dish has any valid order then it's listed, and for no more than that order costs.
@@ -89,6 +99,7 @@ pub spec fn are_meals_right(
   meals: Map<Id, ListedMeal>,
 ) -> Bool {
   (every id, meal in meals { can_order_meal(catalog, dishes, id, meal.listing) })
+    and (every id, meal in meals { keeps_meal_defaults(catalog, dishes, id, meal.listing) })
     and every id, _ in catalog.meals { is_lowest_for_meal(catalog, id, meals.get(id)) }
 }
 
@@ -99,7 +110,7 @@ pub spec fn can_order_meal(
   id: Id,
   listing: Listing,
 ) -> Bool {
-  (every preset: Preset { are_listed(dishes, listing.picks(preset)) })
+  not catalog.hidden.has(:meal(id)) and (every preset: Preset { are_listed(dishes, listing.picks(preset)) })
     and (every order: MealPicks {
       if spells_out(order, dishes, listing.cheapest, :cheapest) {
         is_valid_meal(catalog, id, order) and meal_price(catalog, id, order) == listing.from_cents
@@ -110,6 +121,14 @@ pub spec fn can_order_meal(
         is_valid_meal(catalog, id, order)
       }
     }
+}
+
+pub spec fn keeps_meal_defaults(catalog: Catalog, dishes: Map<Id, Listing>, id: Id, listing: Listing) -> Bool {
+  catalog.meals.get(id) is some(meal) and every key, course in meal.courses {
+    every dish in course.choice.defaults {
+      picked(listing.defaults, key).has(dish) == (course.dishes.has(dish) and dishes.has(dish))
+    }
+  }
 }
 
 // If the meal has any valid order then it's listed, and for no more than that order costs.
@@ -192,7 +211,7 @@ fn list_dishes(catalog: Catalog, options: Map<Id, Offers>) -> Map<Id, Listing> {
   var dishes = Map<Id, Listing>()
   for id, _ in catalog.dishes {
     invariant every done, listing in dishes {
-      can_order_dish(catalog, done, listing) and not _rest.has(done)
+      can_order_dish(catalog, done, listing) and keeps_dish_defaults(catalog, done, listing) and not _rest.has(done)
     }
 
     invariant every done, _ in catalog.dishes {
@@ -208,6 +227,7 @@ fn list_dishes(catalog: Catalog, options: Map<Id, Offers>) -> Map<Id, Listing> {
 fn list_dish(catalog: Catalog, options: Map<Id, Offers>, id: Id) -> Listing? {
   proved require are_options_right(catalog, options) and catalog.dishes.has(id)
   claim if result is some(listing) { can_order_dish(catalog, id, listing) }
+  claim if result is some(listing) { keeps_dish_defaults(catalog, id, listing) }
   claim is_lowest_for_dish(catalog, id, result)
 
   dish = catalog.dishes[id]
@@ -227,7 +247,7 @@ fn list_meals(catalog: Catalog, dishes: Map<Id, Listing>) -> Map<Id, ListedMeal>
   var meals = Map<Id, ListedMeal>()
   for id, _ in catalog.meals {
     invariant every done, meal in meals {
-      can_order_meal(catalog, dishes, done, meal.listing) and not _rest.has(done)
+      can_order_meal(catalog, dishes, done, meal.listing) and keeps_meal_defaults(catalog, dishes, done, meal.listing) and not _rest.has(done)
     }
 
     invariant every done, _ in catalog.meals {
@@ -243,6 +263,7 @@ fn list_meals(catalog: Catalog, dishes: Map<Id, Listing>) -> Map<Id, ListedMeal>
 fn list_meal(catalog: Catalog, dishes: Map<Id, Listing>, id: Id) -> ListedMeal? {
   proved require are_dishes_right(catalog, dishes) and catalog.meals.has(id)
   claim if result is some(meal) { can_order_meal(catalog, dishes, id, meal.listing) }
+  claim if result is some(meal) { keeps_meal_defaults(catalog, dishes, id, meal.listing) }
   claim is_lowest_for_meal(catalog, id, result)
 
   if catalog.hidden.has(:meal(id)) { return none }
@@ -332,6 +353,9 @@ fn course_order(dishes: Map<Id, Listing>, ids: [Id], preset: Preset) -> CoursePi
 // Each choice picks from the offers under its own key. Returns none if one can't be filled.
 fn fill(price_cents: Int, choices: Map<Id, Choice>, offers: Map<Id, Offers>) -> Listing? {
   claim is_filled(price_cents, choices, offers, result)
+  claim if result is some(listing) {
+    every key, choice in choices { keeps_defaults(offers, key, choice, picked(listing.defaults, key)) }
+  }
 
   nothing = Offers()
   keys = choices.keys()
@@ -342,6 +366,7 @@ fn fill(price_cents: Int, choices: Map<Id, Choice>, offers: Map<Id, Offers>) -> 
     invariant every done in keys[..at] {
       is_cheapest(offers, done, choices[done], picked(cheapest, done))
         and fits(offers, done, choices[done], picked(defaults, done))
+        and keeps_defaults(offers, done, choices[done], picked(defaults, done))
     }
 
     invariant choices_cents == keys[..at].sum(done => cost_at(offers, done, picked(cheapest, done)))

@@ -18,6 +18,10 @@ spec fn is_cheapest(offers: Map<Id, Offers>, key: Id, choice: Choice, ids: [Id])
   }
 }
 
+spec fn keeps_defaults(offers: Map<Id, Offers>, key: Id, choice: Choice, ids: [Id]) -> Bool {
+  every id in choice.defaults { ids.has(id) == offers_at(offers, key).has(id) }
+}
+
 spec fn is_filled(
   price_cents: Int,
   choices: Map<Id, Choice>,

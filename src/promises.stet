@@ -1,0 +1,95 @@
+// What guests and staff rely on, proved for every catalog. Nothing here runs.
+import ./catalog { Catalog, is_restock }
+import ./menu { Menu }
+import ./names { Id }
+import ./orders { MealPicks, Picks, dish_price, is_valid_dish, is_valid_meal, meal_price }
+
+// ## The menu has just what can be ordered, at its lowest price
+
+pub proof fn a_listed_dish_sells_at_its_starting_price(catalog: Catalog, id: Id) {
+  claim if Menu(catalog) returns shown and shown.dishes.get(id) is some(listing) {
+    is_valid_dish(catalog, id, listing.cheapest)
+      and dish_price(catalog, id, listing.cheapest) == listing.from_cents
+      and is_valid_dish(catalog, id, listing.defaults)
+  }
+}
+
+pub proof fn no_dish_sells_unlisted_or_for_less(catalog: Catalog, id: Id, picks: Picks) {
+  claim if Menu(catalog) returns shown and is_valid_dish(catalog, id, picks) {
+    shown.dishes.get(id) is some(listing) and listing.from_cents <= dish_price(catalog, id, picks)
+  }
+}
+
+pub proof fn a_listed_meal_sells_at_its_starting_price(catalog: Catalog, id: Id) {
+  claim if Menu(catalog) returns shown
+      and shown.meals.get(id) is some(meal)
+      and shown.meal_order(meal, :cheapest) returns order {
+    is_valid_meal(catalog, id, order) and meal_price(catalog, id, order) == meal.listing.from_cents
+  }
+
+  claim if Menu(catalog) returns shown
+      and shown.meals.get(id) is some(meal)
+      and shown.meal_order(meal, :defaults) returns order {
+    is_valid_meal(catalog, id, order)
+  }
+}
+
+pub proof fn no_meal_sells_unlisted_or_for_less(catalog: Catalog, id: Id, picks: MealPicks) {
+  claim if Menu(catalog) returns shown and is_valid_meal(catalog, id, picks) {
+    shown.meals.get(id) is some(meal) and meal.listing.from_cents <= meal_price(catalog, id, picks)
+  }
+}
+
+// ## Restocking
+
+spec fn lacks_nothing_else(catalog: Catalog, needs: [Id], restocked: Id) -> Bool {
+  every ingredient in needs { ingredient == restocked or catalog.in_stock.has(ingredient) }
+}
+
+pub proof fn restocking_reveals_nothing_hidden_or_lacking(
+  before: Catalog,
+  after: Catalog,
+  ingredient: Id,
+  group: Id,
+  id: Id,
+) {
+  require is_restock(before, after, ingredient)
+
+  claim if Menu(after) returns shown
+      and shown.options.get(group) is some(offers)
+      and offers.has(id) {
+    not before.hidden.has(:option(group, id))
+      and orders.option_in(before, group, id) is some(option)
+      and lacks_nothing_else(before, option.ingredients, ingredient)
+  }
+
+  claim if Menu(after) returns shown and shown.dishes.has(id) {
+    not before.hidden.has(:dish(id))
+      and before.dishes.get(id) is some(dish)
+      and lacks_nothing_else(before, dish.ingredients, ingredient)
+  }
+
+  claim if Menu(after) returns shown and shown.meals.has(id) { not before.hidden.has(:meal(id)) }
+}
+
+pub proof fn restocking_hides_no_dish_and_raises_no_price(
+  before: Catalog,
+  after: Catalog,
+  ingredient: Id,
+  id: Id,
+) {
+  require is_restock(before, after, ingredient)
+
+  claim if Menu(before) returns was
+      and Menu(after) returns now
+      and was.dishes.get(id) is some(old_listing) {
+    now.dishes.get(id) is some(listing) and listing.from_cents <= old_listing.from_cents
+  }
+
+  prove every picks: Picks {
+    if is_valid_dish(before, id, picks) {
+      is_valid_dish(after, id, picks)
+        and dish_price(after, id, picks) == dish_price(before, id, picks)
+    }
+  }
+}
