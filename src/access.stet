@@ -87,6 +87,18 @@ People is tables.Admits {
 
 pub data InRestaurant { restaurant: Id }
 
+// Anyone on the staff of the restaurant in the path, including its owners. Others get 404.
+pub check Cook { restaurant: Tenant }
+
+pub Cook is verbs.Caller<Text> {
+  checks = ["staff"]
+
+  fn admit(take by: SignedIn<Text>, given: InRestaurant, edit tx: Tx) -> Cook {
+    (restaurant, _) = People.admit_in(edit tx, by.owner(), given.restaurant)
+    Cook { restaurant }
+  }
+}
+
 // An owner of the restaurant in the path. Its cooks get 403, and anyone else gets 404.
 pub check Owner { restaurant: Tenant }
 
@@ -103,4 +115,64 @@ pub Owner is verbs.Caller<Text> {
 // This leaves out the host, so that a restaurant can't lock itself out.
 pub fn Owner.staff(self) -> sql.Writable<People> {
   People.writable(@restaurant).where("id <> {host_id}")
+}
+
+// ## The catalog's tables
+
+pub type Ingredients {}
+
+Ingredients is tables.OfTenant {
+  Tenant = Restaurant
+  name = "ingredient"
+  tenant_column = "restaurant_id"
+}
+
+pub type Groups {}
+
+Groups is tables.OfTenant {
+  Tenant = Restaurant
+  name = "option_group"
+  tenant_column = "restaurant_id"
+}
+
+pub type Options {}
+
+Options is tables.OfTenant {
+  Tenant = Restaurant
+  name = "group_option"
+  tenant_column = "restaurant_id"
+  outlives = ["id"]  // It's the option's own id, though other tables' ids have the same type.
+}
+
+pub type OptionIngredients {}
+
+OptionIngredients is tables.OfTenant {
+  Tenant = Restaurant
+  name = "option_ingredient"
+  tenant_column = "restaurant_id"
+}
+
+// ## Reading the catalog
+
+pub check Reader { restaurant: Tenant }
+
+pub fn Cook.reader(self) -> Reader { Reader { restaurant: @restaurant } }
+pub fn Owner.reader(self) -> Reader { Reader { restaurant: @restaurant } }
+
+pub fn Reader.ingredients(self) -> sql.Rows<Ingredients> { Ingredients.readable(@restaurant) }
+pub fn Reader.groups(self) -> sql.Rows<Groups> { Groups.readable(@restaurant) }
+pub fn Reader.options(self) -> sql.Rows<Options> { Options.readable(@restaurant) }
+
+pub fn Reader.option_ingredients(self) -> sql.Rows<OptionIngredients> {
+  OptionIngredients.readable(@restaurant)
+}
+
+// ## Changing the catalog
+
+pub fn Owner.ingredients(self) -> sql.Writable<Ingredients> { Ingredients.writable(@restaurant) }
+pub fn Owner.groups(self) -> sql.Writable<Groups> { Groups.writable(@restaurant) }
+pub fn Owner.options(self) -> sql.Writable<Options> { Options.writable(@restaurant) }
+
+pub fn Owner.option_ingredients(self) -> sql.Writable<OptionIngredients> {
+  OptionIngredients.writable(@restaurant)
 }

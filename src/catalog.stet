@@ -71,7 +71,11 @@ pub fn Catalog.restocked(self, ingredient: Id) -> Catalog {
 }
 
 pub spec fn is_restock(before: Catalog, after: Catalog, ingredient: Id) -> Bool {
-  identical(after.groups, before.groups) and identical(after.dishes, before.dishes)
-    and identical(after.meals, before.meals) and identical(after.hidden, before.hidden)
-    and every id: Id { after.in_stock.has(id) == (id == ingredient or before.in_stock.has(id)) }
+  identical(after.groups, before.groups)
+    and identical(after.dishes, before.dishes)
+    and identical(after.meals, before.meals)
+    and identical(after.hidden, before.hidden)
+    and every id: Id {
+      after.in_stock.has(id) == (id == ingredient or before.in_stock.has(id))
+    }
 }

@@ -24,5 +24,48 @@ pub Migrations is db.Schema {
           primary key (restaurant_id, id))
         """,
     ),
+    db.step(
+      "create_ingredient",
+      """
+        create table ingredient (
+          restaurant_id text not null references restaurant,
+          id text not null,
+          position bigserial,
+          name text not null,
+          in_stock boolean not null default true,
+          primary key (restaurant_id, id))
+        """,
+    ),
+    db.step(
+      "create_option_group",
+      """
+        create table option_group (
+          restaurant_id text not null references restaurant,
+          id text not null,
+          position bigserial,
+          name text not null,
+          primary key (restaurant_id, id));
+        create table group_option (
+          restaurant_id text not null,
+          group_id text not null,
+          id text not null,
+          position integer not null,
+          name text not null,
+          price_cents bigint not null check (price_cents >= 0),
+          is_hidden boolean not null default false,
+          primary key (restaurant_id, group_id, id),
+          foreign key (restaurant_id, group_id) references option_group on delete cascade);
+        create table option_ingredient (
+          restaurant_id text not null,
+          group_id text not null,
+          option_id text not null,
+          ingredient_id text not null,
+          position integer not null,
+          primary key (restaurant_id, group_id, option_id, ingredient_id),
+          foreign key (restaurant_id, group_id, option_id) references group_option on delete cascade,
+          foreign key (restaurant_id, ingredient_id) references ingredient);
+        create index on option_ingredient (restaurant_id, ingredient_id)
+        """,
+    ),
   ]
 }

@@ -4,7 +4,9 @@ import keys { FakeKeys }
 import server/db { Schema }
 import server/scenarios { TestClient, as_user }
 import server/test_db
+import ./catalog { Catalog }
 import ./database
+import ./diner
 import ./main
 
 const host_token: Str = "the host's token for tests"
@@ -35,4 +37,22 @@ pub fn open_restaurant(id: Str) -> Team {
 pub fn hire(by: TestClient, restaurant: Str, name: Str, role: Str) -> TestClient {
   body = json.object().put("name", name).put("role", role).finish()
   with_token(name, by.post("/restaurants/{restaurant}/staff", body).text_at("token"))
+}
+
+// Opens a restaurant, and writes the diner's catalog to it.
+pub fn open_diner(id: Str = "diner") -> Team {
+  team = open_restaurant(id)
+  write_catalog(team.owner, id, diner.catalog())
+  team
+}
+
+pub fn write_catalog(owner: TestClient, restaurant: Str, catalog: Catalog) {
+  path = "/restaurants/{restaurant}"
+  for id, ingredient in catalog.ingredients {
+    expect owner.put("{path}/ingredients/{id}", json.encode(ingredient)).status() == 204
+  }
+
+  for id, group in catalog.groups {
+    expect owner.put("{path}/groups/{id}", json.encode(group)).status() == 204
+  }
 }

@@ -10,6 +10,7 @@ import server/db { Db }
 import server/http
 import ./access
 import ./database
+import ./editing
 import ./restaurants
 
 fn add_routes(edit router: http.Router<Text>) {
@@ -17,6 +18,7 @@ fn add_routes(edit router: http.Router<Text>) {
   router.ignore_idempotency_keys()
 
   restaurants.add_routes(edit router)
+  editing.add_routes(edit router)
   router.health("/healthz", () => true)
 }
 
@@ -30,7 +32,7 @@ fn main() {
     fail config.invalid("ADMIN_TOKEN", "it's under 16 bytes, so it could be guessed")
   }
 
-  http_config = http.Config { max_body: 65_536, staff_role: access.host_rank }
+  http_config = http.Config { staff_role: access.host_rank }
 
   // Check the settings first, since a migration can't be undone.
   http_config.validate(host)

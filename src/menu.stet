@@ -110,7 +110,8 @@ pub spec fn can_order_meal(
   id: Id,
   listing: Listing,
 ) -> Bool {
-  not catalog.hidden.has(:meal(id)) and (every preset: Preset { are_listed(dishes, listing.picks(preset)) })
+  not catalog.hidden.has(:meal(id))
+    and (every preset: Preset { are_listed(dishes, listing.picks(preset)) })
     and (every order: MealPicks {
       if spells_out(order, dishes, listing.cheapest, :cheapest) {
         is_valid_meal(catalog, id, order) and meal_price(catalog, id, order) == listing.from_cents
@@ -123,7 +124,12 @@ pub spec fn can_order_meal(
     }
 }
 
-pub spec fn keeps_meal_defaults(catalog: Catalog, dishes: Map<Id, Listing>, id: Id, listing: Listing) -> Bool {
+pub spec fn keeps_meal_defaults(
+  catalog: Catalog,
+  dishes: Map<Id, Listing>,
+  id: Id,
+  listing: Listing,
+) -> Bool {
   catalog.meals.get(id) is some(meal) and every key, course in meal.courses {
     every dish in course.choice.defaults {
       picked(listing.defaults, key).has(dish) == (course.dishes.has(dish) and dishes.has(dish))
@@ -211,7 +217,9 @@ fn list_dishes(catalog: Catalog, options: Map<Id, Offers>) -> Map<Id, Listing> {
   var dishes = Map<Id, Listing>()
   for id, _ in catalog.dishes {
     invariant every done, listing in dishes {
-      can_order_dish(catalog, done, listing) and keeps_dish_defaults(catalog, done, listing) and not _rest.has(done)
+      can_order_dish(catalog, done, listing)
+        and keeps_dish_defaults(catalog, done, listing)
+        and not _rest.has(done)
     }
 
     invariant every done, _ in catalog.dishes {
@@ -247,7 +255,9 @@ fn list_meals(catalog: Catalog, dishes: Map<Id, Listing>) -> Map<Id, ListedMeal>
   var meals = Map<Id, ListedMeal>()
   for id, _ in catalog.meals {
     invariant every done, meal in meals {
-      can_order_meal(catalog, dishes, done, meal.listing) and keeps_meal_defaults(catalog, dishes, done, meal.listing) and not _rest.has(done)
+      can_order_meal(catalog, dishes, done, meal.listing)
+        and keeps_meal_defaults(catalog, dishes, done, meal.listing)
+        and not _rest.has(done)
     }
 
     invariant every done, _ in catalog.meals {
@@ -354,7 +364,9 @@ fn course_order(dishes: Map<Id, Listing>, ids: [Id], preset: Preset) -> CoursePi
 fn fill(price_cents: Int, choices: Map<Id, Choice>, offers: Map<Id, Offers>) -> Listing? {
   claim is_filled(price_cents, choices, offers, result)
   claim if result is some(listing) {
-    every key, choice in choices { keeps_defaults(offers, key, choice, picked(listing.defaults, key)) }
+    every key, choice in choices {
+      keeps_defaults(offers, key, choice, picked(listing.defaults, key))
+    }
   }
 
   nothing = Offers()

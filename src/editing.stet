@@ -1,0 +1,126 @@
+// Owners write the catalog. A PUT creates a thing or replaces its description, and never changes
+// whether it's in stock or hidden by hand.
+import error
+import json { Json }
+import sql { Row }
+import server/db { Tx }
+import server/http
+import server/row
+import server/verbs { Verbs }
+import ./access { Cook, Owner }
+import ./catalog { Group, Ingredient }
+import ./loading
+import ./names { Id }
+
+pub fn add_routes(edit router: http.Router<Text>) {
+  router.query("GET /restaurants/:restaurant/catalog", show_catalog)
+  router.change("PUT /restaurants/:restaurant/ingredients/:id", put_ingredient)
+  router.change("DELETE /restaurants/:restaurant/ingredients/:id", delete_ingredient)
+  router.change("PUT /restaurants/:restaurant/groups/:id", put_group)
+  router.change("DELETE /restaurants/:restaurant/groups/:id", delete_group)
+}
+
+// Each value is the body of the PUT that would write it.
+data Descriptions is Json { ingredients: Map<Id, Ingredient>, groups: Map<Id, Group> }
+
+fn show_catalog(cook: Cook, edit tx: Tx) -> Descriptions {
+  stored = loading.load(cook.reader(), edit tx)
+  Descriptions { ingredients: stored.ingredients, groups: stored.groups }
+}
+
+// ## Checks
+
+const max_ingredients = 1000
+const max_groups = 100
+
+// `others` counts the things of the same kind, apart from the one that's being written.
+fn check_room(edit tx: Tx, others: sql.Statement<Int>, most: Int) {
+  if row.required(tx.one<Int>(others)) >= most {
+    fail error.conflict("A restaurant can have at most {most} of these.", code: "too_many")
+  }
+}
+
+// Fails with 400 unless the `known` ids include all that the body names in `field`.
+fn check_known(field: Str, named: [Id], known: [Id]) {
+  if named.first_where(id => not known.has(id)) is some(id) {
+    fail error.with_field(
+      error.bad_request("There's no such thing.", code: "unknown"),
+      "{field}.{id}",
+    )
+  }
+}
+
+fn check_ingredients(owner: Owner, edit tx: Tx, named: [Id]) {
+  known = tx.all<Id>("select id from {owner.ingredients()} where id = any({named})")
+  check_known("ingredients", named, known)
+}
+
+fn check_unused(edit tx: Tx, uses: sql.Statement<Int>) {
+  if row.required(tx.one<Int>(uses)) > 0 {
+    fail error.conflict("Something still uses it.", code: "in_use")
+  }
+}
+
+// ## Ingredients
+
+// A new one is in stock.
+fn put_ingredient(owner: Owner, edit tx: Tx, id: Id, ingredient: Ingredient) {
+  check_room(
+    edit tx,
+    "select count(*) from {owner.ingredients()} where id <> {id}",
+    max_ingredients,
+  )
+  tx.execute("""
+    insert into {owner.ingredients()} (id, name) values ({id}, {ingredient.name})
+    on conflict (id) do update set name = excluded.name
+    """)
+}
+
+// Dropping it from recipes would reveal what can't be made without it, so it has to be unused.
+fn delete_ingredient(owner: Owner, edit tx: Tx, id: Id) {
+  check_unused(
+    edit tx,
+    "select count(*) from {owner.option_ingredients()} where ingredient_id = {id}",
+  )
+  tx.must_change("delete from {owner.ingredients()} where id = {id}")
+}
+
+// ## Groups of options
+
+data OptionIngredient is Row { group_id: Id, option_id: Id, ingredient_id: Id, position: Int }
+
+fn put_group(owner: Owner, edit tx: Tx, id: Id, group: Group) {
+  check_room(edit tx, "select count(*) from {owner.groups()} where id <> {id}", max_groups)
+  check_ingredients(owner, edit tx, group.options.values().flat_map(option => option.ingredients))
+
+  tx.execute("""
+    insert into {owner.groups()} (id, name) values ({id}, {group.name})
+    on conflict (id) do update set name = excluded.name
+    """)
+
+  // The options that stay are updated in place, so that a hidden one is still hidden.
+  tx.execute(
+    "delete from {owner.options()} where group_id = {id} and id <> all({group.options.keys()})"
+  )
+  var uses = List<OptionIngredient>()
+  for position, option_id in group.options.keys() {
+    option = group.options[option_id]
+    tx.execute("""
+      insert into {owner.options()} (group_id, id, position, name, price_cents)
+      values ({id}, {option_id}, {position}, {option.name}, {option.price_cents})
+      on conflict (group_id, id) do update
+      set position = excluded.position, name = excluded.name, price_cents = excluded.price_cents
+      """)
+
+    for at, ingredient_id in option.ingredients {
+      uses.push(OptionIngredient { group_id: id, option_id, ingredient_id, position: at })
+    }
+  }
+
+  tx.execute("delete from {owner.option_ingredients()} where group_id = {id}")
+  _ = tx.insert_all(owner.option_ingredients(), uses)
+}
+
+fn delete_group(owner: Owner, edit tx: Tx, id: Id) {
+  tx.must_change("delete from {owner.groups()} where id = {id}")
+}

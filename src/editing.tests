@@ -1,0 +1,66 @@
+import json
+import keys
+import server/scenarios
+import ./diner
+import ./helpers { open_diner, open_restaurant, server_keys, with_server }
+
+with scenarios
+with keys.Keys, KeyChecks = server_keys()
+
+const path: Str = "/restaurants/diner"
+
+test "the catalog reads back as it was written, in the same order" {
+  with_server(() => {
+    read = open_diner().cook.get("{path}/catalog")
+    expect read.json_at("ingredients") == json.encode(diner.catalog().ingredients)
+    expect read.json_at("groups") == json.encode(diner.catalog().groups)
+  })
+}
+
+test "a group's options are replaced, and can be put in another order" {
+  with_server(() => {
+    owner = open_diner().owner
+    group = json.decode<Group>(`
+      {"name": "Extras", "options": {
+        "rice": {"name": "Rice"},
+        "slaw": {"name": "Coleslaw", "price_cents": 5, "ingredients": ["leek", "cabbage"]},
+        "fries": {"name": "Fries"}}}
+      `)
+
+    expect owner.put("{path}/groups/sides", json.encode(group)).status() == 204
+    expect owner.get("{path}/catalog").json_at("groups.sides") == json.encode(group)
+  })
+}
+
+test "an option needs ingredients that its own restaurant has, and a price that isn't negative" {
+  with_server(() => {
+    _ = open_diner("cafe")
+    owner = open_restaurant("diner").owner
+    refused = owner.put(
+      "{path}/groups/g",
+      `{"name":"G","options":{"o":{"name":"O","ingredients":["beef"]}}}`,
+    )
+    expect refused.status() == 400 and refused.text_at("field") == "ingredients.beef"
+    expect owner.put(
+      "{path}/groups/g",
+      `{"name":"G","options":{"o":{"name":"O","price_cents":-1}}}`,
+    ).status() == 400
+    expect owner.put("{path}/groups/g", `{"name":"G","options":{"O!":{"name":"O"}}}`).status()
+      == 400
+    expect owner.put(
+      "{path}/groups/g",
+      `{"name":"G","options":{"o":{"name":"O"},"o":{"name":"P"}}}`,
+    ).status() == 400
+    expect owner.get("{path}/catalog").json_at("groups") == "\{}"
+  })
+}
+
+test "an ingredient can't be deleted while an option uses it" {
+  with_server(() => {
+    owner = open_diner().owner
+    expect owner.delete("{path}/ingredients/cheddar").text_at("code") == "in_use"
+    expect owner.put("{path}/groups/toppings", `{"name":"Toppings","options":{}}`).status() == 204
+    expect owner.delete("{path}/ingredients/cheddar").status() == 204
+    expect owner.delete("{path}/ingredients/cheddar").status() == 404
+  })
+}

@@ -1,0 +1,54 @@
+// Reads a restaurant's catalog from its tables.
+import sql { Row }
+import server/db { Tx }
+import ./access { Reader }
+import ./catalog { Catalog, Cents, Group, Ids, Ingredient, Option }
+import ./names { Id, Name }
+
+// It's all from one moment, since a query has one snapshot and a change has locked the restaurant.
+pub fn load(reader: Reader, edit tx: Tx) -> Catalog {
+  var catalog = Catalog {}
+  load_ingredients(reader, edit tx, edit catalog)
+  load_groups(reader, edit tx, edit catalog)
+  catalog
+}
+
+data IngredientRow is Row { id: Id, name: Name, in_stock: Bool }
+
+fn load_ingredients(reader: Reader, edit tx: Tx, edit catalog: Catalog) {
+  for row in tx.all<IngredientRow>("select * from {reader.ingredients()} order by position") {
+    catalog.ingredients[row.id] = Ingredient { name: row.name }
+    if row.in_stock { catalog.in_stock.add(row.id) }
+  }
+}
+
+data GroupRow is Row { id: Id, name: Name }
+
+data OptionRow is Row {
+  group_id: Id,
+  id: Id,
+  name: Name,
+  price_cents: Cents,
+  is_hidden: Bool,
+  ingredients: Ids,
+}
+
+fn load_groups(reader: Reader, edit tx: Tx, edit catalog: Catalog) {
+  for row in tx.all<GroupRow>("select * from {reader.groups()} order by position") {
+    catalog.groups[row.id] = Group { name: row.name, options: Map() }
+  }
+
+  rows = tx.all<OptionRow>("""
+    select *, array(
+      select ingredient_id from {reader.option_ingredients()} used
+      where used.group_id = group_option.group_id and used.option_id = group_option.id
+      order by used.position) as ingredients
+    from {reader.options()} order by position
+    """)
+
+  for row in rows {
+    option = Option { name: row.name, price_cents: row.price_cents, ingredients: row.ingredients }
+    catalog.groups[row.group_id].options[row.id] = option
+    if row.is_hidden { catalog.hidden.add(:option(row.group_id, row.id)) }
+  }
+}
