@@ -152,6 +152,30 @@ OptionIngredients is tables.OfTenant {
   tenant_column = "restaurant_id"
 }
 
+pub type Dishes {}
+
+Dishes is tables.OfTenant {
+  Tenant = Restaurant
+  name = "dish"
+  tenant_column = "restaurant_id"
+}
+
+pub type DishIngredients {}
+
+DishIngredients is tables.OfTenant {
+  Tenant = Restaurant
+  name = "dish_ingredient"
+  tenant_column = "restaurant_id"
+}
+
+pub type DishChoices {}
+
+DishChoices is tables.OfTenant {
+  Tenant = Restaurant
+  name = "dish_choice"
+  tenant_column = "restaurant_id"
+}
+
 // ## Reading the catalog
 
 pub check Reader { restaurant: Tenant }
@@ -167,6 +191,14 @@ pub fn Reader.option_ingredients(self) -> sql.Rows<OptionIngredients> {
   OptionIngredients.readable(@restaurant)
 }
 
+pub fn Reader.dishes(self) -> sql.Rows<Dishes> { Dishes.readable(@restaurant) }
+
+pub fn Reader.dish_ingredients(self) -> sql.Rows<DishIngredients> {
+  DishIngredients.readable(@restaurant)
+}
+
+pub fn Reader.dish_choices(self) -> sql.Rows<DishChoices> { DishChoices.readable(@restaurant) }
+
 // ## Changing the catalog
 
 pub fn Owner.ingredients(self) -> sql.Writable<Ingredients> { Ingredients.writable(@restaurant) }
@@ -176,3 +208,11 @@ pub fn Owner.options(self) -> sql.Writable<Options> { Options.writable(@restaura
 pub fn Owner.option_ingredients(self) -> sql.Writable<OptionIngredients> {
   OptionIngredients.writable(@restaurant)
 }
+
+pub fn Owner.dishes(self) -> sql.Writable<Dishes> { Dishes.writable(@restaurant) }
+
+pub fn Owner.dish_ingredients(self) -> sql.Writable<DishIngredients> {
+  DishIngredients.writable(@restaurant)
+}
+
+pub fn Owner.dish_choices(self) -> sql.Writable<DishChoices> { DishChoices.writable(@restaurant) }

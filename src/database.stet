@@ -67,5 +67,42 @@ pub Migrations is db.Schema {
         create index on option_ingredient (restaurant_id, ingredient_id)
         """,
     ),
+    // A default may name an option that has since been removed, and is then replaced like any other
+    // that's missing.
+    db.step(
+      "create_dish",
+      """
+        create table dish (
+          restaurant_id text not null references restaurant,
+          id text not null,
+          position bigserial,
+          name text not null,
+          price_cents bigint not null check (price_cents >= 0),
+          is_hidden boolean not null default false,
+          primary key (restaurant_id, id));
+        create table dish_ingredient (
+          restaurant_id text not null,
+          dish_id text not null,
+          ingredient_id text not null,
+          position integer not null,
+          primary key (restaurant_id, dish_id, ingredient_id),
+          foreign key (restaurant_id, dish_id) references dish on delete cascade,
+          foreign key (restaurant_id, ingredient_id) references ingredient);
+        create index on dish_ingredient (restaurant_id, ingredient_id);
+        create table dish_choice (
+          restaurant_id text not null,
+          dish_id text not null,
+          group_id text not null,
+          position integer not null,
+          min_picks integer not null,
+          max_picks integer not null,
+          defaults text[] not null,
+          check (min_picks between 0 and max_picks and cardinality(defaults) <= max_picks),
+          primary key (restaurant_id, dish_id, group_id),
+          foreign key (restaurant_id, dish_id) references dish on delete cascade,
+          foreign key (restaurant_id, group_id) references option_group);
+        create index on dish_choice (restaurant_id, group_id)
+        """,
+    ),
   ]
 }

@@ -8,7 +8,7 @@ import server/http
 import server/row
 import server/verbs { Verbs }
 import ./access { Cook, Owner }
-import ./catalog { Group, Ingredient }
+import ./catalog { Dish, Group, Ingredient }
 import ./loading
 import ./names { Id }
 
@@ -18,20 +18,26 @@ pub fn add_routes(edit router: http.Router<Text>) {
   router.change("DELETE /restaurants/:restaurant/ingredients/:id", delete_ingredient)
   router.change("PUT /restaurants/:restaurant/groups/:id", put_group)
   router.change("DELETE /restaurants/:restaurant/groups/:id", delete_group)
+  router.change("PUT /restaurants/:restaurant/dishes/:id", put_dish)
 }
 
 // Each value is the body of the PUT that would write it.
-data Descriptions is Json { ingredients: Map<Id, Ingredient>, groups: Map<Id, Group> }
+data Descriptions is Json {
+  ingredients: Map<Id, Ingredient>,
+  groups: Map<Id, Group>,
+  dishes: Map<Id, Dish>,
+}
 
 fn show_catalog(cook: Cook, edit tx: Tx) -> Descriptions {
   stored = loading.load(cook.reader(), edit tx)
-  Descriptions { ingredients: stored.ingredients, groups: stored.groups }
+  Descriptions { ingredients: stored.ingredients, groups: stored.groups, dishes: stored.dishes }
 }
 
 // ## Checks
 
 const max_ingredients = 1000
 const max_groups = 100
+const max_dishes = 500
 
 // `others` counts the things of the same kind, apart from the one that's being written.
 fn check_room(edit tx: Tx, others: sql.Statement<Int>, most: Int) {
@@ -82,6 +88,10 @@ fn delete_ingredient(owner: Owner, edit tx: Tx, id: Id) {
     edit tx,
     "select count(*) from {owner.option_ingredients()} where ingredient_id = {id}",
   )
+  check_unused(
+    edit tx,
+    "select count(*) from {owner.dish_ingredients()} where ingredient_id = {id}",
+  )
   tx.must_change("delete from {owner.ingredients()} where id = {id}")
 }
 
@@ -122,5 +132,44 @@ fn put_group(owner: Owner, edit tx: Tx, id: Id, group: Group) {
 }
 
 fn delete_group(owner: Owner, edit tx: Tx, id: Id) {
+  check_unused(edit tx, "select count(*) from {owner.dish_choices()} where group_id = {id}")
   tx.must_change("delete from {owner.groups()} where id = {id}")
+}
+
+// ## Dishes
+
+data DishIngredient is Row { dish_id: Id, ingredient_id: Id, position: Int }
+
+fn put_dish(owner: Owner, edit tx: Tx, id: Id, dish: Dish) {
+  check_room(edit tx, "select count(*) from {owner.dishes()} where id <> {id}", max_dishes)
+  check_ingredients(owner, edit tx, dish.ingredients)
+  groups = dish.choices.keys()
+  check_known("choices", groups, tx.all<Id>("select id from {owner.groups()}"))
+  for group, choice in dish.choices {
+    options = tx.all<Id>("select id from {owner.options()} where group_id = {group}")
+    check_known("choices.{group}.defaults", choice.defaults, options)
+  }
+
+  tx.execute("""
+    insert into {owner.dishes()} (id, name, price_cents) values ({id}, {dish.name}, {dish.price_cents})
+    on conflict (id) do update set name = excluded.name, price_cents = excluded.price_cents
+    """)
+
+  uses = List.filled_by(dish.ingredients.size, at => DishIngredient {
+    dish_id: id,
+    ingredient_id: dish.ingredients[at],
+    position: at,
+  })
+
+  tx.execute("delete from {owner.dish_ingredients()} where dish_id = {id}")
+  _ = tx.insert_all(owner.dish_ingredients(), uses)
+
+  tx.execute("delete from {owner.dish_choices()} where dish_id = {id}")
+  for position, group in groups {
+    choice = dish.choices[group]
+    tx.execute("""
+      insert into {owner.dish_choices()} (dish_id, group_id, position, min_picks, max_picks, defaults)
+      values ({id}, {group}, {position}, {choice.min}, {choice.max}, {choice.defaults}::text[])
+      """)
+  }
 }

@@ -14,6 +14,7 @@ test "the catalog reads back as it was written, in the same order" {
     read = open_diner().cook.get("{path}/catalog")
     expect read.json_at("ingredients") == json.encode(diner.catalog().ingredients)
     expect read.json_at("groups") == json.encode(diner.catalog().groups)
+    expect read.json_at("dishes") == json.encode(diner.catalog().dishes)
   })
 }
 
@@ -62,5 +63,36 @@ test "an ingredient can't be deleted while an option uses it" {
     expect owner.put("{path}/groups/toppings", `{"name":"Toppings","options":{}}`).status() == 204
     expect owner.delete("{path}/ingredients/cheddar").status() == 204
     expect owner.delete("{path}/ingredients/cheddar").status() == 404
+  })
+}
+
+fn dish_with(choices: Str) -> Text { `{"name":"Dish","price_cents":1,"choices":` + choices + "}" }
+
+test "a dish's choices have to make sense" {
+  with_server(() => {
+    owner = open_diner().owner
+    for (choices, field) in [
+      (`{"sauces":{"min":0,"max":1}}`, "choices.sauces"),
+      (`{"sides":{"min":1,"max":1,"defaults":["cheese"]}}`, "choices.sides.defaults.cheese"),
+      (`{"sides":{"min":2,"max":1}}`, "choices.sides"),
+      (`{"sides":{"min":1,"max":1,"defaults":["fries","slaw"]}}`, "choices.sides"),
+      (`{"sides":{"min":2,"max":2,"defaults":["fries","fries"]}}`, "choices.sides.defaults"),
+    ] {
+      refused = owner.put("{path}/dishes/burger", dish_with(choices))
+      expect refused.status() == 400 and refused.text_at("field") == field
+    }
+
+    expect owner.get("{path}/catalog").json_at("dishes") == json.encode(diner.catalog().dishes)
+  })
+}
+
+test "an ingredient or a group can't be deleted while a dish uses it" {
+  with_server(() => {
+    owner = open_diner().owner
+    expect owner.delete("{path}/ingredients/bun").text_at("code") == "in_use"
+    expect owner.delete("{path}/groups/toppings").text_at("code") == "in_use"
+    expect owner.put("{path}/dishes/burger", dish_with("\{}")).status() == 204
+    expect owner.delete("{path}/ingredients/bun").status() == 204
+    expect owner.delete("{path}/groups/toppings").status() == 204
   })
 }

@@ -55,4 +55,8 @@ pub fn write_catalog(owner: TestClient, restaurant: Str, catalog: Catalog) {
   for id, group in catalog.groups {
     expect owner.put("{path}/groups/{id}", json.encode(group)).status() == 204
   }
+
+  for id, dish in catalog.dishes {
+    expect owner.put("{path}/dishes/{id}", json.encode(dish)).status() == 204
+  }
 }

@@ -2,7 +2,7 @@
 import sql { Row }
 import server/db { Tx }
 import ./access { Reader }
-import ./catalog { Catalog, Cents, Group, Ids, Ingredient, Option }
+import ./catalog { Catalog, Cents, Choice, Dish, Group, Ids, Ingredient, Option, PickCount }
 import ./names { Id, Name }
 
 // It's all from one moment, since a query has one snapshot and a change has locked the restaurant.
@@ -10,6 +10,7 @@ pub fn load(reader: Reader, edit tx: Tx) -> Catalog {
   var catalog = Catalog {}
   load_ingredients(reader, edit tx, edit catalog)
   load_groups(reader, edit tx, edit catalog)
+  load_dishes(reader, edit tx, edit catalog)
   catalog
 }
 
@@ -50,5 +51,39 @@ fn load_groups(reader: Reader, edit tx: Tx, edit catalog: Catalog) {
     option = Option { name: row.name, price_cents: row.price_cents, ingredients: row.ingredients }
     catalog.groups[row.group_id].options[row.id] = option
     if row.is_hidden { catalog.hidden.add(:option(row.group_id, row.id)) }
+  }
+}
+
+data DishRow is Row { id: Id, name: Name, price_cents: Cents, is_hidden: Bool, ingredients: Ids }
+
+data ChoiceRow is Row {
+  dish_id: Id,
+  group_id: Id,
+  min_picks: PickCount,
+  max_picks: PickCount,
+  defaults: Ids,
+}
+
+fn load_dishes(reader: Reader, edit tx: Tx, edit catalog: Catalog) {
+  rows = tx.all<DishRow>("""
+    select *, array(
+      select ingredient_id from {reader.dish_ingredients()} used
+      where used.dish_id = dish.id order by used.position) as ingredients
+    from {reader.dishes()} order by position
+    """)
+
+  for row in rows {
+    catalog.dishes[row.id] = Dish {
+      name: row.name,
+      price_cents: row.price_cents,
+      ingredients: row.ingredients,
+    }
+
+    if row.is_hidden { catalog.hidden.add(:dish(row.id)) }
+  }
+
+  for row in tx.all<ChoiceRow>("select * from {reader.dish_choices()} order by position") {
+    choice = Choice { min: row.min_picks, max: row.max_picks, defaults: row.defaults }
+    catalog.dishes[row.dish_id].choices[row.group_id] = choice
   }
 }
