@@ -176,6 +176,32 @@ DishChoices is tables.OfTenant {
   tenant_column = "restaurant_id"
 }
 
+pub type Meals {}
+
+Meals is tables.OfTenant {
+  Tenant = Restaurant
+  name = "meal"
+  tenant_column = "restaurant_id"
+}
+
+pub type Courses {}
+
+Courses is tables.OfTenant {
+  Tenant = Restaurant
+  name = "course"
+  tenant_column = "restaurant_id"
+  outlives = ["id"]  // It's the course's own id.
+}
+
+pub type CourseDishes {}
+
+CourseDishes is tables.OfTenant {
+  Tenant = Restaurant
+  name = "course_dish"
+  tenant_column = "restaurant_id"
+  outlives = ["dish_id"]
+}
+
 // ## Reading the catalog
 
 pub check Reader { restaurant: Tenant }
@@ -199,6 +225,10 @@ pub fn Reader.dish_ingredients(self) -> sql.Rows<DishIngredients> {
 
 pub fn Reader.dish_choices(self) -> sql.Rows<DishChoices> { DishChoices.readable(@restaurant) }
 
+pub fn Reader.meals(self) -> sql.Rows<Meals> { Meals.readable(@restaurant) }
+pub fn Reader.courses(self) -> sql.Rows<Courses> { Courses.readable(@restaurant) }
+pub fn Reader.course_dishes(self) -> sql.Rows<CourseDishes> { CourseDishes.readable(@restaurant) }
+
 // ## Changing the catalog
 
 pub fn Owner.ingredients(self) -> sql.Writable<Ingredients> { Ingredients.writable(@restaurant) }
@@ -216,3 +246,10 @@ pub fn Owner.dish_ingredients(self) -> sql.Writable<DishIngredients> {
 }
 
 pub fn Owner.dish_choices(self) -> sql.Writable<DishChoices> { DishChoices.writable(@restaurant) }
+
+pub fn Owner.meals(self) -> sql.Writable<Meals> { Meals.writable(@restaurant) }
+pub fn Owner.courses(self) -> sql.Writable<Courses> { Courses.writable(@restaurant) }
+
+pub fn Owner.course_dishes(self) -> sql.Writable<CourseDishes> {
+  CourseDishes.writable(@restaurant)
+}

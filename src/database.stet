@@ -104,5 +104,40 @@ pub Migrations is db.Schema {
         create index on dish_choice (restaurant_id, group_id)
         """,
     ),
+    // course_dish.dish_id has no foreign key, since a course goes on listing a deleted dish.
+    db.step(
+      "create_meal",
+      """
+        create table meal (
+          restaurant_id text not null references restaurant,
+          id text not null,
+          position bigserial,
+          name text not null,
+          price_cents bigint not null check (price_cents >= 0),
+          is_hidden boolean not null default false,
+          primary key (restaurant_id, id));
+        create table course (
+          restaurant_id text not null,
+          meal_id text not null,
+          id text not null,
+          position integer not null,
+          name text not null,
+          min_picks integer not null,
+          max_picks integer not null,
+          defaults text[] not null,
+          check (min_picks between 0 and max_picks and cardinality(defaults) <= max_picks),
+          primary key (restaurant_id, meal_id, id),
+          foreign key (restaurant_id, meal_id) references meal on delete cascade);
+        create table course_dish (
+          restaurant_id text not null,
+          meal_id text not null,
+          course_id text not null,
+          dish_id text not null,
+          position integer not null,
+          supplement_cents bigint not null check (supplement_cents >= 0),
+          primary key (restaurant_id, meal_id, course_id, dish_id),
+          foreign key (restaurant_id, meal_id, course_id) references course on delete cascade)
+        """,
+    ),
   ]
 }

@@ -8,7 +8,7 @@ import server/http
 import server/row
 import server/verbs { Verbs }
 import ./access { Cook, Owner }
-import ./catalog { Dish, Group, Ingredient }
+import ./catalog { Cents, Course, Dish, Group, Ingredient, Meal }
 import ./loading
 import ./names { Id }
 
@@ -19,6 +19,7 @@ pub fn add_routes(edit router: http.Router<Text>) {
   router.change("PUT /restaurants/:restaurant/groups/:id", put_group)
   router.change("DELETE /restaurants/:restaurant/groups/:id", delete_group)
   router.change("PUT /restaurants/:restaurant/dishes/:id", put_dish)
+  router.change("PUT /restaurants/:restaurant/meals/:id", put_meal)
 }
 
 // Each value is the body of the PUT that would write it.
@@ -26,11 +27,17 @@ data Descriptions is Json {
   ingredients: Map<Id, Ingredient>,
   groups: Map<Id, Group>,
   dishes: Map<Id, Dish>,
+  meals: Map<Id, Meal>,
 }
 
 fn show_catalog(cook: Cook, edit tx: Tx) -> Descriptions {
   stored = loading.load(cook.reader(), edit tx)
-  Descriptions { ingredients: stored.ingredients, groups: stored.groups, dishes: stored.dishes }
+  Descriptions {
+    ingredients: stored.ingredients,
+    groups: stored.groups,
+    dishes: stored.dishes,
+    meals: stored.meals,
+  }
 }
 
 // ## Checks
@@ -38,6 +45,7 @@ fn show_catalog(cook: Cook, edit tx: Tx) -> Descriptions {
 const max_ingredients = 1000
 const max_groups = 100
 const max_dishes = 500
+const max_meals = 100
 
 // `others` counts the things of the same kind, apart from the one that's being written.
 fn check_room(edit tx: Tx, others: sql.Statement<Int>, most: Int) {
@@ -172,4 +180,51 @@ fn put_dish(owner: Owner, edit tx: Tx, id: Id, dish: Dish) {
       values ({id}, {group}, {position}, {choice.min}, {choice.max}, {choice.defaults}::text[])
       """)
   }
+}
+
+// ## Set meals
+
+data CourseDish is Row {
+  meal_id: Id,
+  course_id: Id,
+  dish_id: Id,
+  position: Int,
+  supplement_cents: Cents,
+}
+
+fn put_meal(owner: Owner, edit tx: Tx, id: Id, meal: Meal) {
+  check_room(edit tx, "select count(*) from {owner.meals()} where id <> {id}", max_meals)
+  dishes = tx.all<Id>("select id from {owner.dishes()}")
+  for key, course in meal.courses {
+    check_known("courses.{key}.dishes", course.dishes.keys(), dishes)
+    check_known("courses.{key}.choice.defaults", course.choice.defaults, course.dishes.keys())
+  }
+
+  tx.execute("""
+    insert into {owner.meals()} (id, name, price_cents) values ({id}, {meal.name}, {meal.price_cents})
+    on conflict (id) do update set name = excluded.name, price_cents = excluded.price_cents
+    """)
+
+  tx.execute("delete from {owner.courses()} where meal_id = {id}")
+  var servings = List<CourseDish>()
+  for position, key in meal.courses.keys() {
+    Course { name, choice, dishes: offered } = meal.courses[key]
+    tx.execute("""
+      insert into {owner.courses()} (meal_id, id, position, name, min_picks, max_picks, defaults)
+      values ({id}, {key}, {position}, {name}, {choice.min}, {choice.max}, {choice.defaults}::text[])
+      """)
+
+    for at, dish_id in offered.keys() {
+      supplement_cents = offered[dish_id].supplement_cents
+      servings.push(CourseDish {
+        meal_id: id,
+        course_id: key,
+        dish_id,
+        position: at,
+        supplement_cents,
+      })
+    }
+  }
+
+  _ = tx.insert_all(owner.course_dishes(), servings)
 }

@@ -15,6 +15,7 @@ test "the catalog reads back as it was written, in the same order" {
     expect read.json_at("ingredients") == json.encode(diner.catalog().ingredients)
     expect read.json_at("groups") == json.encode(diner.catalog().groups)
     expect read.json_at("dishes") == json.encode(diner.catalog().dishes)
+    expect read.json_at("meals") == json.encode(diner.catalog().meals)
   })
 }
 
@@ -94,5 +95,26 @@ test "an ingredient or a group can't be deleted while a dish uses it" {
     expect owner.put("{path}/dishes/burger", dish_with("\{}")).status() == 204
     expect owner.delete("{path}/ingredients/bun").status() == 204
     expect owner.delete("{path}/groups/toppings").status() == 204
+  })
+}
+
+fn meal_with(choice: Str, dishes: Str) -> Text {
+  course = `{"name":"Main","choice":` + choice + `,"dishes":` + dishes + "}"
+  `{"name":"Meal","price_cents":1,"courses":{"main":` + course + "}}"
+}
+
+test "a course offers dishes that exist, and its defaults are among them" {
+  with_server(() => {
+    owner = open_diner().owner
+    unknown = meal_with(`{"min":1,"max":1}`, `{"pie":{}}`)
+    expect owner.put("{path}/meals/lunch", unknown).text_at("field") == "courses.main.dishes.pie"
+
+    choice = `{"min":1,"max":1,"defaults":["soup"]}`
+    expect owner.put("{path}/meals/lunch", meal_with(choice, `{"steak":{}}`)).text_at("field")
+      == "courses.main.choice.defaults.soup"
+
+    meal = meal_with(choice, `{"soup":{"supplement_cents":5}}`)
+    expect owner.put("{path}/meals/lunch", meal).status() == 204
+    expect owner.get("{path}/catalog").json_at("meals.lunch") == meal
   })
 }

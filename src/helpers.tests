@@ -59,4 +59,8 @@ pub fn write_catalog(owner: TestClient, restaurant: Str, catalog: Catalog) {
   for id, dish in catalog.dishes {
     expect owner.put("{path}/dishes/{id}", json.encode(dish)).status() == 204
   }
+
+  for id, meal in catalog.meals {
+    expect owner.put("{path}/meals/{id}", json.encode(meal)).status() == 204
+  }
 }

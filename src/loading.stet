@@ -2,7 +2,9 @@
 import sql { Row }
 import server/db { Tx }
 import ./access { Reader }
-import ./catalog { Catalog, Cents, Choice, Dish, Group, Ids, Ingredient, Option, PickCount }
+import ./catalog {
+  Catalog, Cents, Choice, Course, Dish, Group, Ids, Ingredient, Meal, Option, PickCount, Serving,
+}
 import ./names { Id, Name }
 
 // It's all from one moment, since a query has one snapshot and a change has locked the restaurant.
@@ -11,6 +13,7 @@ pub fn load(reader: Reader, edit tx: Tx) -> Catalog {
   load_ingredients(reader, edit tx, edit catalog)
   load_groups(reader, edit tx, edit catalog)
   load_dishes(reader, edit tx, edit catalog)
+  load_meals(reader, edit tx, edit catalog)
   catalog
 }
 
@@ -85,5 +88,35 @@ fn load_dishes(reader: Reader, edit tx: Tx, edit catalog: Catalog) {
   for row in tx.all<ChoiceRow>("select * from {reader.dish_choices()} order by position") {
     choice = Choice { min: row.min_picks, max: row.max_picks, defaults: row.defaults }
     catalog.dishes[row.dish_id].choices[row.group_id] = choice
+  }
+}
+
+data MealRow is Row { id: Id, name: Name, price_cents: Cents, is_hidden: Bool }
+
+data CourseRow is Row {
+  meal_id: Id,
+  id: Id,
+  name: Name,
+  min_picks: PickCount,
+  max_picks: PickCount,
+  defaults: Ids,
+}
+
+data ServingRow is Row { meal_id: Id, course_id: Id, dish_id: Id, supplement_cents: Cents }
+
+fn load_meals(reader: Reader, edit tx: Tx, edit catalog: Catalog) {
+  for row in tx.all<MealRow>("select * from {reader.meals()} order by position") {
+    catalog.meals[row.id] = Meal { name: row.name, price_cents: row.price_cents, courses: Map() }
+    if row.is_hidden { catalog.hidden.add(:meal(row.id)) }
+  }
+
+  for row in tx.all<CourseRow>("select * from {reader.courses()} order by position") {
+    choice = Choice { min: row.min_picks, max: row.max_picks, defaults: row.defaults }
+    catalog.meals[row.meal_id].courses[row.id] = Course { name: row.name, choice, dishes: Map() }
+  }
+
+  for row in tx.all<ServingRow>("select * from {reader.course_dishes()} order by position") {
+    serving = Serving { supplement_cents: row.supplement_cents }
+    catalog.meals[row.meal_id].courses[row.course_id].dishes[row.dish_id] = serving
   }
 }
