@@ -6,5 +6,8 @@ limits src/main.stet
   may connect to $DATABASE_URL
 
   // One file says which rows a statement can reach. Plain SQL can reach any.
-  only src/access may use server/tables
+  only src/access may use server/tables, owned.any_tenant
   nobody may use db.unchecked
+
+  // One file says what's shown to someone who hasn't signed in.
+  only src/guests may use src/access.Guest.reader

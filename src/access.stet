@@ -117,6 +117,23 @@ pub fn Owner.staff(self) -> sql.Writable<People> {
   People.writable(@restaurant).where("id <> {host_id}")
 }
 
+// ## Guests
+
+// Anyone at all, at the restaurant in the path. package.stet lets only guests.stet read for one.
+pub check Guest { restaurant: Tenant, pub restaurant_name: Text }
+
+pub Guest is verbs.Caller<Text> {
+  checks = []
+  may_write = false
+
+  fn admit(take _by: http.Anyone, given: InRestaurant, edit tx: Tx) -> Guest {
+    restaurant = owned.any_tenant<Restaurant>(given.restaurant)
+    restaurant_name =
+      error.found(tx.one<Text>("select name from {Restaurants.readable(restaurant)}"))
+    Guest { restaurant, restaurant_name }
+  }
+}
+
 // ## The catalog's tables
 
 pub type Ingredients {}
@@ -206,6 +223,7 @@ CourseDishes is tables.OfTenant {
 
 pub check Reader { restaurant: Tenant }
 
+pub fn Guest.reader(self) -> Reader { Reader { restaurant: @restaurant } }
 pub fn Cook.reader(self) -> Reader { Reader { restaurant: @restaurant } }
 pub fn Owner.reader(self) -> Reader { Reader { restaurant: @restaurant } }
 

@@ -11,6 +11,7 @@ import server/http
 import ./access
 import ./database
 import ./editing
+import ./guests
 import ./restaurants
 
 fn add_routes(edit router: http.Router<Text>) {
@@ -19,6 +20,7 @@ fn add_routes(edit router: http.Router<Text>) {
 
   restaurants.add_routes(edit router)
   editing.add_routes(edit router)
+  guests.add_routes(edit router)
   router.health("/healthz", () => true)
 }
 
