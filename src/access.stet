@@ -249,6 +249,11 @@ pub fn Reader.course_dishes(self) -> sql.Rows<CourseDishes> { CourseDishes.reada
 
 // ## Changing the catalog
 
+// The one change that a cook may make.
+pub fn Cook.set_stock(self, ingredient: Id, in_stock: Bool) -> sql.Statement {
+  "update {Ingredients.writable(@restaurant)} set in_stock = {in_stock} where id = {ingredient}"
+}
+
 pub fn Owner.ingredients(self) -> sql.Writable<Ingredients> { Ingredients.writable(@restaurant) }
 pub fn Owner.groups(self) -> sql.Writable<Groups> { Groups.writable(@restaurant) }
 pub fn Owner.options(self) -> sql.Writable<Options> { Options.writable(@restaurant) }

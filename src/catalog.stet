@@ -46,6 +46,7 @@ pub data Meal is Json { name: Name, price_cents: Cents, courses: Courses }
 
 // Something that can be on or off the menu.
 pub type Item = option(group: Id, id: Id) | dish(Id) | meal(Id)
+pub Item is Json
 
 pub data Catalog {
   ingredients: Map<Id, Ingredient> = Map(),
@@ -54,6 +55,13 @@ pub data Catalog {
   meals: Map<Id, Meal> = Map(),
   in_stock: Set<Id> = Set(),
   hidden: Set<Item> = Set(),
+}
+
+// Every item, whether or not it can be ordered.
+pub fn Catalog.items(self) -> List<Item> {
+  options = @groups.keys()
+    .flat_map(group => @groups[group].options.keys().map(id => Item.option(group, id)))
+  options + @dishes.keys().map(id => Item.dish(id)) + @meals.keys().map(id => Item.meal(id))
 }
 
 // Whether the item itself can be served, leaving aside any choices that it needs.

@@ -2,7 +2,7 @@
 import json
 import keys { FakeKeys }
 import server/db { Schema }
-import server/scenarios { TestClient, as_user }
+import server/scenarios { Reply, TestClient, as_user }
 import server/test_db
 import ./catalog { Catalog }
 import ./database
@@ -63,4 +63,16 @@ pub fn write_catalog(owner: TestClient, restaurant: Str, catalog: Catalog) {
   for id, meal in catalog.meals {
     expect owner.put("{path}/meals/{id}", json.encode(meal)).status() == 204
   }
+}
+
+pub fn mark_stock(cook: TestClient, ingredient: Str, in_stock: Bool) -> Reply {
+  cook.put(
+    "/restaurants/diner/ingredients/{ingredient}/stock",
+    json.object().put("in_stock", in_stock).finish(),
+  )
+}
+
+// `item` is a path such as "dishes/soup".
+pub fn set_hidden(owner: TestClient, item: Str, is_hidden: Bool) -> Reply {
+  owner.put("/restaurants/diner/{item}/hidden", json.object().put("is_hidden", is_hidden).finish())
 }

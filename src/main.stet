@@ -12,6 +12,7 @@ import ./access
 import ./database
 import ./editing
 import ./guests
+import ./kitchen
 import ./restaurants
 
 fn add_routes(edit router: http.Router<Text>) {
@@ -20,6 +21,7 @@ fn add_routes(edit router: http.Router<Text>) {
 
   restaurants.add_routes(edit router)
   editing.add_routes(edit router)
+  kitchen.add_routes(edit router)
   guests.add_routes(edit router)
   router.health("/healthz", () => true)
 }

@@ -1,6 +1,6 @@
 // Works out what guests see from the catalog: first the options that remain, then the dishes that
 // those can fill, and then the set meals that those dishes can fill.
-import ./catalog { Catalog, Choice, Course, Meal }
+import ./catalog { Catalog, Choice, Course, Item, Meal }
 import ./names { Id }
 import ./orders {
   CoursePicks, MealPicks, Picks, dish_price, is_available, is_valid_dish, is_valid_meal, meal_price,
@@ -46,6 +46,23 @@ pub fn Menu.new(catalog: Catalog) -> Menu {
   options = open_options(catalog)
   dishes = list_dishes(catalog, options)
   Menu { meals: list_meals(catalog, dishes), dishes, options }
+}
+
+pub fn Menu.has(self, item: Item) -> Bool {
+  match item {
+    :option(group, id) => @options.get(group) is some(offers) and offers.has(id)
+    :dish(id) => @dishes.has(id)
+    :meal(id) => @meals.has(id)
+  }
+}
+
+// It's none for an option, and for whatever is off the menu.
+pub fn Menu.listing(self, item: Item) -> read Listing? {
+  match item {
+    :option(_, _) => none
+    :dish(id) => @dishes.get(id)
+    :meal(id) => @meals.get(id)?.listing
+  }
 }
 
 // ## What it promises

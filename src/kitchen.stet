@@ -1,0 +1,74 @@
+// Staff take things off the menu and bring them back. Each write replies with what it did to the
+// menu.
+import error
+import json { Json }
+import sql
+import server/db { Tx }
+import server/http
+import server/verbs { Verbs }
+import ./access { Cook, Owner, Reader }
+import ./changes { Changes }
+import ./loading
+import ./names { Id }
+
+pub fn add_routes(edit router: http.Router<Text>) {
+  router.change("PUT /restaurants/:restaurant/ingredients/:id/stock", set_stock)
+  router.query("GET /restaurants/:restaurant/ingredients/:id/restock", preview_restock)
+  router.change("PUT /restaurants/:restaurant/groups/:group/options/:id/hidden", hide_option)
+  router.change("PUT /restaurants/:restaurant/dishes/:id/hidden", hide_dish)
+  router.change("PUT /restaurants/:restaurant/meals/:id/hidden", hide_meal)
+  router.change("DELETE /restaurants/:restaurant/dishes/:id", delete_dish)
+  router.change("DELETE /restaurants/:restaurant/meals/:id", delete_meal)
+}
+
+// Fails with 404 if the statement matches no row.
+fn apply(reader: Reader, edit tx: Tx, statement: sql.Statement) -> Changes {
+  before = loading.load(reader, edit tx)
+  tx.must_change(statement)
+  changes.between(before, loading.load(reader, edit tx))
+}
+
+data Stock is Json { in_stock: Bool }
+
+fn set_stock(cook: Cook, edit tx: Tx, id: Id, stock: Stock) -> Changes {
+  apply(cook.reader(), edit tx, cook.set_stock(id, stock.in_stock))
+}
+
+fn preview_restock(cook: Cook, edit tx: Tx, id: Id) -> Changes {
+  stored = loading.load(cook.reader(), edit tx)
+  if not stored.ingredients.has(id) { fail error.not_found() }
+  changes.if_restocked(stored, id)
+}
+
+data Hiding is Json { is_hidden: Bool }
+
+fn hide_option(owner: Owner, edit tx: Tx, group: Id, id: Id, hiding: Hiding) -> Changes {
+  apply(owner.reader(), edit tx, """
+    update {owner.options()} set is_hidden = {hiding.is_hidden}
+    where group_id = {group} and id = {id}
+    """)
+}
+
+fn hide_dish(owner: Owner, edit tx: Tx, id: Id, hiding: Hiding) -> Changes {
+  apply(
+    owner.reader(),
+    edit tx,
+    "update {owner.dishes()} set is_hidden = {hiding.is_hidden} where id = {id}",
+  )
+}
+
+fn hide_meal(owner: Owner, edit tx: Tx, id: Id, hiding: Hiding) -> Changes {
+  apply(
+    owner.reader(),
+    edit tx,
+    "update {owner.meals()} set is_hidden = {hiding.is_hidden} where id = {id}",
+  )
+}
+
+fn delete_dish(owner: Owner, edit tx: Tx, id: Id) -> Changes {
+  apply(owner.reader(), edit tx, "delete from {owner.dishes()} where id = {id}")
+}
+
+fn delete_meal(owner: Owner, edit tx: Tx, id: Id) -> Changes {
+  apply(owner.reader(), edit tx, "delete from {owner.meals()} where id = {id}")
+}
