@@ -10,8 +10,10 @@ import ./access { Cook, Owner, Reader }
 import ./changes { Changes }
 import ./loading
 import ./names { Id }
+import ./reasons { Report }
 
 pub fn add_routes(edit router: http.Router<Text>) {
+  router.query("GET /restaurants/:restaurant/off-menu", show_reasons)
   router.change("PUT /restaurants/:restaurant/ingredients/:id/stock", set_stock)
   router.query("GET /restaurants/:restaurant/ingredients/:id/restock", preview_restock)
   router.change("PUT /restaurants/:restaurant/groups/:group/options/:id/hidden", hide_option)
@@ -19,6 +21,10 @@ pub fn add_routes(edit router: http.Router<Text>) {
   router.change("PUT /restaurants/:restaurant/meals/:id/hidden", hide_meal)
   router.change("DELETE /restaurants/:restaurant/dishes/:id", delete_dish)
   router.change("DELETE /restaurants/:restaurant/meals/:id", delete_meal)
+}
+
+fn show_reasons(cook: Cook, edit tx: Tx) -> Report {
+  reasons.report(loading.load(cook.reader(), edit tx))
 }
 
 // Fails with 404 if the statement matches no row.

@@ -103,3 +103,14 @@ test "an ingredient isn't deleted from under a dish that's being written" {
     expect statuses == [204, 400] or statuses == [409, 204]
   })
 }
+
+test "staff see that a meal went because its dish was deleted" {
+  with_server(() => {
+    team = open_diner()
+    _ = team.owner.delete("{path}/dishes/soup")
+    expect team.cook.get("{path}/off-menu").json_at("off_menu")
+      == `[{"item":{"meal":"supper"},"name":"Supper","reasons":[{"reason":"too_few_dishes",`
+        + `"course":"main","needed":1,"left":0,"unavailable":[],"deleted":["soup"]}]}]`
+    expect anonymous().get("{path}/off-menu").status() == 401
+  })
+}

@@ -1,0 +1,51 @@
+import ./diner
+
+fn why(catalog: Catalog, item: Item) -> List<Reason> {
+  report(catalog).off_menu
+    .filter(absence => absence.item == item)
+    .flat_map(absence => absence.reasons)
+}
+
+test "a full menu has nothing to report" {
+  expect report(diner.catalog()) == Report { gone_ingredients: [], off_menu: [] }
+}
+
+test "reasons lead from a meal, through its dishes and their options, to the ingredients" {
+  catalog = diner.catalog(gone: ["bun", "potato"])
+  expect report(catalog).gone_ingredients == ["bun", "potato"]
+  expect why(catalog, :meal("lunch")) == [
+    :too_few_dishes(ShortCourse {
+      course: "main",
+      needed: 1,
+      left: 0,
+      unavailable: ["steak", "burger"],
+      deleted: [],
+    }),
+  ]
+  expect why(catalog, :dish("burger")) == [:missing_ingredients(Missing { ingredients: ["bun"] })]
+  expect why(catalog, :dish("steak")) == [
+    :too_few_options(ShortGroup {
+      group: "sides",
+      needed: 2,
+      left: 1,
+      unavailable: ["fries", "hash"],
+    }),
+  ]
+  expect why(catalog, :option("sides", "hash"))
+    == [:missing_ingredients(Missing { ingredients: ["potato"] })]
+}
+
+test "an item has every reason that applies" {
+  var catalog = diner.catalog(gone: ["beef", "bun", "potato", "cabbage"])
+  catalog.hidden.add(:dish("burger"))
+  expect why(catalog, :dish("burger")) == [
+    :hidden_by_hand,
+    :missing_ingredients(Missing { ingredients: ["beef", "bun"] }),
+    :too_few_options(ShortGroup {
+      group: "sides",
+      needed: 1,
+      left: 0,
+      unavailable: ["fries", "slaw", "hash"],
+    }),
+  ]
+}
