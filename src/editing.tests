@@ -118,3 +118,14 @@ test "a course offers dishes that exist, and its defaults are among them" {
     expect owner.get("{path}/catalog").json_at("meals.lunch") == meal
   })
 }
+
+test "only a restaurant's own owner writes its dishes, though another has the same ids" {
+  with_server(() => {
+    (team, rival) = (open_diner(), open_diner("cafe").owner)
+    plain = dish_with("\{}")
+    expect rival.put("{path}/dishes/burger", plain).status() == 404
+    expect team.cook.put("{path}/dishes/burger", plain).status() == 403
+    expect rival.put("/restaurants/cafe/dishes/burger", plain).status() == 204
+    expect team.cook.get("{path}/catalog").json_at("dishes") == json.encode(diner.catalog().dishes)
+  })
+}

@@ -68,7 +68,10 @@ test "a cook can't hide, reveal or delete, and nobody can restock what doesn't e
   with_server(() => {
     cook = open_diner().cook
     expect set_hidden(cook, "dishes/soup", false).status() == 403
-    expect cook.delete("{path}/dishes/soup").status() == 403
+    for item in ["dishes/soup", "meals/lunch", "groups/sides", "ingredients/leek"] {
+      expect cook.delete("{path}/{item}").status() == 403
+    }
+
     expect mark_stock(cook, "tofu", true).status() == 404
     expect cook.get("{path}/ingredients/tofu/restock").status() == 404
   })

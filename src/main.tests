@@ -1,5 +1,7 @@
 // Tests of the whole server.
 import json
+import server/access_test { Customer }
+import server/request_search
 import server/scenarios { anonymous, kill, start }
 import ./catalog { Catalog, Choice, Course, Dish, Group, Item, Meal, Option, Serving }
 import ./changes { Changes }
@@ -170,4 +172,116 @@ test "the server agrees with a list of every possible order" (steps: Steps) {
       check_reasons(team, after)
     }
   })
+}
+
+// ## Who may do what
+
+// Each restaurant has its own ids and names, and something off the menu, so that a leak shows.
+fn set_up_restaurant(name: Str) -> Customer {
+  team = helpers.open_restaurant(name)
+  base = "/restaurants/{name}"
+  for (item, body) in [
+    ("ingredients/egg", `{"name":"WHO egg"}`),
+    ("ingredients/ham", `{"name":"WHO ham"}`),
+    ("ingredients/spare", `{"name":"WHO spare"}`),
+    ("groups/spare", `{"name":"WHO spare","options":{}}`),
+    (
+      "groups/sauces",
+      `{"name":"WHO sauces","options":{"red":{"name":"Red"},"hot":{"name":"Hot"}}}`,
+    ),
+    (
+      "groups/meat",
+      `{"name":"WHO meat","options":{"WHO-ham":{"name":"Ham","ingredients":["ham"]}}}`,
+    ),
+    ("dishes/spare", `{"name":"WHO spare","price_cents":5}`),
+    (
+      "dishes/omelette",
+      `
+        {"name": "WHO omelette", "price_cents": 5, "ingredients": ["egg"], "choices": {
+          "meat": {"min": 1, "max": 1}}}
+        `,
+    ),
+    ("meals/spare", `{"name":"WHO spare","price_cents":5,"courses":{}}`),
+    (
+      "meals/brunch",
+      `
+        {"name": "WHO brunch", "price_cents": 9, "courses": {"main": {"name": "Main",
+          "choice": {"min": 1, "max": 2, "defaults": ["omelette"]},
+          "dishes": {"omelette": {"supplement_cents": 1}}}}}
+        `,
+    ),
+  ] {
+    expect team.owner.put("{base}/{item}", body.replace("WHO", name)).status() == 204
+  }
+
+  for item in ["groups/sauces/options/hot", "dishes/spare", "meals/spare"] {
+    expect team.owner.put("{base}/{item}/hidden", `{"is_hidden":true}`).status() == 200
+  }
+
+  expect team.cook.put("{base}/ingredients/ham/stock", `{"in_stock":false}`).status() == 200
+  expect team.cook.get("{base}/ingredients/ham/restock").status() == 200
+
+  leaver = helpers.hire(team.owner, name, "{name} temp", "owner")
+  leaver_id = team.owner.get("{base}/staff").text_at("2.id")
+  for item in ["ingredients", "groups", "dishes", "meals"] {
+    expect team.owner.delete("{base}/{item}/spare").status() is 200 | 204
+  }
+
+  Customer {
+    people: [team.owner, team.cook],
+    leavers: [(leaver, team.owner.new_request("DELETE", "{base}/staff/{leaver_id}", ""))],
+    refused: [
+      (team.cook, "/restaurants/:restaurant/staff/*"),
+      (
+        team.cook,
+        "PUT DELETE /restaurants/:restaurant/* except /restaurants/:restaurant/ingredients/:id/stock",
+      ),
+    ],
+  }
+}
+
+test "each route keeps restaurants apart, and a cook only changes stock" {
+  set_time_limit(10m)
+  access_test.run(with_server, set_up_restaurant, [
+    :shared("/restaurants/:restaurant/menu/*"),  // These are public.
+    :untested("/restaurants"),  // Only the host can call these, as restaurants.tests shows.
+  ])
+}
+
+// The search sends its set-up again for each of its runs, so this one is as short as it can be.
+fn set_up_briefly(name: Str) -> Customer {
+  owner = helpers.open_restaurant(name).owner
+  base = "/restaurants/{name}"
+  for (item, body) in [
+    ("ingredients/egg", `{"name":"Egg"}`),
+    ("groups/eggs", `{"name":"Eggs","options":{"fried":{"name":"Fried","ingredients":["egg"]}}}`),
+    ("dishes/toast", `{"name":"Toast","price_cents":5,"choices":{"eggs":{"min":1,"max":1}}}`),
+    (
+      "meals/brunch",
+      `
+        {"name": "Brunch", "price_cents": 9, "courses": {
+          "main": {"name": "Main", "choice": {"min": 1, "max": 1}, "dishes": {"toast": {}}}}}
+        `,
+    ),
+  ] {
+    expect owner.put("{base}/{item}", body).status() == 204
+  }
+
+  expect owner.put("{base}/groups/eggs/options/fried/hidden", `{"is_hidden":true}`).status() == 200
+  expect owner.put("{base}/ingredients/spare", `{"name":"Spare"}`).status() == 204
+  expect owner.delete("{base}/ingredients/spare").status() == 204
+  expect owner.put("{base}/groups/spare", `{"name":"Spare","options":{}}`).status() == 204
+  expect owner.delete("{base}/groups/spare").status() == 204
+  Customer { people: [owner] }
+}
+
+test "no request makes the server fail" (seed: request_search.Seed) {
+  set_time_limit(5m)
+  request_search.run(
+    with_server,
+    seed,
+    set_up_briefly,
+    except: ["POST /restaurants"],
+    requests: 100,
+  )
 }
