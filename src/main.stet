@@ -36,7 +36,8 @@ fn main() {
     fail config.invalid("ADMIN_TOKEN", "it's under 16 bytes, so it could be guessed")
   }
 
-  http_config = http.Config { staff_role: access.host_rank }
+  // A menu at every limit takes a few tenths of a second to work out, which is close to the default.
+  http_config = http.Config { cpu: 2s, staff_role: access.host_rank }
 
   // Check the settings first, since a migration can't be undone.
   http_config.validate(host)

@@ -24,6 +24,8 @@ fn cheapest_spares(offers: Offers, taken: [Id], count: Size) -> List<Id> {
     taken.has(id) or result.has(id) or every pick in result { offers[pick] <= cents }
   }
 
+  if count == 0 { return [] }  // Most choices have no default to replace, so don't sort for them.
+
   var spares = offers.keys().filter(id => not taken.has(id))
   spares.sort_by(id => offers[id])
   spares.truncate(count)
