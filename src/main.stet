@@ -16,7 +16,8 @@ import ./kitchen
 import ./restaurants
 
 fn add_routes(edit router: http.Router<Text>) {
-  // A write names what it sets, so sending it again does no harm.
+  // A write names what it sets, so it can be sent again. Only adding staff would add a second row,
+  // and a repeat of that couldn't be shown the first token anyway.
   router.ignore_idempotency_keys()
 
   restaurants.add_routes(edit router)
@@ -36,7 +37,8 @@ fn main() {
     fail config.invalid("ADMIN_TOKEN", "it's under 16 bytes, so it could be guessed")
   }
 
-  // A menu at every limit takes a few tenths of a second to work out, which is close to the default.
+  // A menu at every limit takes a few tenths of a second to work out, which is close to the
+  // default.
   http_config = http.Config { cpu: 2s, staff_role: access.host_rank }
 
   // Check the settings first, since a migration can't be undone.

@@ -193,14 +193,14 @@ fn set_up_restaurant(name: Str) -> Customer {
       "groups/meat",
       `{"name":"WHO meat","options":{"WHO-ham":{"name":"Ham","ingredients":["ham"]}}}`,
     ),
-    ("dishes/spare", `{"name":"WHO spare","price_cents":5}`),
     (
       "dishes/omelette",
       `
         {"name": "WHO omelette", "price_cents": 5, "ingredients": ["egg"], "choices": {
-          "meat": {"min": 1, "max": 1}}}
+          "meat": {"min": 1, "max": 1}, "sauces": {"min": 0, "max": 2, "defaults": ["red", "hot"]}}}
         `,
     ),
+    ("dishes/spare", `{"name":"WHO spare","price_cents":5}`),
     ("meals/spare", `{"name":"WHO spare","price_cents":5,"courses":{}}`),
     (
       "meals/brunch",
@@ -240,6 +240,7 @@ fn set_up_restaurant(name: Str) -> Customer {
   }
 }
 
+// It can't make up a request that writes a dish, so editing.tests tries that route.
 test "each route keeps restaurants apart, and a cook only changes stock" {
   set_time_limit(10m)
   access_test.run(with_server, set_up_restaurant, [
