@@ -168,10 +168,6 @@ fn quote_options(catalog: Catalog, id: Id, picks: Picks) -> Int {
   for at, group in groups {
     invariant cents == groups[..at].sum(each => choice_price(catalog, each, picked(picks, each)))
 
-    invariant every done in groups[..at] {
-      is_valid_choice(catalog, done, dish.choices[done], picked(picks, done))
-    }
-
     cents += quote_choice(catalog, group, dish.choices[group], picks.get(group) else [])
   }
 
@@ -186,13 +182,7 @@ fn quote_choice(catalog: Catalog, group: Id, choice: Choice, ids: [Id]) -> Int {
   if Set.of(ids).size != ids.size { fail Refusal { problem: :picked_twice, at: group } }
 
   var cents = 0
-  for at, id in ids {
-    invariant cents == choice_price(catalog, group, ids[..at])
-
-    invariant every done in ids[..at] { is_available(catalog, group, done) }
-
-    cents += quote_option(catalog, group, id)
-  }
+  for id in ids { cents += quote_option(catalog, group, id) }
 
   cents
 }

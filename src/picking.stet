@@ -46,7 +46,6 @@ pub fn cheapest(offers: Offers, count: Size) -> List<Id>? {
   if offers.size < count { return none }
 
   picks = cheapest_spares(offers, [], count)
-  proof all_picked(offers, picks)
   prove every other: List<Id> {
     if are_offered(offers, other) and other.size >= count {
       cost(offers, picks) <= cost(offers, other)

@@ -277,13 +277,7 @@ proof fn preset_is_valid(
   require is_filled(catalog.meals[id].price_cents, choices, courses, listing)
   require spells_out(order, dishes, listing.picks(preset), preset)
   claim is_valid_meal(catalog, id, order)
-  claim if preset is :cheapest { meal_price(catalog, id, order) == listing.from_cents } by {
-    sum_same(
-      choices.keys(),
-      key => cost_at(courses, key, picked(listing.cheapest, key)),
-      key => orders.course_price(catalog, catalog.meals[id], order, key),
-    )
-  }
+  claim if preset is :cheapest { meal_price(catalog, id, order) == listing.from_cents }
 
   meal = catalog.meals[id]
   picks = listing.picks(preset)
@@ -294,7 +288,7 @@ proof fn preset_is_valid(
 
   prove every key, _ in order { meal.courses.has(key) } by {
     prove picks.has(key)
-    prove choices.has(key) by { cases preset }
+    prove choices.has(key)
   }
 
   prove every key, course in meal.courses {

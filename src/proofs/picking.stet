@@ -35,11 +35,9 @@ proof fn cheapest_cost_least(offers: Offers, best: [Id], other: [Id]) {
   sum_without(best, last, id => offers.get(id) else 0)
   if other.find_where(id => id == best[last]) is some(at) {
     distinct_without(other, at, id => id)
-    sum_without(other, at, id => offers.get(id) else 0)
     cheapest_cost_least(offers, best.without(last), other.without(at))
   } else if other.find_where(id => not best.has(id)) is some(at) {
     distinct_without(other, at, id => id)
-    sum_without(other, at, id => offers.get(id) else 0)
     cheapest_cost_least(offers, best.without(last), other.without(at))
   } else {
     pigeonhole(other, id => id, best.without(last))
