@@ -13,3 +13,17 @@
 5. The defaults always make a valid order, and an owner's default is only replaced while it's unavailable.
 6. Staff are told why each item is off the menu, and a restock brings back just what its preview said.
 7. Nobody changes another restaurant's menu or sees its kitchen, and a cook changes nothing but stock.
+
+## Other rules
+- A missing default is replaced by the cheapest available pick that isn't ticked yet, and a tie goes to the one listed first. The owner's default returns when it's available again. Too few defaults are made up to the choice's minimum in the same way.
+- A guest picks an option at most once in a choice, and a dish at most once in a course. For two of the same main, make two courses. A dish uses a group at most once.
+- An ingredient is either in stock or gone, with no quantities. A new one is in stock.
+- A PUT never changes whether something is in stock or hidden. Deleting an item, or leaving an option out of its group, forgets that it was hidden.
+- A PUT may only name ingredients, groups, options and dishes that exist, or it gets 400.
+- A set meal goes on listing a deleted dish until the meal is next written, so that staff can see why a course is short. A new dish with the same id takes its place.
+- A choice may need more picks than its group has. The dish is saved, and stays off the menu.
+- Guests aren't shown an optional choice that has nothing left, or a group that no dish on the menu uses. Staff's reports count an option as on the menu whenever it's available.
+- Things are listed in the order in which they were created, and options, choices and courses in the order in which they were written.
+- Ids have 1 to 40 lower-case letters, digits or hyphens, and names up to 100 characters. A price is from 0 to 100,000,000 cents, in the restaurant's own currency.
+- A restaurant has at most 200 staff, 1,000 ingredients, 100 groups, 500 dishes and 100 set meals. A group has at most 50 options, an option or a dish 30 ingredients, a dish 10 choices, a meal 10 courses, a course 50 dishes, and a choice 20 picks.
+- A lost token is replaced by removing the person and adding them again. The host can't be removed. A restaurant can't be renamed or deleted.

@@ -1,3 +1,70 @@
 # Taking It Off the Menu
 
-A menu service for several restaurants, on Postgres. SPEC.md says what it's for.
+An HTTP service on Postgres that hosts menus for several restaurants. When a cook marks an ingredient as gone, or an owner hides or deletes something, it follows that through options, dishes and set meals. It replaces missing defaults, hides only what can't be ordered, and updates each starting price. Staff see why each item went, and what restocking one ingredient would bring back.
+
+## Running it
+Build it with `stet build`. It needs Postgres 14 or later, and makes its own tables.
+
+    export ADMIN_TOKEN=$(openssl rand -hex 16)   # the host's token
+    kit/bin/with-database tmp/main &             # on a development database
+
+It listens on 127.0.0.1:8080, or on HOST and PORT. In production, run the program by itself, with DATABASE_URL naming the database and HOSTS listing the server's names.
+
+    R=127.0.0.1:8080/restaurants
+    api() { curl -sS -X "$1" "$R$2" -H "Authorization: Bearer $ADMIN_TOKEN" ${3:+--json "$3"}; echo; }
+
+    api POST "" '{"id": "diner", "name": "The Diner"}'
+    api POST /diner/staff '{"name": "Sam", "role": "cook"}'   # shows Sam's token, once
+    api PUT /diner/ingredients/potato '{"name": "Potatoes"}'
+    api PUT /diner/groups/sides '{"name": "Sides", "options": {
+      "fries": {"name": "Fries", "price_cents": 100, "ingredients": ["potato"]},
+      "slaw": {"name": "Slaw", "price_cents": 150}}}'
+    api PUT /diner/dishes/burger '{"name": "Burger", "price_cents": 900,
+      "choices": {"sides": {"min": 1, "max": 1, "defaults": ["fries"]}}}'
+    api PUT /diner/meals/lunch '{"name": "Lunch", "price_cents": 700, "courses": {"main": {
+      "name": "Main", "choice": {"min": 1, "max": 1}, "dishes": {"burger": {"supplement_cents": 50}}}}}'
+
+    api PUT /diner/ingredients/potato/stock '{"in_stock": false}'
+    curl $R/diner/menu                          # slaw is the default, and lunch is from 900
+    api GET /diner/off-menu                     # the fries lack potato
+    api GET /diner/ingredients/potato/restock   # they'd be back, and lunch from 850
+    curl $R/diner/menu/meals/lunch/quote --json '{"picks": {"main": {"burger": {"sides": ["slaw"]}}}}'
+
+A dish costs its price plus the options picked. A set meal costs its price plus each picked dish's supplement and options, but not that dish's own price.
+
+## Routes
+The host calls `POST /restaurants` and `GET /restaurants`, and is an owner of each. An owner may do all that a cook may. These paths follow `/restaurants/:restaurant`.
+
+| Who | Route | What it does |
+|-|-|-|
+| Anyone | `GET /menu` | What can be ordered, with defaults and `from_cents` |
+| Anyone | `GET /menu/{dishes,meals}/:id/orders` | The item's cheapest order, and its default one |
+| Anyone | `POST /menu/{dishes,meals}/:id/quote` | Prices an order, or gives 422 and why. Nothing is saved |
+| Cook | `PUT /ingredients/:id/stock` | Takes `{"in_stock": false}` or `true` † |
+| Cook | `GET /ingredients/:id/restock` | Previews a restock † |
+| Cook | `GET /off-menu` | The ingredients that are gone, and every reason for each item that's off |
+| Cook | `GET /catalog` | All that the owner has written, as the bodies of its PUTs |
+| Owner | `PUT /{ingredients,groups,dishes,meals}/:id` | Creates or replaces one |
+| Owner | `DELETE /{ingredients,groups}/:id` | Gives 409 while something uses it |
+| Owner | `DELETE /{dishes,meals}/:id` | Deletes one † |
+| Owner | `PUT /{dishes,meals,groups/:group/options}/:id/hidden` | Takes `{"is_hidden": true}` or `false` † |
+| Owner | `GET /staff`, `POST /staff`, `DELETE /staff/:id` | Lists, adds and removes cooks and owners |
+
+† Replies with what's `taken_off` and `brought_back`, and the `prices` and `defaults` that change.
+
+## What's proved
+These hold for every catalog, whenever the menu is worked out. src/orders.stet defines a valid order and its price, and src/promises.stet states most of the rest.
+- Every dish and set meal on the menu has a valid order, and every one that has a valid order is on the menu.
+- Its starting price is exactly the price of its cheapest valid order.
+- Its defaults make a valid order, and each of the owner's defaults is kept just while it's available.
+- A restock reveals no option, dish or set meal that's hidden by hand, and no option or dish that lacks another ingredient. It never hides a dish or raises a dish's starting price.
+- A quote is given for just the valid orders, and at their price.
+
+## What's only tested
+- Saving and loading the catalog, and copying the worked-out menu into replies. Random edits to a running server are compared with a model that lists every possible order's price.
+- The reasons that staff see, the lists of what changed, and that a restock does what its preview said.
+- That a missing default is replaced by the cheapest spare. That's proved of the function that picks it, but not of the whole menu.
+- Who may see and change what, and writes that arrive at the same time.
+- A restaurant at every limit, in test/largest.py. Each request then takes under a second, and there's no cache.
+
+The database itself refuses a negative price, and the deletion of an ingredient or a group that's in use.
