@@ -1,8 +1,10 @@
 // Tests of the whole server.
 import json
+import sql
 import server/access_test { Customer }
 import server/request_search
 import server/scenarios { anonymous, kill, start }
+import server/test_db
 import ./catalog { Catalog, Choice, Course, Dish, Group, Item, Meal, Option, Serving }
 import ./changes { Changes }
 import ./diner
@@ -176,7 +178,24 @@ test "the server agrees with a list of every possible order" (steps: Steps) {
 
 // ## Who may do what
 
+const all_but_stock: List<Sql> = [
+  "select restaurant_id, id, position, name from ingredient",
+  "select * from option_group",
+  "select * from group_option",
+  "select * from option_ingredient",
+  "select * from dish",
+  "select * from dish_ingredient",
+  "select * from dish_choice",
+  "select * from meal",
+  "select * from course",
+  "select * from course_dish",
+  "select restaurant_id, id, name, role, token_hash::text from staff",
+  "select * from restaurant",
+]
+
 // Each restaurant has its own ids and names, and something off the menu, so that a leak shows.
+// Only an option with no ingredients has WHO in its id. The test finds an ingredient's id by its
+// path in one restaurant's catalog, and then needs the same path in the other's.
 fn set_up_restaurant(name: Str) -> Customer {
   team = helpers.open_restaurant(name)
   base = "/restaurants/{name}"
@@ -187,12 +206,12 @@ fn set_up_restaurant(name: Str) -> Customer {
     ("groups/spare", `{"name":"WHO spare","options":{}}`),
     (
       "groups/sauces",
-      `{"name":"WHO sauces","options":{"red":{"name":"Red"},"hot":{"name":"Hot"}}}`,
+      `
+        {"name": "WHO sauces", "options": {
+          "red": {"name": "Red"}, "hot": {"name": "Hot"}, "WHO-own": {"name": "Own"}}}
+        `,
     ),
-    (
-      "groups/meat",
-      `{"name":"WHO meat","options":{"WHO-ham":{"name":"Ham","ingredients":["ham"]}}}`,
-    ),
+    ("groups/meat", `{"name":"WHO meat","options":{"ham":{"name":"Ham","ingredients":["ham"]}}}`),
     (
       "dishes/omelette",
       `
@@ -200,26 +219,39 @@ fn set_up_restaurant(name: Str) -> Customer {
           "meat": {"min": 1, "max": 1}, "sauces": {"min": 0, "max": 2, "defaults": ["red", "hot"]}}}
         `,
     ),
+    (
+      "dishes/toast",
+      `
+        {"name": "WHO toast", "price_cents": 5, "choices": {
+          "sauces": {"min": 1, "max": 2, "defaults": ["red", "hot"]}}}
+        `,
+    ),
     ("dishes/spare", `{"name":"WHO spare","price_cents":5}`),
     ("meals/spare", `{"name":"WHO spare","price_cents":5,"courses":{}}`),
     (
       "meals/brunch",
       `
-        {"name": "WHO brunch", "price_cents": 9, "courses": {"main": {"name": "Main",
-          "choice": {"min": 1, "max": 2, "defaults": ["omelette"]},
-          "dishes": {"omelette": {"supplement_cents": 1}}}}}
+        {"name": "WHO brunch", "price_cents": 9, "courses": {
+          "main": {"name": "Main", "choice": {"min": 1, "max": 2, "defaults": ["omelette", "toast"]},
+            "dishes": {"omelette": {"supplement_cents": 1}, "toast": {}}},
+          "extra": {"name": "Extra", "choice": {"min": 0, "max": 1}, "dishes": {"toast": {}}}}}
         `,
     ),
   ] {
     expect team.owner.put("{base}/{item}", body.replace("WHO", name)).status() == 204
   }
 
-  for item in ["groups/sauces/options/hot", "dishes/spare", "meals/spare"] {
+  for item in ["groups/sauces/options/{name}-own", "dishes/spare", "meals/spare"] {
     expect team.owner.put("{base}/{item}/hidden", `{"is_hidden":true}`).status() == 200
   }
 
   expect team.cook.put("{base}/ingredients/ham/stock", `{"in_stock":false}`).status() == 200
   expect team.cook.get("{base}/ingredients/ham/restock").status() == 200
+
+  for item in ["dishes/toast", "meals/brunch"] {
+    order = team.owner.get("{base}/menu/{item}/orders").json_at("cheapest")
+    expect team.owner.post("{base}/menu/{item}/quote", order).status() == 200
+  }
 
   leaver = helpers.hire(team.owner, name, "{name} temp", "owner")
   leaver_id = team.owner.get("{base}/staff").text_at("2.id")
@@ -237,16 +269,18 @@ fn set_up_restaurant(name: Str) -> Customer {
         "PUT DELETE /restaurants/:restaurant/* except /restaurants/:restaurant/ingredients/:id/stock",
       ),
     ],
+    never_changes: all_but_stock.map(query => ([team.cook], query)),
   }
 }
 
-// It can't make up a request that writes a dish, so editing.tests tries that route.
 test "each route keeps restaurants apart, and a cook only changes stock" {
   set_time_limit(10m)
-  access_test.run(with_server, set_up_restaurant, [
+  exceptions: List<access_test.Exception> = [
     :shared("/restaurants/:restaurant/menu/*"),  // These are public.
     :untested("/restaurants"),  // Only the host can call these, as restaurants.tests shows.
-  ])
+  ]
+
+  access_test.run(with_server, set_up_restaurant, exceptions, read_rows: test_db.rows)
 }
 
 // The search sends its set-up again for each of its runs, so this one is as short as it can be.
