@@ -1,4 +1,6 @@
 import ./diner
+import ./drawn { Steps }
+import ./model
 
 test "losing an ingredient takes items off, and changes the prices and defaults of the rest" {
   expect between(diner.catalog(), diner.catalog(gone: ["potato"])) == Changes {
@@ -20,4 +22,12 @@ test "a restock doesn't bring back what lacks another ingredient" {
     == [:option("sides", "fries"), :dish("burger"), :meal("lunch")]
   expect if_restocked(catalog, "bacon") == Changes { brought_back: [:option("toppings", "bacon")] }
   expect if_restocked(catalog, "beef") == Changes {}
+}
+
+test "a drawn restaurant's changes are the model's" (seed: u64?, steps: Steps) {
+  catalogs = drawn.history(seed, steps)
+  for at in 1..catalogs.size {
+    (before, after) = (catalogs[at - 1], catalogs[at])
+    expect between(before, after) == model.changes(before, after)
+  }
 }

@@ -2,6 +2,8 @@ import json
 import keys
 import server/scenarios { anonymous }
 import ./diner
+import ./drawn { Steps }
+import ./model
 import ./helpers { open_diner, server_keys, with_server }
 
 with scenarios
@@ -59,4 +61,10 @@ test "a refused order says what's wrong with it" {
     twice = `{"picks":{"main":{"soup":{},"soup":{}}}}`
     expect anonymous().post("{path}/meals/supper/quote", twice).status() == 400
   })
+}
+
+test "a drawn restaurant's menu is the model's" (seed: u64?, steps: Steps) {
+  for catalog in drawn.history(seed, steps) {
+    expect view_menu("Drawn", catalog) == model.menu("Drawn", catalog)
+  }
 }

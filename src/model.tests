@@ -1,7 +1,14 @@
 // A slow, plain version of the menu for tests. It lists the price of every order that could be
 // made, and calls none of the code that it checks.
-import ./catalog { Catalog, Choice, Item }
+import ./catalog { Catalog, Choice, Course, Item }
+import ./changes { Changes, DefaultsChange, PriceChange }
+import ./guests {
+  ChoiceView, CourseView, DishView, GroupView, MealView, MenuView, OptionView, ServingView,
+}
 import ./names { Id }
+import ./reasons { Absence, Missing, Reason, Report, ShortCourse, ShortGroup }
+
+// ## Prices
 
 // The price of each way to make a choice, given the prices that each candidate can have.
 fn choice_prices(choice: Choice, candidates: [Set<Int>]) -> Set<Int> {
@@ -73,4 +80,205 @@ pub fn lowest_prices(catalog: Catalog) -> Map<Item, Int?> {
   for id, _ in catalog.dishes { items.push(:dish(id)) }
   for id, _ in catalog.meals { items.push(:meal(id)) }
   Map.of(items, item => (item, prices(catalog, item).keys().min()))
+}
+
+// ## Defaults
+
+// What can be picked, in the owner's order, each with the least that it can cost.
+type Candidates = List<(Id, Int)>
+
+fn options_left(catalog: Catalog, group: Id) -> Candidates {
+  catalog.groups[group].options.filter_map(
+    (id, _) => (id, try prices(catalog, :option(group, id)).keys().min())
+  )
+}
+
+fn dishes_left(catalog: Catalog, course: Course) -> Candidates {
+  course.dishes.filter_map((id, serving) => {
+    (id, try dish_prices(catalog, id, serving.supplement_cents).keys().min())
+  })
+}
+
+fn ticks(choice: Choice, candidates: Candidates) -> List<Id> {
+  var ticked = choice.defaults.filter(id => candidates.any(candidate => candidate.0 == id))
+  while ticked.size < choice.defaults.size or ticked.size < choice.min {
+    spares = candidates.filter(candidate => not ticked.has(candidate.0))
+    best = spares.first_where(spare => spares.all(other => spare.1 <= other.1)) else break
+    ticked.push(best.0)
+  }
+
+  ticked
+}
+
+// What's ticked in each of a dish's choices, or a meal's courses.
+pub fn defaults(catalog: Catalog, item: Item) -> Map<Id, List<Id>> {
+  Map.of_pairs(match item {
+    :option(_, _) => []
+    :dish(id) => catalog.dishes[id].choices.map(
+      (group, choice) => (group, ticks(choice, options_left(catalog, group)))
+    )
+    :meal(id) => catalog.meals[id].courses.map(
+      (key, course) => (key, ticks(course.choice, dishes_left(catalog, course)))
+    )
+  })
+}
+
+// ## What guests read
+
+pub fn menu(name: Str, catalog: Catalog) -> MenuView {
+  var view = MenuView { name, dishes: [], meals: [], groups: [] }
+  lowest = lowest_prices(catalog)
+  for id, dish in catalog.dishes {
+    from_cents = lowest[:dish(id)] else continue
+    var choices = List<ChoiceView>()
+    for group, choice in dish.choices {
+      left = options_left(catalog, group)
+      if left.is_empty() { continue }
+      choices.push(ChoiceView {
+        group,
+        min: choice.min,
+        max: choice.max,
+        defaults: ticks(choice, left),
+      })
+    }
+
+    view.dishes.push(DishView {
+      id,
+      name: dish.name,
+      from_cents,
+      price_cents: dish.price_cents,
+      choices,
+    })
+  }
+
+  for id, meal in catalog.meals {
+    from_cents = lowest[:meal(id)] else continue
+    var courses = List<CourseView>()
+    for key, course in meal.courses {
+      left = dishes_left(catalog, course)
+      if left.is_empty() { continue }
+      courses.push(CourseView {
+        id: key,
+        name: course.name,
+        min: course.choice.min,
+        max: course.choice.max,
+        defaults: ticks(course.choice, left),
+        dishes: left.map(((dish, _)) => {
+          ServingView { id: dish, supplement_cents: course.dishes[dish].supplement_cents }
+        }),
+      })
+    }
+
+    view.meals.push(MealView {
+      id,
+      name: meal.name,
+      from_cents,
+      price_cents: meal.price_cents,
+      courses,
+    })
+  }
+
+  for id, group in catalog.groups {
+    if not view.dishes.any(dish => dish.choices.any(choice => choice.group == id)) { continue }
+    options = options_left(catalog, id).map(((option, price_cents)) => {
+      OptionView { id: option, name: group.options[option].name, price_cents }
+    })
+
+    view.groups.push(GroupView { id, name: group.name, options })
+  }
+
+  view
+}
+
+// ## What staff read
+
+fn not_among(ids: [Id], left: Candidates) -> List<Id> {
+  ids.filter(id => left.all(candidate => candidate.0 != id))
+}
+
+fn absence(catalog: Catalog, item: Item) -> Absence {
+  (name, needs): (Text, List<Id>) = match item {
+    :option(group, id) => {
+      option = catalog.groups[group].options[id]
+      (option.name, option.ingredients)
+    }
+    :dish(id) => (catalog.dishes[id].name, catalog.dishes[id].ingredients)
+    :meal(id) => (catalog.meals[id].name, [])
+  }
+
+  var reasons = List<Reason>()
+  if catalog.hidden.has(item) { reasons.push(:hidden_by_hand) }
+  gone = needs.filter(id => not catalog.in_stock.has(id))
+  if gone.size > 0 {
+    reasons.push(:missing_ingredients(Missing { ingredients: gone }))
+  }
+
+  if item is :dish(id) {
+    for group, choice in catalog.dishes[id].choices {
+      left = options_left(catalog, group)
+      unavailable = not_among(catalog.groups[group].options.keys(), left)
+      short = ShortGroup { group, needed: choice.min, left: left.size, unavailable }
+      if short.left < short.needed { reasons.push(:too_few_options(short)) }
+    }
+  }
+
+  if item is :meal(id) {
+    for key, course in catalog.meals[id].courses {
+      left = dishes_left(catalog, course)
+      var short = ShortCourse {
+        course: key,
+        needed: course.choice.min,
+        left: left.size,
+        unavailable: [],
+        deleted: [],
+      }
+
+      for dish in not_among(course.dishes.keys(), left) {
+        if catalog.dishes.has(dish) {
+          short.unavailable.push(dish)
+        } else {
+          short.deleted.push(dish)
+        }
+      }
+
+      if short.left < short.needed { reasons.push(:too_few_dishes(short)) }
+    }
+  }
+
+  Absence { item, name, reasons }
+}
+
+pub fn report(catalog: Catalog) -> Report {
+  Report {
+    gone_ingredients: catalog.ingredients.keys().filter(id => not catalog.in_stock.has(id)),
+    off_menu: lowest_prices(catalog)
+      .filter_map((item, cents) => if cents is none { absence(catalog, item) } else { none }),
+  }
+}
+
+fn on_menu(catalog: Catalog) -> Map<Item, Int> {
+  Map.of_pairs(lowest_prices(catalog).filter_map((item, cents) => (item, try cents)))
+}
+
+pub fn changes(before: Catalog, after: Catalog) -> Changes {
+  (earlier, later) = (on_menu(before), on_menu(after))
+  var told = Changes { taken_off: earlier.keys().filter(item => not later.has(item)) }
+  for item, now_cents in later {
+    was_cents = earlier.get(item) else {
+      told.brought_back.push(item)
+      continue
+    }
+
+    if item is :option(_, _) { continue }
+    if was_cents != now_cents { told.prices.push(PriceChange { item, was_cents, now_cents }) }
+    were_ticked = defaults(before, item)
+    for choice, now in defaults(after, item) {
+      was = were_ticked.get(choice) else continue
+      if was.sorted() != now.sorted() {
+        told.defaults.push(DefaultsChange { item, choice, was, now })
+      }
+    }
+  }
+
+  told
 }

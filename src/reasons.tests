@@ -1,4 +1,6 @@
 import ./diner
+import ./drawn { Steps }
+import ./model
 
 fn why(catalog: Catalog, item: Item) -> List<Reason> {
   report(catalog).off_menu
@@ -48,4 +50,12 @@ test "an item has every reason that applies" {
       unavailable: ["fries", "slaw", "hash"],
     }),
   ]
+}
+
+test "a drawn restaurant's reasons are the model's" (seed: u64?, steps: Steps) {
+  for catalog in drawn.history(seed, steps) {
+    told = report(catalog)
+    expect told == model.report(catalog)
+    expect told.off_menu.all(absence => not absence.reasons.is_empty())
+  }
 }
