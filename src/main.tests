@@ -5,14 +5,10 @@ import server/access_test { Customer }
 import server/request_search
 import server/scenarios { anonymous, kill, start }
 import server/test_db
-import ./catalog { Catalog, Choice, Course, Dish, Group, Item, Meal, Option, Serving }
-import ./changes { Changes }
-import ./diner
-import ./guests { MenuView }
-import ./helpers { Team, mark_stock, open_diner, server_keys, set_hidden, with_server }
+import ./catalog { Catalog, Item }
+import ./drawn { Step, Steps, id }
+import ./helpers { Team, mark_stock, server_keys, set_hidden, with_server }
 import ./model
-import ./names { Id }
-import ./reasons { Report }
 
 with scenarios
 with Keys, KeyChecks = server_keys()
@@ -21,159 +17,132 @@ const path: Str = "/restaurants/diner"
 
 // ## The server against a plain model
 
-type Food = beef | bun | potato | cabbage | bacon | leek
-type Plate = burger | steak | soup
-type Side = fries | slaw | hash
-type Few = Int where 0 <= it <= 3
-type Price = Int where 0 <= it <= 400
-
-type Step =
-  | run_out(Food)
-  | restock(Food)
-  | hide_side(Side, Bool)
-  | hide_dish(Plate, Bool)
-  | hide_lunch(Bool)
-  | delete(Plate)
-  | write_side(Side, Price, Food)
-  | remove_side(Side)
-  | write_dish(Plate, Price, sides: Few)
-  | write_lunch(Price, mains: Few)
-  | crash
-
-type Steps = List<Step> where it.size <= 12
-
-fn id(name: Str) -> Id { Id.of(name) else panic("a case's name is an id") }
-
-fn Catalog.hide(edit self, item: Item, is_hidden: Bool) {
-  if is_hidden { @hidden.add(item) } else { _ = @hidden.swap_remove(item) }
+fn path_of(item: Item) -> Text {
+  match item {
+    :option(group, key) => "groups/{group}/options/{key}"
+    :dish(key) => "dishes/{key}"
+    :meal(key) => "meals/{key}"
+  }
 }
 
-// Takes the step on the server and in `expected`. Returns the reply if it reports changes.
-fn take_step(team: Team, edit expected: Catalog, step: Step) -> scenarios.Reply? {
-  match step {
-    :run_out(food) => {
-      _ = expected.in_stock.swap_remove(id(food.name))
-      return mark_stock(team.cook, food.name, false)
-    }
-    :restock(food) => {
-      expected.in_stock.add(id(food.name))
-      preview = team.cook.get("{path}/ingredients/{food}/restock")
-      expect mark_stock(team.cook, food.name, true).body == preview.body
-      return preview
-    }
-    :hide_side(side, is_hidden) => if expected.groups["sides"].options.has(id(side.name)) {
-      expected.hide(:option("sides", id(side.name)), is_hidden)
-      return set_hidden(team.owner, "groups/sides/options/{side}", is_hidden)
-    }
-    :hide_dish(plate, is_hidden) => if expected.dishes.has(id(plate.name)) {
-      expected.hide(:dish(id(plate.name)), is_hidden)
-      return set_hidden(team.owner, "dishes/{plate}", is_hidden)
-    }
-    :hide_lunch(is_hidden) => {
-      expected.hide(:meal("lunch"), is_hidden)
-      return set_hidden(team.owner, "meals/lunch", is_hidden)
-    }
-    :delete(plate) => if expected.dishes.swap_remove(id(plate.name)) is not none {
-      expected.hide(:dish(id(plate.name)), false)
-      return team.owner.delete("{path}/dishes/{plate}")
-    }
-    :write_side(side, price_cents, food) => {
-      option = Option { name: "Side", price_cents, ingredients: [id(food.name)] }
-      expected.groups["sides"].options[id(side.name)] = option
-      write(team, "groups/sides", json.encode(expected.groups["sides"]))
-    }
-    :remove_side(side) => {
-      _ = expected.groups["sides"].options.swap_remove(id(side.name))
-      expected.hide(:option("sides", id(side.name)), false)
-      write(team, "groups/sides", json.encode(expected.groups["sides"]))
-    }
-    :write_dish(plate, price_cents, sides) => {
-      choices = Map.of_pairs([(id("sides"), Choice { min: sides, max: 3 })])
-      expected.dishes[id(plate.name)] = Dish { name: "Dish", price_cents, choices }
-      write(team, "dishes/{plate}", json.encode(expected.dishes[id(plate.name)]))
-    }
-    :write_lunch(supplement_cents, mains) => {
-      dishes = Map.of(expected.dishes.keys(), dish => {
-        (dish, Serving { supplement_cents: if dish == "soup" { supplement_cents } else { 0 } })
-      })
+fn open_with(catalog: Catalog) -> Team {
+  team = helpers.open_restaurant("diner")
+  helpers.write_catalog(team.owner, "diner", catalog)
+  for key, _ in catalog.ingredients {
+    if not catalog.in_stock.has(key) { expect mark_stock(team.cook, key, false).status() == 200 }
+  }
 
-      course = Course { name: "Main", choice: Choice { min: mains, max: 3 }, dishes }
-      expected.meals["lunch"].courses = Map.of_pairs([(id("main"), course)])
-      write(team, "meals/lunch", json.encode(expected.meals["lunch"]))
+  for item in catalog.hidden {
+    expect set_hidden(team.owner, path_of(item), true).status() == 200
+  }
+
+  team
+}
+
+// Takes the step on the server, and checks its reply.
+fn take_step(team: Team, step: Step, before: Catalog, after: Catalog) {
+  told = json.encode(model.changes(before, after))
+  match step {
+    :run_out(food) => expect mark_stock(team.cook, food.name, false).body == told
+    :restock(food) => {
+      expect team.cook.get("{path}/ingredients/{food}/restock").body == told
+      expect mark_stock(team.cook, food.name, true).body == told
     }
+    :hide_option(shelf, extra, is_hidden) => {
+      hide(team, before, :option(id(shelf.name), id(extra.name)), is_hidden, told)
+    }
+    :hide_dish(plate, is_hidden) => hide(team, before, :dish(id(plate.name)), is_hidden, told)
+    :hide_meal(sitting, is_hidden) => hide(team, before, :meal(id(sitting.name)), is_hidden, told)
+    :delete_dish(plate) => delete(team, before, :dish(id(plate.name)), told)
+    :delete_meal(sitting) => delete(team, before, :meal(id(sitting.name)), told)
+    :write_group(shelf, _) =>
+      write(team, "groups/{shelf}", json.encode(after.groups[id(shelf.name)]))
+    :write_dish(plate, _) =>
+      write(team, "dishes/{plate}", json.encode(after.dishes[id(plate.name)]))
+    :write_meal(sitting, _) =>
+      write(team, "meals/{sitting}", json.encode(after.meals[id(sitting.name)]))
     :crash => {
       kill()
       start([])
     }
   }
+}
 
-  none
+fn hide(team: Team, before: Catalog, item: Item, is_hidden: Bool, told: Str) {
+  reply = set_hidden(team.owner, path_of(item), is_hidden)
+  if before.items().has(item) { expect reply.body == told } else { expect reply.status() == 404 }
+}
+
+fn delete(team: Team, before: Catalog, item: Item, told: Str) {
+  reply = team.owner.delete("{path}/{path_of(item)}")
+  if before.items().has(item) { expect reply.body == told } else { expect reply.status() == 404 }
 }
 
 fn write(team: Team, item: Str, body: Str) {
   expect team.owner.put("{path}/{item}", body).status() == 204
 }
 
-fn check_menu(expected: Catalog, lowest: Map<Item, Int?>) {
-  shown = json.decode<MenuView>(anonymous().get("{path}/menu").body)
-  listed = shown.dishes.map(dish => (Item.dish(dish.id), dish.from_cents))
-    + shown.meals.map(meal => (Item.meal(meal.id), meal.from_cents))
-  expect Map.of_pairs(listed) == Map.of_pairs(lowest.filter_map((item, cents) => {
-    if item is :option(_, _) { none } else { (item, try cents) }
-  }))
+fn check_reads(team: Team, expected: Catalog) {
+  expect anonymous().get("{path}/menu").body == json.encode(model.menu("diner", expected))
+  expect team.cook.get("{path}/off-menu").body == json.encode(model.report(expected))
 
-  for group in shown.groups {
-    expect group.options.map(option => option.id)
-      == expected.groups[group.id].options.keys()
-        .filter(option => lowest[:option(group.id, option)] is not none)
-  }
+  written = team.cook.get("{path}/catalog")
+  expect written.json_at("groups") == json.encode(expected.groups)
+  expect written.json_at("dishes") == json.encode(expected.dishes)
+  expect written.json_at("meals") == json.encode(expected.meals)
+}
 
-  // A guest who leaves the ticks as they are has a valid order.
-  for dish in shown.dishes {
-    picks = json.encode(Map.of(dish.choices, choice => (choice.group, choice.defaults)))
+// A guest who leaves the ticks as they are has a valid order, and one can pay the starting price.
+fn check_orders(expected: Catalog) {
+  for item, lowest in model.lowest_prices(expected) {
+    if item is :option(_, _) { continue }
+    item_path = "{path}/menu/{path_of(item)}"
+    suggested = anonymous().get("{item_path}/orders")
+    from_cents = lowest else {
+      expect suggested.status() == 404
+      continue
+    }
+
     expect anonymous()
-        .post("{path}/menu/dishes/{dish.id}/quote", `{"picks":` + picks + "}")
-        .status()
-      == 200
+        .post("{item_path}/quote", suggested.json_at("cheapest"))
+        .int_at("total_cents")
+      == from_cents
+    expect suggested.json_at("defaults.picks") == model.default_picks(expected, item)
+    expect anonymous().post("{item_path}/quote", suggested.json_at("defaults")).status() == 200
   }
 }
 
-fn check_reasons(team: Team, lowest: Map<Item, Int?>) {
-  report = json.decode<Report>(team.cook.get("{path}/off-menu").body)
-  expect Set.of(report.off_menu.map(absence => absence.item))
-    == Set.of(lowest.filter((_, cents) => cents is none).keys())
-  expect report.off_menu.all(absence => not absence.reasons.is_empty())
-}
-
-fn check_changes(told: Changes, before: Map<Item, Int?>, after: Map<Item, Int?>) {
-  was = Set.of(before.filter((_, cents) => cents is not none).keys())
-  now = Set.of(after.filter((_, cents) => cents is not none).keys())
-  expect Set.of(told.taken_off) == was.difference(now)
-  expect Set.of(told.brought_back) == now.difference(was)
-
-  repriced = was.intersection(now).keys().filter(item => before[item] != after[item])
-  expect Set.of(
-    told.prices.map(change => (change.item, some(change.was_cents), some(change.now_cents)))
-  ) == Set.of(repriced.map(item => (item, before[item], after[item])))
-}
-
-test "the server agrees with a list of every possible order" (steps: Steps) {
-  set_time_limit(5m)
+fn check_history(seed: u64?, steps: [Step]) {
+  catalogs = drawn.history(seed, steps)
   with_server(() => {
-    team = open_diner()
-    var expected = diner.catalog()
-    for step in steps {
-      before = model.lowest_prices(expected)
-      reply = take_step(team, edit expected, step)
-      after = model.lowest_prices(expected)
-      if reply is some(told) {
-        check_changes(json.decode<Changes>(told.body), before, after)
-      }
-
-      check_menu(expected, after)
-      check_reasons(team, after)
+    team = open_with(catalogs[0])
+    for at, expected in catalogs {
+      if at > 0 { take_step(team, steps[at - 1], catalogs[at - 1], expected) }
+      check_reads(team, expected)
+      check_orders(expected)
     }
   })
+}
+
+test "the server agrees with a list of every possible order" (seed: u64?, steps: Steps) {
+  set_time_limit(5m)
+  check_history(seed, steps)
+}
+
+// Drawn steps seldom come back to the same item, as these do.
+test "what's deleted or left out, and then written again, is no longer hidden" {
+  check_history(none, [
+    :hide_option(:sides, :fries, true),
+    :hide_option(:sides, :slaw, true),
+    :hide_dish(:soup, true),
+    :hide_meal(:lunch, true),
+    :delete_dish(:soup),
+    :delete_meal(:lunch),
+    :write_group(:sides, 1),  // This keeps the fries, and leaves out the slaw.
+    :write_group(:sides, 2),  // This has the slaw again.
+    :write_dish(:soup, 1),
+    :write_meal(:lunch, 1),
+  ])
 }
 
 // ## Who may do what

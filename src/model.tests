@@ -1,5 +1,6 @@
 // A slow, plain version of the menu for tests. It lists the price of every order that could be
 // made, and calls none of the code that it checks.
+import json
 import ./catalog { Catalog, Choice, Course, Item }
 import ./changes { Changes, DefaultsChange, PriceChange }
 import ./guests {
@@ -111,7 +112,7 @@ fn ticks(choice: Choice, candidates: Candidates) -> List<Id> {
 }
 
 // What's ticked in each of a dish's choices, or a meal's courses.
-pub fn defaults(catalog: Catalog, item: Item) -> Map<Id, List<Id>> {
+fn defaults(catalog: Catalog, item: Item) -> Map<Id, List<Id>> {
   Map.of_pairs(match item {
     :option(_, _) => []
     :dish(id) => catalog.dishes[id].choices.map(
@@ -121,6 +122,14 @@ pub fn defaults(catalog: Catalog, item: Item) -> Map<Id, List<Id>> {
       (key, course) => (key, ticks(course.choice, dishes_left(catalog, course)))
     )
   })
+}
+
+// The same as an order's JSON, in which each dish of a meal has its own defaults.
+pub fn default_picks(catalog: Catalog, item: Item) -> Text {
+  if item is not :meal(_) { return json.encode(defaults(catalog, item)) }
+  json.encode(Map.of_pairs(defaults(catalog, item).map((course, dishes) => {
+    (course, Map.of(dishes, dish => (dish, defaults(catalog, :dish(dish)))))
+  })))
 }
 
 // ## What guests read
