@@ -65,6 +65,6 @@ These hold for every catalog, whenever the menu is worked out. src/orders.stet d
 - The reasons that staff see, the lists of what changed, and that a restock does what its preview said.
 - That a missing default is replaced by the cheapest spare. That's proved of the function that picks it, but not of the whole menu.
 - Who may see and change what, and writes that arrive at the same time.
-- A restaurant at every limit, in test/largest.py. Each request then takes under a second, and there's no cache.
+- A restaurant at every limit, in test/largest.py. There's no cache, so on a four-core machine a read then takes up to about a second, and a write that replies with changes takes 1 to 2 s. The test fails if a request takes over 5 s on three tries.
 
 The database itself refuses a negative price, and the deletion of an ingredient or a group that's in use.

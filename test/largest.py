@@ -1,10 +1,11 @@
 #!/usr/bin/env python3
-"""Fills one restaurant to every limit in the built server, and calls each route on it."""
-import json, os, subprocess, time, urllib.error, urllib.request
+"""Fills one restaurant to every limit in the built server, and calls and times each route on it."""
+import json, os, random, subprocess, time, urllib.error, urllib.request
 from concurrent.futures import ThreadPoolExecutor
 
 TOKEN = "a token for this script only"
 BASE = "/restaurants/big"
+MOST_SECONDS = 5  # The slowest request takes under 2 s, and the rest allows for a slower machine.
 
 
 def call(method, path, body=None, expect=200):
@@ -23,19 +24,21 @@ def call(method, path, body=None, expect=200):
     return json.loads(text) if text.startswith((b"{", b"[")) else None
 
 
-def timed(method, path, body=None):
-    started = time.monotonic()
-    reply = call(method, BASE + path, body)
-    print(f"{time.monotonic() - started:5.2f} s  {method} {path.replace('x', '')}", flush=True)
-    return reply
+def timed(method, path, body=None, expect=200, retries=None):
+    """Returns the first reply. A slow request gets two more tries, in case the machine was busy."""
+    replies = []
+    for each in [path] + (retries or [path, path]):
+        started = time.monotonic()
+        replies.append(call(method, BASE + each, body, expect))
+        seconds = time.monotonic() - started
+        print(f"{seconds:5.2f} s  {method} {each.replace('x', '')}", flush=True)
+        if seconds < MOST_SECONDS:
+            return replies[0]
+    raise AssertionError(f"{method} {path} took over {MOST_SECONDS} s, three times")
 
 
 def ids(kind, count):
     return [f"{kind}-{n}".rjust(40, "x") for n in range(count)]
-
-
-def run_of(items, start, count):
-    return [items[(start + n) % len(items)] for n in range(count)]
 
 
 NAME = "\N{HAMBURGER}" * 100
@@ -44,70 +47,117 @@ DISHES, MEALS, COURSES = ids("d", 500), ids("m", 100), ids("c", 10)
 SALT = INGREDIENTS[0]  # Every option needs it.
 
 
-def group(n):
+# Drawn prices and ingredients are slower to sort and look up than regular ones.
+draw = random.Random(1)
+
+
+def price():
+    return draw.randint(99_000_000, 100_000_000)
+
+
+def group():
     return {"name": NAME, "options": {
         option: {
             "name": NAME,
-            "price_cents": 100_000_000 - at,
-            "ingredients": [SALT] + run_of(INGREDIENTS[1:], n + at, 29),
-        } for at, option in enumerate(OPTIONS)}}
+            "price_cents": price(),
+            "ingredients": [SALT] + draw.sample(INGREDIENTS[1:], 29),
+        } for option in OPTIONS}}
 
 
-def dish(n):
-    choice = {"min": 20, "max": 20, "defaults": OPTIONS[:20]}
-    return {"name": NAME, "price_cents": 100_000_000, "ingredients": run_of(INGREDIENTS[1:], n, 30),
-            "choices": {group: choice for group in run_of(GROUPS, n, 10)}}
+def choice(candidates):
+    return {"min": 20, "max": 20, "defaults": draw.sample(candidates, 20)}
 
 
-def meal(n):
-    offered = run_of(DISHES, n, 50)
-    course = {"name": NAME, "choice": {"min": 20, "max": 20, "defaults": offered[:20]},
-              "dishes": {dish: {"supplement_cents": 1} for dish in offered}}
-    return {"name": NAME, "price_cents": 100_000_000, "courses": {key: course for key in COURSES}}
+def dish():
+    return {"name": NAME, "price_cents": 100_000_000, "ingredients": draw.sample(INGREDIENTS[1:], 30),
+            "choices": {group: choice(OPTIONS) for group in draw.sample(GROUPS, 10)}}
+
+
+def course():
+    offered = draw.sample(DISHES, 50)
+    return {"name": NAME, "choice": choice(offered),
+            "dishes": {dish: {"supplement_cents": price()} for dish in offered}}
+
+
+def meal():
+    return {"name": NAME, "price_cents": 100_000_000, "courses": {key: course() for key in COURSES}}
+
+
+CATALOG = {
+    "ingredients": {key: {"name": NAME} for key in INGREDIENTS},
+    "groups": {key: group() for key in GROUPS},
+    "dishes": {key: dish() for key in DISHES},
+    "meals": {key: meal() for key in MEALS},
+}
+
+
+def starting_prices():
+    def cheapest(prices):
+        return sum(sorted(prices)[:20])
+
+    groups = {key: cheapest(option["price_cents"] for option in group["options"].values())
+              for key, group in CATALOG["groups"].items()}
+    options = {key: sum(groups[group] for group in dish["choices"])
+               for key, dish in CATALOG["dishes"].items()}
+    courses = {key: sum(cheapest(serving["supplement_cents"] + options[dish]
+                                 for dish, serving in course["dishes"].items())
+                        for course in meal["courses"].values())
+               for key, meal in CATALOG["meals"].items()}
+    return {kind: [(key, 100_000_000 + cents) for key, cents in added.items()]
+            for kind, added in [("dishes", options), ("meals", courses)]}
 
 
 def fill():
     call("POST", "/restaurants", {"id": "big", "name": NAME}, 201)
-    for kind, keys, describe in [("ingredients", INGREDIENTS, lambda _: {"name": NAME}),
-                                 ("groups", GROUPS, group), ("dishes", DISHES, dish),
-                                 ("meals", MEALS, meal)]:
-        for n, key in enumerate(keys):
-            call("PUT", f"{BASE}/{kind}/{key}", describe(n), 204)
-        assert call("PUT", f"{BASE}/{kind}/extra", describe(0), 409)["code"] == "too_many"
-        call("PUT", f"{BASE}/{kind}/{keys[0]}", describe(0), 204)
+    for kind, bodies in CATALOG.items():
+        for key, body in bodies.items():
+            call("PUT", f"{BASE}/{kind}/{key}", body, 204)
+        assert call("PUT", f"{BASE}/{kind}/extra", body, 409)["code"] == "too_many"
+        timed("PUT", f"/{kind}/{key}", body, 204)
 
     for _ in range(200):
         call("POST", f"{BASE}/staff", {"name": NAME, "role": "cook"}, 201)
     call("POST", f"{BASE}/staff", {"name": NAME, "role": "cook"}, 409)
 
 
+def restock(ingredient):
+    preview = timed("GET", f"/ingredients/{ingredient}/restock")
+    assert timed("PUT", f"/ingredients/{ingredient}/stock", {"in_stock": True}) == preview
+
+
 def check():
-    options_cents = 10 * sum(100_000_000 - at for at in range(30, 50))
-    prices = {"dishes": 100_000_000 + options_cents, "meals": 100_000_000 + 200 * (1 + options_cents)}
     menu = timed("GET", "/menu")
-    for kind, keys in [("dishes", DISHES), ("meals", MEALS)]:
-        assert [(item["id"], item["from_cents"]) for item in menu[kind]] == [(key, prices[kind]) for key in keys]
-        order = timed("GET", f"/menu/{kind}/{keys[0]}/orders")["cheapest"]
-        assert timed("POST", f"/menu/{kind}/{keys[0]}/quote", order)["total_cents"] == prices[kind]
+    for kind, prices in starting_prices().items():
+        assert [(item["id"], item["from_cents"]) for item in menu[kind]] == prices
+        key, cents = prices[0]
+        order = timed("GET", f"/menu/{kind}/{key}/orders")["cheapest"]
+        assert timed("POST", f"/menu/{kind}/{key}/quote", order)["total_cents"] == cents
 
     with ThreadPoolExecutor(8) as guests:
         assert all(guests.map(lambda _: call("GET", f"{BASE}/menu") == menu, range(8)))
 
-    assert timed("GET", "/catalog")["groups"][GROUPS[7]] == group(7)
+    assert timed("GET", "/catalog") == CATALOG
     assert len(timed("GET", "/staff")) == 200
 
     everything = 100 * 50 + 500 + 100
     assert len(timed("PUT", f"/ingredients/{SALT}/stock", {"in_stock": False})["taken_off"]) == everything
     assert len(timed("GET", "/off-menu")["off_menu"]) == everything
-    preview = timed("GET", f"/ingredients/{SALT}/restock")
-    assert timed("PUT", f"/ingredients/{SALT}/stock", {"in_stock": True}) == preview
+    restock(SALT)
+
+    # This is the slowest, since most of the menu has to be worked out both before and after it.
+    assert timed("PUT", f"/ingredients/{INGREDIENTS[1]}/stock", {"in_stock": False})["prices"]
+    restock(INGREDIENTS[1])
 
     hide = {"is_hidden": True}
-    assert timed("PUT", f"/groups/{GROUPS[0]}/options/{OPTIONS[49]}/hidden", hide)["prices"]
-    assert timed("PUT", f"/dishes/{DISHES[0]}/hidden", hide)["defaults"]
+    options = CATALOG["groups"][GROUPS[0]]["options"]
+    cheapest = min(options, key=lambda key: options[key]["price_cents"])
+    assert timed("PUT", f"/groups/{GROUPS[0]}/options/{cheapest}/hidden", hide)["prices"]
     assert timed("PUT", f"/meals/{MEALS[0]}/hidden", hide)["taken_off"] == [{"meal": MEALS[0]}]
-    assert timed("DELETE", f"/dishes/{DISHES[1]}")["taken_off"] == [{"dish": DISHES[1]}]
-    assert timed("DELETE", f"/meals/{MEALS[1]}")["taken_off"] == [{"meal": MEALS[1]}]
+    ticked = CATALOG["meals"][MEALS[1]]["courses"][COURSES[0]]["choice"]["defaults"]
+    assert timed("PUT", f"/dishes/{ticked[0]}/hidden", hide)["defaults"]
+    for kind, name, keys in [("dishes", "dish", ticked[1:4]), ("meals", "meal", MEALS[1:4])]:
+        path, *others = [f"/{kind}/{key}" for key in keys]
+        assert timed("DELETE", path, retries=others)["taken_off"] == [{name: keys[0]}]
 
 
 def wait_until_up():
