@@ -4,6 +4,8 @@ import ./menu { Menu }
 import ./names { Id }
 import ./orders { MealPicks, Picks, dish_price, is_valid_dish, is_valid_meal, meal_price }
 
+part proofs/promises
+
 // ## The menu has just what can be ordered, at its lowest price
 
 pub proof fn a_listed_dish_sells_at_its_starting_price(catalog: Catalog, id: Id) {
@@ -91,5 +93,33 @@ pub proof fn restocking_hides_no_dish_and_raises_no_price(
       is_valid_dish(after, id, picks)
         and dish_price(after, id, picks) == dish_price(before, id, picks)
     }
+  }
+}
+
+pub proof fn restocking_hides_no_meal_and_raises_no_price(
+  before: Catalog,
+  after: Catalog,
+  ingredient: Id,
+  id: Id,
+) {
+  require is_restock(before, after, ingredient)
+
+  claim if Menu(before) returns was
+      and Menu(after) returns now
+      and was.meals.get(id) is some(old_meal)
+      and was.meal_order(old_meal, :cheapest) returns order {
+    is_valid_meal(after, id, order)
+      and now.meals.get(id) is some(meal)
+      and meal.listing.from_cents <= old_meal.listing.from_cents
+  }
+
+  a_listed_meal_sells_at_its_starting_price(before, id)
+  prove every order: MealPicks {
+    if is_valid_meal(before, id, order) {
+      is_valid_meal(after, id, order)
+        and meal_price(after, id, order) == meal_price(before, id, order)
+    }
+  } by {
+    meal_order_survives(before, after, ingredient, id, order)
   }
 }

@@ -1,0 +1,66 @@
+part of promises
+
+proof fn dish_order_survives(
+  before: Catalog,
+  after: Catalog,
+  ingredient: Id,
+  id: Id,
+  picks: Picks,
+) {
+  require is_restock(before, after, ingredient), is_valid_dish(before, id, picks)
+  claim is_valid_dish(after, id, picks)
+  claim orders.options_price(after, id, picks) == orders.options_price(before, id, picks)
+}
+
+proof fn course_order_survives(
+  before: Catalog,
+  after: Catalog,
+  ingredient: Id,
+  course: catalog.Course,
+  order: orders.CoursePicks,
+) {
+  require is_restock(before, after, ingredient), orders.is_valid_course(before, course, order)
+  claim orders.is_valid_course(after, course, order)
+  claim order.keys().sum(id => orders.serving_price(after, course, order, id))
+    == order.keys().sum(id => orders.serving_price(before, course, order, id))
+
+  prove every id, picks in order {
+    is_valid_dish(after, id, picks)
+      and orders.options_price(after, id, picks) == orders.options_price(before, id, picks)
+  } by {
+    dish_order_survives(before, after, ingredient, id, picks)
+  }
+
+  sum_same(
+    order.keys(),
+    id => orders.serving_price(after, course, order, id),
+    id => orders.serving_price(before, course, order, id),
+  )
+}
+
+proof fn meal_order_survives(
+  before: Catalog,
+  after: Catalog,
+  ingredient: Id,
+  id: Id,
+  order: MealPicks,
+) {
+  require is_restock(before, after, ingredient), is_valid_meal(before, id, order)
+  claim is_valid_meal(after, id, order)
+  claim meal_price(after, id, order) == meal_price(before, id, order)
+
+  meal = before.meals[id]
+  prove every key, course in meal.courses {
+    orders.is_valid_course(after, course, orders.served(order, key))
+      and orders.course_price(after, meal, order, key)
+        == orders.course_price(before, meal, order, key)
+  } by {
+    course_order_survives(before, after, ingredient, course, orders.served(order, key))
+  }
+
+  sum_same(
+    meal.courses.keys(),
+    key => orders.course_price(after, meal, order, key),
+    key => orders.course_price(before, meal, order, key),
+  )
+}
