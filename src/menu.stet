@@ -3,8 +3,8 @@
 import ./catalog { Catalog, Choice, Course, Item, Meal }
 import ./names { Id }
 import ./orders {
-  CoursePicks, MealPicks, Picks, dish_price, is_available, is_valid_dish, is_valid_meal, meal_price,
-  option_in, options_price, picked, served,
+  CoursePicks, MealPicks, Picks, are_default_dishes, are_default_options, dish_price, is_available,
+  is_served, is_valid_dish, is_valid_meal, meal_price, option_in, options_price, picked, served,
 }
 import ./picking { Offers, are_offered, cost }
 
@@ -92,12 +92,10 @@ pub spec fn can_order_dish(catalog: Catalog, id: Id, listing: Listing) -> Bool {
     and is_valid_dish(catalog, id, listing.defaults)
 }
 
-// Each of the owner's defaults is ticked just if it's available.
+// Each choice ticks the owner's defaults that are available, and the cheapest replacements.
 pub spec fn keeps_dish_defaults(catalog: Catalog, id: Id, listing: Listing) -> Bool {
   catalog.dishes.get(id) is some(dish) and every group, choice in dish.choices {
-    every option in choice.defaults {
-      picked(listing.defaults, group).has(option) == is_available(catalog, group, option)
-    }
+    are_default_options(catalog, group, choice, picked(listing.defaults, group))
   }
 }
 
@@ -116,7 +114,8 @@ pub spec fn are_meals_right(
   meals: Map<Id, ListedMeal>,
 ) -> Bool {
   (every id, meal in meals { can_order_meal(catalog, dishes, id, meal.listing) })
-    and (every id, meal in meals { keeps_meal_defaults(catalog, dishes, id, meal.listing) })
+    and (every id, meal in meals { keeps_meal_defaults(catalog, id, meal.listing) })
+    and (every id, meal in meals { are_courses_served(catalog, id, meal.courses) })
     and every id, _ in catalog.meals { is_lowest_for_meal(catalog, id, meals.get(id)) }
 }
 
@@ -141,17 +140,25 @@ pub spec fn can_order_meal(
     }
 }
 
-pub spec fn keeps_meal_defaults(
-  catalog: Catalog,
-  dishes: Map<Id, Listing>,
-  id: Id,
-  listing: Listing,
-) -> Bool {
+pub spec fn keeps_meal_defaults(catalog: Catalog, id: Id, listing: Listing) -> Bool {
   catalog.meals.get(id) is some(meal) and every key, course in meal.courses {
-    every dish in course.choice.defaults {
-      picked(listing.defaults, key).has(dish) == (course.dishes.has(dish) and dishes.has(dish))
-    }
+    ids = picked(listing.defaults, key)
+    course.choice.min <= ids.size <= course.choice.max
+      and ids.all_distinct(dish => dish)
+      and (every dish in ids { is_served(catalog, course, dish) })
+      and are_default_dishes(catalog, course, ids)
   }
+}
+
+// Each course offers just those of its dishes that can be ordered.
+pub spec fn are_courses_served(catalog: Catalog, id: Id, courses: Map<Id, Offers>) -> Bool {
+  catalog.meals.get(id) is some(meal) and every key, course in meal.courses {
+    courses.get(key) is some(offers) and is_course_served(catalog, course, offers)
+  }
+}
+
+pub spec fn is_course_served(catalog: Catalog, course: Course, offers: Offers) -> Bool {
+  every dish: Id { offers.has(dish) == is_served(catalog, course, dish) }
 }
 
 // If the meal has any valid order then it's listed, and for no more than that order costs.
@@ -260,7 +267,9 @@ fn list_dish(catalog: Catalog, options: Map<Id, Offers>, id: Id) -> Listing? {
 
   listing = fill(dish.price_cents, dish.choices, options)
   proof dish_follows_from_fill(catalog, options, id, listing)
-  listing
+  filled = try listing
+  proof dish_keeps_defaults(catalog, options, id, filled)
+  filled
 }
 
 // ## Set meals
@@ -273,7 +282,8 @@ fn list_meals(catalog: Catalog, dishes: Map<Id, Listing>) -> Map<Id, ListedMeal>
   for id, _ in catalog.meals {
     invariant every done, meal in meals {
       can_order_meal(catalog, dishes, done, meal.listing)
-        and keeps_meal_defaults(catalog, dishes, done, meal.listing)
+        and keeps_meal_defaults(catalog, done, meal.listing)
+        and are_courses_served(catalog, done, meal.courses)
         and not _rest.has(done)
     }
 
@@ -290,7 +300,8 @@ fn list_meals(catalog: Catalog, dishes: Map<Id, Listing>) -> Map<Id, ListedMeal>
 fn list_meal(catalog: Catalog, dishes: Map<Id, Listing>, id: Id) -> ListedMeal? {
   proved require are_dishes_right(catalog, dishes) and catalog.meals.has(id)
   claim if result is some(meal) { can_order_meal(catalog, dishes, id, meal.listing) }
-  claim if result is some(meal) { keeps_meal_defaults(catalog, dishes, id, meal.listing) }
+  claim if result is some(meal) { keeps_meal_defaults(catalog, id, meal.listing) }
+  claim if result is some(meal) { are_courses_served(catalog, id, meal.courses) }
   claim is_lowest_for_meal(catalog, id, result)
 
   if catalog.hidden.has(:meal(id)) { return none }
@@ -301,6 +312,7 @@ fn list_meal(catalog: Catalog, dishes: Map<Id, Listing>, id: Id) -> ListedMeal? 
   proof meal_is_lowest(catalog, dishes, id, choices, courses, listing)
   filled = try listing
   proof meal_can_be_ordered(catalog, dishes, id, choices, courses, filled)
+  proof meal_keeps_defaults(catalog, dishes, id, choices, courses, filled)
   ListedMeal { listing: filled, courses }
 }
 
@@ -380,11 +392,7 @@ fn course_order(dishes: Map<Id, Listing>, ids: [Id], preset: Preset) -> CoursePi
 // Each choice picks from the offers under its own key. Returns none if one can't be filled.
 fn fill(price_cents: Int, choices: Map<Id, Choice>, offers: Map<Id, Offers>) -> Listing? {
   claim is_filled(price_cents, choices, offers, result)
-  claim if result is some(listing) {
-    every key, choice in choices {
-      keeps_defaults(offers, key, choice, picked(listing.defaults, key))
-    }
-  }
+  claim if result is some(listing) { are_ticked(choices, offers, listing) }
 
   nothing = Offers()
   keys = choices.keys()

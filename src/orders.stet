@@ -85,6 +85,67 @@ pub spec fn meal_price(catalog: Catalog, id: Id, picks: MealPicks) -> Int {
   meal.price_cents + meal.courses.keys().sum(key => course_price(catalog, meal, picks, key))
 }
 
+pub spec fn has_valid_order(catalog: Catalog, dish: Id) -> Bool {
+  any picks: Picks { is_valid_dish(catalog, dish, picks) }
+}
+
+pub spec fn is_served(catalog: Catalog, course: Course, dish: Id) -> Bool {
+  course.dishes.has(dish) and has_valid_order(catalog, dish)
+}
+
+// ## The rules for defaults
+
+// As many are ticked as the owner ticked or the choice requires, unless there aren't that many.
+pub spec fn ticks_wanted(choice: Choice) -> Int { max(choice.defaults.size, choice.min) }
+
+pub spec fn option_price(catalog: Catalog, group: Id, id: Id) -> Int {
+  option_in(catalog, group, id)?.price_cents else 0
+}
+
+// Each of the owner's defaults is ticked just if it's available. Any other that's ticked costs no
+// more than what was passed over.
+pub spec fn are_default_options(catalog: Catalog, group: Id, choice: Choice, ids: [Id]) -> Bool {
+  (every id in choice.defaults { ids.has(id) == is_available(catalog, group, id) })
+    and ids.size <= ticks_wanted(choice)
+    and every spare: Id {
+      if is_available(catalog, group, spare) and not ids.has(spare) {
+        ids.size == ticks_wanted(choice) and every id in ids {
+          choice.defaults.has(id)
+            or option_price(catalog, group, id) <= option_price(catalog, group, spare)
+        }
+      }
+    }
+}
+
+// The same for a course's dishes.
+pub spec fn are_default_dishes(catalog: Catalog, course: Course, ids: [Id]) -> Bool {
+  choice = course.choice
+  (every id in choice.defaults { ids.has(id) == is_served(catalog, course, id) })
+    and ids.size <= ticks_wanted(choice)
+    and every spare: Id {
+      if is_served(catalog, course, spare) and not ids.has(spare) {
+        ids.size == ticks_wanted(choice) and every id in ids {
+          choice.defaults.has(id) or adds_no_more(catalog, course, id, spare)
+        }
+      }
+    }
+}
+
+// Some way to have the dish in this course is as cheap as every way to have its rival.
+pub spec fn adds_no_more(catalog: Catalog, course: Course, dish: Id, rival: Id) -> Bool {
+  any picks: Picks {
+    is_valid_dish(catalog, dish, picks) and every other: Picks {
+      if is_valid_dish(catalog, rival, other) {
+        added_price(catalog, course, dish, picks) <= added_price(catalog, course, rival, other)
+      }
+    }
+  }
+}
+
+pub spec fn added_price(catalog: Catalog, course: Course, dish: Id, picks: Picks) -> Int {
+  (course.dishes.get(dish)?.supplement_cents else 0) + options_price(catalog, dish, picks)
+}
+
 // ## Checking an order
 
 // `unavailable` also covers what's hidden or doesn't exist, since a guest mustn't tell those apart.

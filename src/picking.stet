@@ -57,16 +57,24 @@ pub fn cheapest(offers: Offers, count: Size) -> List<Id>? {
   picks
 }
 
+// `picks` keeps what's preferred and on offer, and has the cheapest others to make `wanted` picks.
+pub spec fn tops_up(offers: Offers, preferred: [Id], wanted: Int, picks: [Id]) -> Bool {
+  (every id in preferred { picks.has(id) == offers.has(id) })
+    and picks.size <= wanted
+    and every spare, cents in offers {
+      picks.has(spare)
+        or (picks.size == wanted
+          and every pick in picks { preferred.has(pick) or (offers.get(pick) else 0) <= cents })
+    }
+}
+
 // What's ticked before the guest touches anything. It keeps the owner's defaults that are on offer,
 // and adds the cheapest other offers to replace the rest, or to make up `least` picks.
 pub fn defaults(offers: Offers, preferred: [Id], least: Size) -> List<Id> {
   proved require preferred.all_distinct(id => id)
   claim are_offered(offers, result)
   claim result.size == min(max(preferred.size, least), offers.size)
-  claim every id in preferred { result.has(id) == offers.has(id) }
-  claim every pick in result {
-    preferred.has(pick) or every id, cents in offers { result.has(id) or offers[pick] <= cents }
-  }
+  claim tops_up(offers, preferred, max(preferred.size, least), result)
 
   kept = preferred.filter(id => offers.has(id))
   picks = kept + cheapest_spares(offers, kept, max(preferred.size, least) - kept.size)

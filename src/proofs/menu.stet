@@ -19,7 +19,14 @@ spec fn is_cheapest(offers: Map<Id, Offers>, key: Id, choice: Choice, ids: [Id])
 }
 
 spec fn keeps_defaults(offers: Map<Id, Offers>, key: Id, choice: Choice, ids: [Id]) -> Bool {
-  every id in choice.defaults { ids.has(id) == offers_at(offers, key).has(id) }
+  picking.tops_up(offers_at(offers, key), choice.defaults, orders.ticks_wanted(choice), ids)
+}
+
+spec fn are_ticked(choices: Map<Id, Choice>, offers: Map<Id, Offers>, listing: Listing) -> Bool {
+  every key, choice in choices {
+    fits(offers, key, choice, picked(listing.defaults, key))
+      and keeps_defaults(offers, key, choice, picked(listing.defaults, key))
+  }
 }
 
 spec fn is_filled(
@@ -100,7 +107,122 @@ proof fn dish_follows_from_fill(
   }
 }
 
+proof fn defaults_match_options(
+  catalog: Catalog,
+  options: Map<Id, Offers>,
+  group: Id,
+  choice: Choice,
+  ids: [Id],
+) {
+  require are_options_right(catalog, options)
+  require fits(options, group, choice, ids), keeps_defaults(options, group, choice, ids)
+  claim orders.are_default_options(catalog, group, choice, ids)
+}
+
+proof fn dish_keeps_defaults(catalog: Catalog, options: Map<Id, Offers>, id: Id, listing: Listing) {
+  require are_options_right(catalog, options), catalog.dishes.has(id)
+  require are_ticked(catalog.dishes[id].choices, options, listing)
+  claim keeps_dish_defaults(catalog, id, listing)
+
+  prove every group, choice in catalog.dishes[id].choices {
+    orders.are_default_options(catalog, group, choice, picked(listing.defaults, group))
+  } by {
+    defaults_match_options(catalog, options, group, choice, picked(listing.defaults, group))
+  }
+}
+
 // ## Set meals
+
+proof fn listed_if_orderable(catalog: Catalog, dishes: Map<Id, Listing>, id: Id) {
+  require are_dishes_right(catalog, dishes)
+  claim dishes.has(id) == orders.has_valid_order(catalog, id)
+
+  if dishes.get(id) is some(listing) { prove is_valid_dish(catalog, id, listing.cheapest) }
+  if catalog.dishes.has(id) { prove is_lowest_for_dish(catalog, id, dishes.get(id)) }
+}
+
+proof fn offered_if_served(
+  catalog: Catalog,
+  dishes: Map<Id, Listing>,
+  course: Course,
+  offers: Offers,
+) {
+  require are_dishes_right(catalog, dishes), is_course_right(course, dishes, offers)
+  claim every id: Id { offers.has(id) == orders.is_served(catalog, course, id) } by {
+    listed_if_orderable(catalog, dishes, id)
+  }
+}
+
+proof fn cheaper_offer_adds_no_more(
+  catalog: Catalog,
+  dishes: Map<Id, Listing>,
+  course: Course,
+  offers: Offers,
+  id: Id,
+  rival: Id,
+) {
+  require are_dishes_right(catalog, dishes), is_course_right(course, dishes, offers)
+  require offers.has(id), offers.has(rival), offers[id] <= offers[rival]
+  claim orders.adds_no_more(catalog, course, id, rival)
+
+  picks = dishes[id].cheapest
+  prove is_valid_dish(catalog, id, picks)
+  prove orders.added_price(catalog, course, id, picks) == offers[id]
+  prove is_lowest_for_dish(catalog, rival, dishes.get(rival))
+  prove every other: Picks {
+    if is_valid_dish(catalog, rival, other) {
+      offers[rival] <= orders.added_price(catalog, course, rival, other)
+    }
+  }
+}
+
+proof fn defaults_match_dishes(
+  catalog: Catalog,
+  dishes: Map<Id, Listing>,
+  course: Course,
+  offers: Offers,
+  ids: [Id],
+) {
+  require are_dishes_right(catalog, dishes), is_course_right(course, dishes, offers)
+  require are_offered(offers, ids)
+  require picking.tops_up(offers, course.choice.defaults, orders.ticks_wanted(course.choice), ids)
+  claim orders.are_default_dishes(catalog, course, ids)
+
+  offered_if_served(catalog, dishes, course, offers)
+  prove every id: Id {
+    every rival: Id {
+      if offers.has(id) and offers.has(rival) and offers[id] <= offers[rival] {
+        orders.adds_no_more(catalog, course, id, rival)
+      }
+    }
+  } by {
+    cheaper_offer_adds_no_more(catalog, dishes, course, offers, id, rival)
+  }
+}
+
+proof fn meal_keeps_defaults(
+  catalog: Catalog,
+  dishes: Map<Id, Listing>,
+  id: Id,
+  choices: Map<Id, Choice>,
+  courses: Map<Id, Offers>,
+  listing: Listing,
+) {
+  require are_dishes_right(catalog, dishes), catalog.meals.has(id)
+  require are_courses_right(catalog.meals[id], dishes, choices, courses)
+  require are_ticked(choices, courses, listing)
+  claim keeps_meal_defaults(catalog, id, listing)
+  claim are_courses_served(catalog, id, courses)
+
+  prove every key, course in catalog.meals[id].courses {
+    is_course_served(catalog, course, courses[key])
+      and are_offered(courses[key], picked(listing.defaults, key))
+      and orders.are_default_dishes(catalog, course, picked(listing.defaults, key))
+  } by {
+    offered_if_served(catalog, dishes, course, courses[key])
+    defaults_match_dishes(catalog, dishes, course, courses[key], picked(listing.defaults, key))
+  }
+}
 
 spec fn is_course_right(course: Course, dishes: Map<Id, Listing>, offers: Offers) -> Bool {
   (every id: Id { offers.has(id) == (course.dishes.has(id) and dishes.has(id)) })
