@@ -1,9 +1,5 @@
-import json
 import keys
 import server/scenarios { anonymous }
-import ./diner
-import ./drawn { Steps }
-import ./model
 import ./helpers { open_diner, server_keys, with_server }
 
 with scenarios
@@ -26,14 +22,6 @@ test "anyone can read a menu" {
     expect read.json_at("groups.0.options.1") == `{"id":"slaw","name":"Slaw","price_cents":150}`
     expect anonymous().get("/restaurants/nowhere/menu").status() == 404
   })
-}
-
-test "a menu doesn't mention what can't be ordered" {
-  shown =
-    json.encode(view_menu("Diner", diner.catalog(gone: ["potato", "leek", "cheddar", "bacon"])))
-  for word in ["fries", "hash", "steak", "soup", "supper", "starter", "toppings"] {
-    expect not shown.contains(word)
-  }
 }
 
 test "the suggested orders can be quoted, and the cheapest costs the starting price" {
@@ -61,10 +49,4 @@ test "a refused order says what's wrong with it" {
     twice = `{"picks":{"main":{"soup":{},"soup":{}}}}`
     expect anonymous().post("{path}/meals/supper/quote", twice).status() == 400
   })
-}
-
-test "a drawn restaurant's menu is the model's" (seed: u64?, steps: Steps) {
-  for catalog in drawn.history(seed, steps) {
-    expect view_menu("Drawn", catalog) == model.menu("Drawn", catalog)
-  }
 }

@@ -3,11 +3,11 @@
 import json
 import ./catalog { Catalog, Choice, Course, Item }
 import ./changes { Changes, DefaultsChange, PriceChange }
-import ./guests {
-  ChoiceView, CourseView, DishView, GroupView, MealView, MenuView, OptionView, ServingView,
-}
 import ./names { Id }
 import ./reasons { Absence, Missing, Reason, Report, ShortCourse, ShortGroup }
+import ./views {
+  ChoiceView, CourseView, DishView, GroupView, MealView, MenuView, OptionView, ServingView,
+}
 
 // ## Prices
 
