@@ -142,12 +142,15 @@ pub spec fn can_order_meal(
 
 pub spec fn keeps_meal_defaults(catalog: Catalog, id: Id, listing: Listing) -> Bool {
   catalog.meals.get(id) is some(meal) and every key, course in meal.courses {
-    ids = picked(listing.defaults, key)
-    course.choice.min <= ids.size <= course.choice.max
-      and ids.all_distinct(dish => dish)
-      and (every dish in ids { is_served(catalog, course, dish) })
-      and are_default_dishes(catalog, course, ids)
+    keeps_course_defaults(catalog, course, picked(listing.defaults, key))
   }
+}
+
+pub spec fn keeps_course_defaults(catalog: Catalog, course: Course, ids: [Id]) -> Bool {
+  course.choice.min <= ids.size <= course.choice.max
+    and ids.all_distinct(dish => dish)
+    and (every dish in ids { is_served(catalog, course, dish) })
+    and are_default_dishes(catalog, course, ids)
 }
 
 // Each course offers just those of its dishes that can be ordered.
