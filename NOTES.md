@@ -13,6 +13,7 @@
 5. The defaults always make a valid order, and an owner's default is only replaced while it's unavailable.
 6. Staff are told why each item is off the menu, and a restock brings back just what its preview said.
 7. Nobody changes another restaurant's menu or sees its kitchen, and a cook changes nothing but stock.
+8. A guest can't tell a dish or set meal that's off the menu, for whatever reason, from one that doesn't exist. An order for either is refused as `unavailable`.
 
 ## Other rules
 - A missing default is replaced by the cheapest available pick that isn't ticked yet, and a tie goes to the one listed first. The owner's default returns when it's available again. Too few defaults are made up to the choice's minimum in the same way.
@@ -22,7 +23,7 @@
 - A PUT may only name ingredients, groups, options and dishes that exist, or it gets 400.
 - A set meal goes on listing a deleted dish until the meal is next written, so that staff can see why a course is short. A new dish with the same id takes its place.
 - A choice may need more picks than its group has. The dish is saved, and stays off the menu.
-- Guests aren't shown an optional choice that has nothing left, or a group that no dish on the menu uses. Staff's reports count an option as on the menu whenever it's available.
+- The menu leaves out an optional choice that has nothing left, and a group that no dish on it uses. A suggested order still names such a choice, with no picks. Staff's reports count an option as on the menu whenever it's available.
 - Things are listed in the order in which they were created, and options, choices and courses in the order in which they were written.
 - Ids have 1 to 40 lower-case letters, digits or hyphens, and names up to 100 characters. A price is from 0 to 100,000,000 cents, in the restaurant's own currency.
 - A restaurant has at most 200 staff, 1,000 ingredients, 100 groups, 500 dishes and 100 set meals. A group has at most 50 options, an option or a dish 30 ingredients, a dish 10 choices, a meal 10 courses, a course 50 dishes, and a choice 20 picks.

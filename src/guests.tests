@@ -1,6 +1,6 @@
 import keys
 import server/scenarios { anonymous }
-import ./helpers { open_diner, server_keys, with_server }
+import ./helpers { Team, mark_stock, open_diner, server_keys, set_hidden, with_server }
 
 with scenarios
 with keys.Keys, KeyChecks = server_keys()
@@ -48,5 +48,56 @@ test "a refused order says what's wrong with it" {
 
     twice = `{"picks":{"main":{"soup":{},"soup":{}}}}`
     expect anonymous().post("{path}/meals/supper/quote", twice).status() == 400
+  })
+}
+
+// Each way for the burger to be off the menu.
+type Cause = hidden | out_of_buns | out_of_sides
+
+fn take_burger_off(team: Team, cause: Cause) -> scenarios.Reply {
+  match cause {
+    :hidden => set_hidden(team.owner, "dishes/burger", true)
+    :out_of_buns => mark_stock(team.cook, "bun", false)
+    :out_of_sides => team.owner.put(
+      "/restaurants/diner/dishes/burger",
+      `{"name":"Burger","price_cents":900,"choices":{"sides":{"min":4,"max":4}}}`,
+    )
+  }
+}
+
+// All that a guest can find out about the burger.
+fn ask_about_burger() -> List<Text> {
+  guest = anonymous()
+  var replies = [path, "{path}/dishes/burger/orders", "{path}/meals/lunch/orders"].map(
+    route => guest.get(route)
+  )
+  for picks in [`{}`, `{"sides":["fries"]}`, `{"sauces":[]}`] {
+    replies.push(guest.post("{path}/dishes/burger/quote", `{"picks":` + picks + "}"))
+    order = `{"picks":{"main":{"burger":` + picks + "}}}"
+    replies.push(guest.post("{path}/meals/lunch/quote", order))
+  }
+
+  replies.map(reply => "{reply.status()} {reply.body}")
+}
+
+test "a guest can't tell why a dish is off the menu, or that it still exists" {
+  with_server(() => {
+    team = open_diner()
+    expect take_burger_off(team, each(Cause.all)).status() is 200 | 204
+    while_off = ask_about_burger()
+    expect team.owner.delete("/restaurants/diner/dishes/burger").status() == 200
+    expect ask_about_burger() == while_off
+  })
+}
+
+test "a guest can't tell that a set meal still exists when a course has run short" {
+  with_server(() => {
+    team = open_diner()
+    expect mark_stock(team.cook, "leek", false).status() == 200
+    order = each(`{}`, `{"picks":{"main":{"soup":{}}}}`, `{"picks":{"dessert":{}}}`)
+    while_off = anonymous().post("{path}/meals/supper/quote", order)
+    expect while_off.status() == 422
+    expect team.owner.delete("/restaurants/diner/meals/supper").status() == 200
+    expect anonymous().post("{path}/meals/supper/quote", order).body == while_off.body
   })
 }

@@ -132,6 +132,7 @@ def check():
         key, cents = prices[0]
         order = timed("GET", f"/menu/{kind}/{key}/orders")["cheapest"]
         assert timed("POST", f"/menu/{kind}/{key}/quote", order)["total_cents"] == cents
+        assert timed("POST", f"/menu/{kind}/{key}/quote", {}, 422)["code"] == "too_few"
 
     with ThreadPoolExecutor(8) as guests:
         assert all(guests.map(lambda _: call("GET", f"{BASE}/menu") == menu, range(8)))
