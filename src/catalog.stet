@@ -59,9 +59,42 @@ pub data Catalog {
 
 // Every item, whether or not it can be ordered.
 pub fn Catalog.items(self) -> List<Item> {
-  options = @groups.keys()
-    .flat_map(group => @groups[group].options.keys().map(id => Item.option(group, id)))
-  options + @dishes.keys().map(id => Item.dish(id)) + @meals.keys().map(id => Item.meal(id))
+  claim every item: Item { result.has(item) == has_item(self, item) }
+
+  @option_items() + @dishes.keys().map(id => Item.dish(id)) + @meals.keys().map(id => Item.meal(id))
+}
+
+fn Catalog.option_items(self) -> List<Item> {
+  claim every item: Item {
+    result.has(item) == (item is :option(_, _) and has_item(self, item))
+  }
+
+  var items = List<Item>()
+  for group, found in @groups {
+    invariant every item: Item {
+      items.has(item) == (item is :option(done, _) and not _rest.has(done) and has_item(self, item))
+    }
+
+    items.append(items_of(group, found))
+  }
+
+  items
+}
+
+fn items_of(key: Id, group: Group) -> List<Item> {
+  claim every item: Item {
+    result.has(item) == (item is :option(its, id) and its == key and group.options.has(id))
+  }
+
+  group.options.keys().map(id => Item.option(key, id))
+}
+
+pub spec fn has_item(catalog: Catalog, item: Item) -> Bool {
+  match item {
+    :option(group, id) => catalog.groups.get(group) is some(found) and found.options.has(id)
+    :dish(id) => catalog.dishes.has(id)
+    :meal(id) => catalog.meals.has(id)
+  }
 }
 
 // Whether the item itself can be served, leaving aside any choices that it needs.

@@ -1,6 +1,6 @@
 // Works out what guests see from the catalog: first the options that remain, then the dishes that
 // those can fill, and then the set meals that those dishes can fill.
-import ./catalog { Catalog, Choice, Course, Item, Meal }
+import ./catalog { Catalog, Choice, Course, Item, Meal, has_item }
 import ./names { Id }
 import ./orders {
   CoursePicks, MealPicks, Picks, are_default_dishes, are_default_options, dish_price, is_available,
@@ -199,6 +199,14 @@ pub spec fn spells_out_course(
 ) -> Bool {
   course.keys() == ids and every id, picks in course {
     dishes.get(id) is some(dish) and identical(picks, dish.picks(preset))
+  }
+}
+
+pub proof fn lists_known_items(catalog: Catalog, shown: Menu) {
+  require are_options_right(catalog, shown.options), are_dishes_right(catalog, shown.dishes)
+  require are_meals_right(catalog, shown.dishes, shown.meals)
+  claim every item: Item {
+    if shown.has(item) { has_item(catalog, item) and not catalog.hidden.has(item) }
   }
 }
 
@@ -414,8 +422,18 @@ fn fill(price_cents: Int, choices: Map<Id, Choice>, offers: Map<Id, Offers>) -> 
     choice = choices[key]
     on_offer = offers.get(key) else nothing
     picks = try picking.cheapest(on_offer, choice.min)
+    prove picks.sum(id => on_offer[id]) == cost_at(offers, key, picks)
     choices_cents += picks.sum(id => on_offer[id])
+    spec earlier = cheapest
     cheapest[key] = picks
+
+    // The choices before this one still cost the same. Without this step, the proof is very slow.
+    proof sum_same(
+      keys[..at],
+      done => cost_at(offers, done, picked(earlier, done)),
+      done => cost_at(offers, done, picked(cheapest, done)),
+    )
+
     defaults[key] = picking.defaults(on_offer, choice.defaults, choice.min)
   }
 
