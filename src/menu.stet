@@ -1,6 +1,6 @@
 // Works out what guests see from the catalog: first the options that remain, then the dishes that
 // those can fill, and then the set meals that those dishes can fill.
-import ./catalog { Catalog, Choice, Course, Item, Meal, has_item }
+import ./catalog { Catalog, Choice, Course, Dish, Item, Meal, has_item }
 import ./names { Id }
 import ./orders {
   CoursePicks, MealPicks, Picks, are_default_dishes, are_default_options, dish_price, is_available,
@@ -42,6 +42,7 @@ pub fn Menu.new(catalog: Catalog) -> Menu {
   claim are_options_right(catalog, result.options)
   claim are_dishes_right(catalog, result.dishes)
   claim are_meals_right(catalog, result.dishes, result.meals)
+  claim leaves_out_only_blocked(catalog, result)
 
   options = open_options(catalog)
   dishes = list_dishes(catalog, options)
@@ -202,6 +203,41 @@ pub spec fn spells_out_course(
   }
 }
 
+// Nothing is off the menu without a cause that staff can be told of.
+pub spec fn leaves_out_only_blocked(catalog: Catalog, shown: Menu) -> Bool {
+  (every id, dish in catalog.dishes {
+    shown.dishes.has(id) or is_dish_blocked(catalog, shown.options, id, dish)
+  })
+    and every id, meal in catalog.meals {
+      shown.meals.has(id) or is_meal_blocked(catalog, shown.dishes, id, meal)
+    }
+}
+
+pub spec fn is_dish_blocked(
+  catalog: Catalog,
+  options: Map<Id, Offers>,
+  id: Id,
+  dish: Dish,
+) -> Bool {
+  catalog.hidden.has(:dish(id))
+    or (any ingredient in dish.ingredients { not catalog.in_stock.has(ingredient) })
+    or any group, choice in dish.choices { (options.get(group)?.size else 0) < choice.min }
+}
+
+pub spec fn is_meal_blocked(
+  catalog: Catalog,
+  dishes: Map<Id, Listing>,
+  id: Id,
+  meal: Meal,
+) -> Bool {
+  catalog.hidden.has(:meal(id))
+    or any _, course in meal.courses { dishes_left(course, dishes) < course.choice.min }
+}
+
+pub spec fn dishes_left(course: Course, dishes: Map<Id, Listing>) -> Int {
+  course.dishes.keys().count(id => dishes.has(id))
+}
+
 pub proof fn lists_known_items(catalog: Catalog, shown: Menu) {
   require are_options_right(catalog, shown.options), are_dishes_right(catalog, shown.dishes)
   require are_meals_right(catalog, shown.dishes, shown.meals)
@@ -248,6 +284,9 @@ fn group_offers(catalog: Catalog, group: Id) -> Offers {
 fn list_dishes(catalog: Catalog, options: Map<Id, Offers>) -> Map<Id, Listing> {
   proved require are_options_right(catalog, options)
   claim are_dishes_right(catalog, result)
+  claim every id, dish in catalog.dishes {
+    result.has(id) or is_dish_blocked(catalog, options, id, dish)
+  }
 
   var dishes = Map<Id, Listing>()
   for id, _ in catalog.dishes {
@@ -261,6 +300,10 @@ fn list_dishes(catalog: Catalog, options: Map<Id, Offers>) -> Map<Id, Listing> {
       _rest.has(done) or is_lowest_for_dish(catalog, done, dishes.get(done))
     }
 
+    invariant every done, dish in catalog.dishes {
+      _rest.has(done) or dishes.has(done) or is_dish_blocked(catalog, options, done, dish)
+    }
+
     if list_dish(catalog, options, id) is some(listing) { dishes[id] = listing }
   }
 
@@ -272,6 +315,7 @@ fn list_dish(catalog: Catalog, options: Map<Id, Offers>, id: Id) -> Listing? {
   claim if result is some(listing) { can_order_dish(catalog, id, listing) }
   claim if result is some(listing) { keeps_dish_defaults(catalog, id, listing) }
   claim is_lowest_for_dish(catalog, id, result)
+  claim if result is none { is_dish_blocked(catalog, options, id, catalog.dishes[id]) }
 
   dish = catalog.dishes[id]
   if not catalog.can_serve(:dish(id), dish.ingredients) { return none }
@@ -288,6 +332,9 @@ fn list_dish(catalog: Catalog, options: Map<Id, Offers>, id: Id) -> Listing? {
 fn list_meals(catalog: Catalog, dishes: Map<Id, Listing>) -> Map<Id, ListedMeal> {
   proved require are_dishes_right(catalog, dishes)
   claim are_meals_right(catalog, dishes, result)
+  claim every id, meal in catalog.meals {
+    result.has(id) or is_meal_blocked(catalog, dishes, id, meal)
+  }
 
   var meals = Map<Id, ListedMeal>()
   for id, _ in catalog.meals {
@@ -302,6 +349,10 @@ fn list_meals(catalog: Catalog, dishes: Map<Id, Listing>) -> Map<Id, ListedMeal>
       _rest.has(done) or is_lowest_for_meal(catalog, done, meals.get(done))
     }
 
+    invariant every done, meal in catalog.meals {
+      _rest.has(done) or meals.has(done) or is_meal_blocked(catalog, dishes, done, meal)
+    }
+
     if list_meal(catalog, dishes, id) is some(meal) { meals[id] = meal }
   }
 
@@ -314,6 +365,7 @@ fn list_meal(catalog: Catalog, dishes: Map<Id, Listing>, id: Id) -> ListedMeal? 
   claim if result is some(meal) { keeps_meal_defaults(catalog, id, meal.listing) }
   claim if result is some(meal) { are_courses_served(catalog, id, meal.courses) }
   claim is_lowest_for_meal(catalog, id, result)
+  claim if result is none { is_meal_blocked(catalog, dishes, id, catalog.meals[id]) }
 
   if catalog.hidden.has(:meal(id)) { return none }
 
@@ -364,6 +416,8 @@ fn course_offers(course: Course, dishes: Map<Id, Listing>) -> Offers {
       cents == course.dishes[each].supplement_cents + dishes[each].choices_cents
     }
 
+    invariant offers.size == ids[..at].count(each => dishes.has(each))
+
     if dishes.get(id) is some(dish) {
       offers[id] = course.dishes[id].supplement_cents + dish.choices_cents
     }
@@ -404,6 +458,9 @@ fn course_order(dishes: Map<Id, Listing>, ids: [Id], preset: Preset) -> CoursePi
 fn fill(price_cents: Int, choices: Map<Id, Choice>, offers: Map<Id, Offers>) -> Listing? {
   claim is_filled(price_cents, choices, offers, result)
   claim if result is some(listing) { are_ticked(choices, offers, listing) }
+  claim if result is none {
+    any key, choice in choices { offers_at(offers, key).size < choice.min }
+  }
 
   nothing = Offers()
   keys = choices.keys()

@@ -1,8 +1,9 @@
 // Tells staff why things are off the menu.
 import json { Json }
-import ./catalog { Catalog, Dish, Item, Meal }
+import ./catalog { Catalog, Item, has_item }
 import ./menu { Menu }
 import ./names { Id }
+import ./orders
 
 pub data Report is Json { gone_ingredients: List<Id>, off_menu: List<Absence> }
 
@@ -30,60 +31,178 @@ pub data ShortCourse {
   deleted: List<Id>,
 }
 
-pub fn report(catalog: Catalog) -> Report {
-  shown = Menu(catalog)
-  Report {
-    gone_ingredients: catalog.ingredients.keys().filter(id => not catalog.in_stock.has(id)),
-    off_menu: catalog.items()
-      .filter(item => not shown.has(item))
-      .map(item => explain(catalog, shown, item)),
+// ## What it promises
+
+// It has at least one reason, and each that it has is true.
+pub spec fn is_explained(catalog: Catalog, shown: Menu, absence: Absence) -> Bool {
+  absence.reasons.size > 0 and are_true(catalog, shown, absence.item, absence.reasons)
+}
+
+pub spec fn are_true(catalog: Catalog, shown: Menu, item: Item, reasons: [Reason]) -> Bool {
+  every reason in reasons { is_true(catalog, shown, item, reason) }
+}
+
+pub spec fn is_true(catalog: Catalog, shown: Menu, item: Item, reason: Reason) -> Bool {
+  match reason {
+    :hidden_by_hand => catalog.hidden.has(item)
+    :missing_ingredients(gone) => is_missing(catalog, item, gone)
+    :too_few_options(short) => item is :dish(id)
+      and catalog.dishes.get(id) is some(dish)
+      and dish.choices.get(short.group)?.min == short.needed
+      and shown.options.get(short.group)?.size == short.left
+      and short.left < short.needed
+    :too_few_dishes(short) => item is :meal(id)
+      and catalog.meals.get(id) is some(meal)
+      and meal.courses.get(short.course) is some(course)
+      and short.needed == course.choice.min
+      and short.left == menu.dishes_left(course, shown.dishes)
+      and short.left < short.needed
   }
 }
 
+// Just the ingredients that the item needs and that are gone.
+pub spec fn is_missing(catalog: Catalog, item: Item, gone: Missing) -> Bool {
+  opaque
+  gone.ingredients.size > 0 and every id: Id {
+    gone.ingredients.has(id) == (needs(catalog, item, id) and not catalog.in_stock.has(id))
+  }
+}
+
+pub spec fn needs(catalog: Catalog, item: Item, ingredient: Id) -> Bool {
+  match item {
+    :option(group, id) =>
+      orders.option_in(catalog, group, id) is some(option) and option.ingredients.has(ingredient)
+    :dish(id) => catalog.dishes.get(id) is some(dish) and dish.ingredients.has(ingredient)
+    :meal(_) => false
+  }
+}
+
+// ## Making it
+
+pub fn report(catalog: Catalog) -> Report {
+  claim if Menu(catalog) returns shown {
+    (every absence in result.off_menu {
+      not shown.has(absence.item) and is_explained(catalog, shown, absence)
+    })
+      and every item: Item {
+        not has_item(catalog, item)
+          or shown.has(item)
+          or any absence in result.off_menu { absence.item == item }
+      }
+  }
+
+  shown = Menu(catalog)
+  items = catalog.items()
+  var off_menu = List<Absence>()
+  for at, item in items {
+    invariant every absence in off_menu {
+      not shown.has(absence.item) and is_explained(catalog, shown, absence)
+    }
+
+    invariant every done in items[..at] {
+      shown.has(done) or any absence in off_menu { absence.item == done }
+    }
+
+    if not shown.has(item) { off_menu.push(explain(catalog, shown, item)) }
+  }
+
+  gone_ingredients = catalog.ingredients.keys().filter(id => not catalog.in_stock.has(id))
+  Report { gone_ingredients, off_menu }
+}
+
 fn explain(catalog: Catalog, shown: Menu, item: Item) -> Absence {
+  proved require has_item(catalog, item) and not shown.has(item)
+  proved require menu.are_options_right(catalog, shown.options)
+    and menu.leaves_out_only_blocked(catalog, shown)
+  claim result.item == item and is_explained(catalog, shown, result)
+
   by_hand: List<Reason> = if catalog.hidden.has(item) { [:hidden_by_hand] } else { [] }
   match item {
     :option(group, id) => {
       option = catalog.groups[group].options[id]
-      Absence { item, name: option.name, reasons: by_hand + missing(catalog, option.ingredients) }
+      Absence {
+        item,
+        name: option.name,
+        reasons: by_hand + missing(catalog, item, option.ingredients),
+      }
     }
     :dish(id) => {
       dish = catalog.dishes[id]
-      reasons = by_hand + missing(catalog, dish.ingredients) + short_groups(catalog, shown, dish)
+      reasons =
+        by_hand + missing(catalog, item, dish.ingredients) + short_groups(catalog, shown, id)
       Absence { item, name: dish.name, reasons }
     }
     :meal(id) => {
       meal = catalog.meals[id]
-      Absence { item, name: meal.name, reasons: by_hand + short_courses(catalog, shown, meal) }
+      Absence { item, name: meal.name, reasons: by_hand + short_courses(catalog, shown, id) }
     }
   }
 }
 
-fn missing(catalog: Catalog, needs: [Id]) -> List<Reason> {
-  ingredients = needs.filter(id => not catalog.in_stock.has(id))
+fn missing(catalog: Catalog, item: Item, recipe: [Id]) -> List<Reason> {
+  proved require every id: Id { recipe.has(id) == needs(catalog, item, id) }
+  claim every reason in result {
+    reason is :missing_ingredients(gone) and is_missing(catalog, item, gone)
+  }
+
+  claim result.size > 0 or every id in recipe { catalog.in_stock.has(id) }
+
+  ingredients = recipe.filter(id => not catalog.in_stock.has(id))
   if ingredients.is_empty() { [] } else { [:missing_ingredients(Missing { ingredients })] }
 }
 
-fn short_groups(catalog: Catalog, shown: Menu, dish: Dish) -> List<Reason> {
-  dish.choices.filter_map((group, choice) => {
+fn short_groups(catalog: Catalog, shown: Menu, id: Id) -> List<Reason> {
+  proved require catalog.dishes.has(id)
+  claim are_true(catalog, shown, :dish(id), result)
+  claim result.size > 0 or every group, choice in catalog.dishes[id].choices {
+    (shown.options.get(group)?.size else 0) >= choice.min
+  }
+
+  choices = catalog.dishes[id].choices
+  var reasons = List<Reason>()
+  for group, choice in choices {
+    invariant are_true(catalog, shown, :dish(id), reasons)
+    invariant reasons.size > 0 or every done, its in choices {
+      _rest.has(done) or (shown.options.get(done)?.size else 0) >= its.min
+    }
+
     offers = shown.options[group]
-    if offers.size >= choice.min { return none }
-    unavailable = catalog.groups[group].options.keys().filter(id => not offers.has(id))
-    Reason.too_few_options(ShortGroup { group, needed: choice.min, left: offers.size, unavailable })
-  })
+    if offers.size >= choice.min { continue }
+    unavailable = catalog.groups[group].options.keys().filter(option => not offers.has(option))
+    short = ShortGroup { group, needed: choice.min, left: offers.size, unavailable }
+    reasons.push(:too_few_options(short))
+  }
+
+  reasons
 }
 
-fn short_courses(catalog: Catalog, shown: Menu, meal: Meal) -> List<Reason> {
-  meal.courses.filter_map((key, course) => {
-    off = course.dishes.keys().filter(id => not shown.dishes.has(id))
-    left = course.dishes.size - off.size
-    if left >= course.choice.min { return none }
-    Reason.too_few_dishes(ShortCourse {
+fn short_courses(catalog: Catalog, shown: Menu, id: Id) -> List<Reason> {
+  proved require catalog.meals.has(id)
+  claim are_true(catalog, shown, :meal(id), result)
+  claim result.size > 0 or every _, course in catalog.meals[id].courses {
+    menu.dishes_left(course, shown.dishes) >= course.choice.min
+  }
+
+  courses = catalog.meals[id].courses
+  var reasons = List<Reason>()
+  for key, course in courses {
+    invariant are_true(catalog, shown, :meal(id), reasons)
+    invariant reasons.size > 0 or every done, its in courses {
+      _rest.has(done) or menu.dishes_left(its, shown.dishes) >= its.choice.min
+    }
+
+    dishes = course.dishes.keys()
+    left = dishes.count(dish => shown.dishes.has(dish))
+    if left >= course.choice.min { continue }
+    off = dishes.filter(dish => not shown.dishes.has(dish))
+    reasons.push(:too_few_dishes(ShortCourse {
       course: key,
       needed: course.choice.min,
       left,
-      unavailable: off.filter(id => catalog.dishes.has(id)),
-      deleted: off.filter(id => not catalog.dishes.has(id)),
-    })
-  })
+      unavailable: off.filter(dish => catalog.dishes.has(dish)),
+      deleted: off.filter(dish => not catalog.dishes.has(dish)),
+    }))
+  }
+
+  reasons
 }

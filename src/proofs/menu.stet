@@ -226,6 +226,7 @@ proof fn meal_keeps_defaults(
 
 spec fn is_course_right(course: Course, dishes: Map<Id, Listing>, offers: Offers) -> Bool {
   (every id: Id { offers.has(id) == (course.dishes.has(id) and dishes.has(id)) })
+    and offers.size == dishes_left(course, dishes)
     and every id, cents in offers {
       cents == course.dishes[id].supplement_cents + dishes[id].choices_cents
     }
