@@ -1,8 +1,11 @@
+import json
 import keys
 import tasks
 import server/scenarios { anonymous, kill, start }
 import ./diner
+import ./drawn { Step }
 import ./helpers { open_diner, server_keys, set_hidden, mark_stock, with_server, write_catalog }
+import ./model
 
 with scenarios
 with keys.Keys, KeyChecks = server_keys()
@@ -115,5 +118,32 @@ test "staff see that a meal went because its dish was deleted" {
       == `[{"item":{"meal":"supper"},"name":"Supper","reasons":[{"reason":"too_few_dishes",`
         + `"course":"main","needed":1,"left":0,"unavailable":[],"deleted":["soup"]}]}]`
     expect anonymous().get("{path}/off-menu").status() == 401
+  })
+}
+
+// The two writes are to tables that a read loads at different times.
+test "guests who read during two writes each see a menu that really stood" {
+  with_server(() => {
+    team = open_diner()
+    steps: List<Step> = [:run_out(:potato), :delete_dish(:burger)]
+    histories = [drawn.history(none, steps), drawn.history(none, steps.reversed())]
+    menus =
+      histories.map(history => history.map(catalog => json.encode(model.menu("diner", catalog))))
+    simulate(only: [], () => {
+      bodies = tasks.map_index(5, i => match i {
+        1 => mark_stock(team.cook, "potato", false).body
+        3 => team.owner.delete("{path}/dishes/burger").body
+        else => guests_menu()
+      })
+
+      // One order of the writes explains both of their replies, and every read.
+      expect [(0, bodies[1], bodies[3]), (1, bodies[3], bodies[1])].any(((at, first, second)) => {
+        first == json.encode(model.changes(histories[at][0], histories[at][1]))
+          and second == json.encode(model.changes(histories[at][1], histories[at][2]))
+          and [0, 2, 4].all(i => menus[at].has(bodies[i]))
+      })
+    })
+
+    expect guests_menu() == menus[0][2]
   })
 }
