@@ -113,7 +113,6 @@ pub proof fn restocking_hides_no_meal_and_raises_no_price(
       and meal.listing.from_cents <= old_meal.listing.from_cents
   }
 
-  a_listed_meal_sells_at_its_starting_price(before, id)
   prove every order: MealPicks {
     if is_valid_meal(before, id, order) {
       is_valid_meal(after, id, order)

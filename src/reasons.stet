@@ -95,10 +95,6 @@ pub fn report(catalog: Catalog) -> Report {
   items = catalog.items()
   var off_menu = List<Absence>()
   for at, item in items {
-    invariant every absence in off_menu {
-      not shown.has(absence.item) and is_explained(catalog, shown, absence)
-    }
-
     invariant every done in items[..at] {
       shown.has(done) or any absence in off_menu { absence.item == done }
     }

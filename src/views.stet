@@ -385,11 +385,6 @@ fn view_groups(catalog: Catalog, shown: Menu, used: Set<Id>) -> List<GroupView> 
 
   var views = List<GroupView>()
   for id, offers in shown.options {
-    invariant every view in views { is_true_of_group(catalog, view) }
-    invariant every done, _ in shown.options {
-      _rest.has(done) or not used.has(done) or any view in views { view.id == done }
-    }
-
     if used.has(id) { views.push(view_group(catalog, id, offers)) }
   }
 

@@ -133,14 +133,6 @@ proof fn dish_keeps_defaults(catalog: Catalog, options: Map<Id, Offers>, id: Id,
 
 // ## Set meals
 
-proof fn listed_if_orderable(catalog: Catalog, dishes: Map<Id, Listing>, id: Id) {
-  require are_dishes_right(catalog, dishes)
-  claim dishes.has(id) == orders.has_valid_order(catalog, id)
-
-  if dishes.get(id) is some(listing) { prove is_valid_dish(catalog, id, listing.cheapest) }
-  if catalog.dishes.has(id) { prove is_lowest_for_dish(catalog, id, dishes.get(id)) }
-}
-
 proof fn offered_if_served(
   catalog: Catalog,
   dishes: Map<Id, Listing>,
@@ -148,9 +140,7 @@ proof fn offered_if_served(
   offers: Offers,
 ) {
   require are_dishes_right(catalog, dishes), is_course_right(course, dishes, offers)
-  claim every id: Id { offers.has(id) == orders.is_served(catalog, course, id) } by {
-    listed_if_orderable(catalog, dishes, id)
-  }
+  claim every id: Id { offers.has(id) == orders.is_served(catalog, course, id) }
 }
 
 proof fn cheaper_offer_adds_no_more(
@@ -166,7 +156,6 @@ proof fn cheaper_offer_adds_no_more(
   claim orders.adds_no_more(catalog, course, id, rival)
 
   picks = dishes[id].cheapest
-  prove is_valid_dish(catalog, id, picks)
   prove orders.added_price(catalog, course, id, picks) == offers[id]
   prove is_lowest_for_dish(catalog, rival, dishes.get(rival))
   prove every other: Picks {

@@ -30,12 +30,6 @@ proof fn course_order_survives(
   } by {
     dish_order_survives(before, after, ingredient, id, picks)
   }
-
-  sum_same(
-    order.keys(),
-    id => orders.serving_price(after, course, order, id),
-    id => orders.serving_price(before, course, order, id),
-  )
 }
 
 proof fn meal_order_survives(
@@ -57,10 +51,4 @@ proof fn meal_order_survives(
   } by {
     course_order_survives(before, after, ingredient, course, orders.served(order, key))
   }
-
-  sum_same(
-    meal.courses.keys(),
-    key => orders.course_price(after, meal, order, key),
-    key => orders.course_price(before, meal, order, key),
-  )
 }
