@@ -42,6 +42,22 @@ pub proof fn no_meal_sells_unlisted_or_for_less(catalog: Catalog, id: Id, picks:
   }
 }
 
+// The claims about reasons and changes use `has` and `listing`, as their code does. So this says
+// what those two mean.
+pub proof fn lookups_agree_with_the_menu(catalog: Catalog, group: Id, id: Id) {
+  claim if Menu(catalog) returns shown {
+    shown.has(:option(group, id)) == orders.is_available(catalog, group, id)
+      and shown.has(:dish(id)) == orders.has_valid_order(catalog, id)
+      and shown.has(:meal(id)) == shown.meals.has(id)
+  }
+
+  claim if Menu(catalog) returns shown {
+    shown.listing(:option(group, id)) is none
+      and shown.listing(:dish(id))?.from_cents == shown.dishes.get(id)?.from_cents
+      and shown.listing(:meal(id))?.from_cents == shown.meals.get(id)?.listing.from_cents
+  }
+}
+
 // ## Restocking
 
 spec fn lacks_nothing_else(catalog: Catalog, needs: [Id], restocked: Id) -> Bool {
