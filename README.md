@@ -53,18 +53,34 @@ The host calls `POST /restaurants` and `GET /restaurants`, and is an owner of ea
 † Replies with what's `taken_off` and `brought_back`, and the `prices` and `defaults` that change.
 
 ## What's proved
-These hold for every catalog, whenever the menu is worked out. src/orders.stet defines a valid order and its price, and src/promises.stet states most of the rest.
-- Every dish and set meal on the menu has a valid order, and every one that has a valid order is on the menu.
+These hold for every catalog. src/orders.stet defines a valid order, its price and the right defaults.
+
+**The menu that guests read** (src/views.stet and src/promises.stet)
+- Every dish and set meal on it has a valid order, and every one that has a valid order is on it.
 - Its starting price is exactly the price of its cheapest valid order.
-- Its defaults make a valid order, and each of the owner's defaults is kept just while it's available.
-- A restock reveals no option, dish or set meal that's hidden by hand, and no option or dish that lacks another ingredient. It never hides a dish or raises a dish's starting price.
-- A quote is given for just the valid orders, and at their price.
+- It shows each choice and course that has anything left, with the owner's limits. A group lists just its available options, and a course just its dishes that can be ordered, at their own prices and supplements.
+- Its defaults make a valid order. Each of the owner's is kept just while it's available, and the missing ones are replaced by the cheapest spares for as long as there are any.
+- A quote is given for just the valid orders, and at their price (src/guests.stet).
+
+**Restocking** (src/promises.stet)
+- It reveals no option, dish or set meal that's hidden by hand, and no option or dish that lacks another ingredient.
+- It never hides a dish or a set meal, or raises its starting price.
+
+**What staff read** (src/reasons.stet and src/changes.stet)
+- The report lists just the items that are off the menu, each with at least one reason. A reason is true: the item is hidden, it lacks just those ingredients, or that choice has that many left and needs more.
+- Between two catalogs, `taken_off`, `brought_back` and `prices` have just what differs on their menus. A restock's preview never brings back what's hidden by hand.
+
+The proofs begin with a catalog that's been loaded, and end with the record that a route replies with. They're about calls that return, so they don't rule out a 500.
 
 ## What's only tested
-- Saving and loading the catalog, and copying the worked-out menu into replies. Random edits to a running server are compared with a model that lists every possible order's price.
-- The reasons that staff see, the lists of what changed, and that a restock does what its preview said.
-- That a missing default is replaced by the cheapest spare. That's proved of the function that picks it, but not of the whole menu.
-- Who may see and change what, and writes that arrive at the same time.
-- A restaurant at every limit, in test/largest.py. There's no cache, so on a four-core machine a read then takes up to about a second, and a write that replies with changes takes 1 to 2 s. The test fails if a request takes over 5 s on three tries.
+The first three are compared with a model that lists every possible order's price (src/model.tests), on drawn restaurants and drawn edits, and through the running server.
+- Saving and loading the catalog, the routes and their JSON, and that a restock does what its preview said.
+- The order of each list, that nothing is listed twice, which spare wins a tie, and that the menu leaves out empty choices and unused groups.
+- That an item has every reason that applies, the rest of the report (names, `gone_ingredients`, `unavailable` and `deleted`), and the `defaults` in a list of changes.
+- Who may see and change what. A generated test tries each of a restaurant's routes as another restaurant's staff, as a cook and as someone who has left.
+- That a guest can't tell an item that's off the menu from one that was deleted.
+- Reads and writes that arrive at the same time, and that generated requests get no 500.
+- A restaurant at every limit, with drawn prices and ingredients, in test/largest.py. There's no cache, so on a four-core machine a read then takes up to about a second, and a write that replies with changes takes 1 to 2 s. The test fails if a request takes over 5 s on three tries.
 
+## What's checked at run time
 The database itself refuses a negative price, and the deletion of an ingredient or a group that's in use.
