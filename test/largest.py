@@ -1,5 +1,5 @@
 #!/usr/bin/env python3
-"""Fills one restaurant to every limit in the built server, and calls and times each route on it."""
+"""Fills a new restaurant to every limit in the built server, and calls and times each route on it."""
 import json, os, random, subprocess, time, urllib.error, urllib.request
 from concurrent.futures import ThreadPoolExecutor
 
@@ -22,6 +22,10 @@ def call(method, path, body=None, expect=200):
     text = reply.read()
     assert reply.status == expect, (method, path, reply.status, text[:300])
     return json.loads(text) if text.startswith((b"{", b"[")) else None
+
+
+def sql(statement):
+    return subprocess.check_output(["psql", "-XqAtc", statement, os.environ["DATABASE_URL"]], text=True)
 
 
 def timed(method, path, body=None, expect=200, retries=None):
@@ -107,6 +111,22 @@ def starting_prices():
             for kind, added in [("dishes", options), ("meals", courses)]}
 
 
+def open_neighbour():
+    """Postgres plans from statistics, and here it last gathered them before the big one opened."""
+    call("POST", "/restaurants", {"id": "small", "name": "Small"}, 201)
+    for kind, keys, body in [
+        ("ingredients", INGREDIENTS[:30], {"name": "Salt"}),
+        ("groups", GROUPS[:5], {"name": "Sides", "options": {
+            key: {"name": "Side", "ingredients": INGREDIENTS[:30]} for key in OPTIONS[:5]}}),
+        ("dishes", DISHES[:20], {"name": "Soup", "price_cents": 1, "ingredients": INGREDIENTS[:30]}),
+    ]:
+        for key in keys:
+            call("PUT", f"/restaurants/small/{kind}/{key}", body, 204)
+
+    for table in sql("select relname from pg_stat_user_tables").split():
+        sql(f"alter table {table} set (autovacuum_enabled = false); analyze {table}")
+
+
 def fill():
     call("POST", "/restaurants", {"id": "big", "name": NAME}, 201)
     for kind, bodies in CATALOG.items():
@@ -173,6 +193,7 @@ def wait_until_up():
 server = subprocess.Popen([os.environ["PROGRAM"]], env={**os.environ, "ADMIN_TOKEN": TOKEN})
 try:
     wait_until_up()
+    open_neighbour()
     fill()
     check()
 finally:
