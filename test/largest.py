@@ -1,31 +1,11 @@
 #!/usr/bin/env python3
 """Fills a new restaurant to every limit in the built server, and calls and times each route on it."""
-import json, os, random, subprocess, time, urllib.error, urllib.request
+import random, time
 from concurrent.futures import ThreadPoolExecutor
+from harness import call, gather_statistics, running_server, stop_autovacuum
 
-TOKEN = "a token for this script only"
 BASE = "/restaurants/big"
 MOST_SECONDS = 5  # The slowest request takes under 2 s, and the rest allows for a slower machine.
-
-
-def call(method, path, body=None, expect=200):
-    request = urllib.request.Request(
-        os.environ["URL"] + path,
-        data=None if body is None else json.dumps(body, separators=(",", ":")).encode(),
-        method=method,
-        headers={"authorization": f"Bearer {TOKEN}", "content-type": "application/json"},
-    )
-    try:
-        reply = urllib.request.urlopen(request, timeout=120)
-    except urllib.error.HTTPError as refusal:
-        reply = refusal
-    text = reply.read()
-    assert reply.status == expect, (method, path, reply.status, text[:300])
-    return json.loads(text) if text.startswith((b"{", b"[")) else None
-
-
-def sql(statement):
-    return subprocess.check_output(["psql", "-XqAtc", statement, os.environ["DATABASE_URL"]], text=True)
 
 
 def timed(method, path, body=None, expect=200, retries=None):
@@ -112,7 +92,6 @@ def starting_prices():
 
 
 def open_neighbour():
-    """Postgres plans from statistics, and here it last gathered them before the big one opened."""
     call("POST", "/restaurants", {"id": "small", "name": "Small"}, 201)
     for kind, keys, body in [
         ("ingredients", INGREDIENTS[:30], {"name": "Salt"}),
@@ -122,9 +101,6 @@ def open_neighbour():
     ]:
         for key in keys:
             call("PUT", f"/restaurants/small/{kind}/{key}", body, 204)
-
-    for table in sql("select relname from pg_stat_user_tables").split():
-        sql(f"alter table {table} set (autovacuum_enabled = false); analyze {table}")
 
 
 def fill():
@@ -181,21 +157,9 @@ def check():
         assert timed("DELETE", path, retries=others)["taken_off"] == [{name: keys[0]}]
 
 
-def wait_until_up():
-    for _ in range(600):
-        try:
-            return call("GET", "/healthz")
-        except OSError:
-            time.sleep(0.1)
-    raise SystemExit("the server didn't start")
-
-
-server = subprocess.Popen([os.environ["PROGRAM"]], env={**os.environ, "ADMIN_TOKEN": TOKEN})
-try:
-    wait_until_up()
+with running_server():
+    stop_autovacuum()
     open_neighbour()
+    gather_statistics()  # So Postgres expects the big restaurant to have no rows.
     fill()
     check()
-finally:
-    server.terminate()
-    server.wait()
