@@ -139,5 +139,41 @@ pub Migrations is db.Schema {
           foreign key (restaurant_id, meal_id, course_id) references course on delete cascade)
         """,
     ),
+    // Only a table's primary key may begin with restaurant_id. If a restaurant is newer than the
+    // statistics, Postgres expects it to have no rows, and takes any such index to be as good as
+    // the key. It then goes through all of the restaurant's rows for each one that it looks up.
+    db.step(
+      "index_option_ingredient_by_ingredient",
+      """
+        create index concurrently if not exists option_ingredient_by_ingredient
+        on option_ingredient (ingredient_id, restaurant_id)
+        """,
+    ),
+    db.step(
+      "unindex_option_ingredient_by_restaurant",
+      "drop index concurrently if exists option_ingredient_restaurant_id_ingredient_id_idx",
+    ).ignorable(),
+    db.step(
+      "index_dish_ingredient_by_ingredient",
+      """
+        create index concurrently if not exists dish_ingredient_by_ingredient
+        on dish_ingredient (ingredient_id, restaurant_id)
+        """,
+    ),
+    db.step(
+      "unindex_dish_ingredient_by_restaurant",
+      "drop index concurrently if exists dish_ingredient_restaurant_id_ingredient_id_idx",
+    ).ignorable(),
+    db.step(
+      "index_dish_choice_by_group",
+      """
+        create index concurrently if not exists dish_choice_by_group
+        on dish_choice (group_id, restaurant_id)
+        """,
+    ),
+    db.step(
+      "unindex_dish_choice_by_restaurant",
+      "drop index concurrently if exists dish_choice_restaurant_id_group_id_idx",
+    ).ignorable(),
   ]
 }
