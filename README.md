@@ -68,7 +68,8 @@ These hold for every catalog. src/orders.stet defines a valid order, its price a
 
 **What staff read** (src/reasons.stet and src/changes.stet)
 - The report lists just the items that are off the menu, each with at least one reason. A reason is true: the item is hidden, it lacks just those ingredients, or that choice has that many left and needs more.
-- Between two catalogs, `taken_off`, `brought_back` and `prices` have just what differs on their menus. A restock's preview never brings back what's hidden by hand.
+- Between two catalogs, `taken_off`, `brought_back` and `prices` have just what differs on their menus.
+- A restock's preview has just the items that would come back and the starting prices that would change. It never brings back what's hidden by hand.
 
 The proofs begin with a catalog that's been loaded, and end with the record that a route replies with. They're about calls that return, so they don't rule out a 500.
 

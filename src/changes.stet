@@ -38,6 +38,11 @@ pub fn between(before: Catalog, after: Catalog) -> Changes {
 
 pub fn if_restocked(catalog: Catalog, ingredient: Id) -> Changes {
   claim every item in result.brought_back { not catalog.hidden.has(item) }
+  claim if catalog.restocked(ingredient) returns after
+      and Menu(catalog) returns was
+      and Menu(after) returns now {
+    lists_only_on(now, was, result.brought_back) and lists_new_prices(was, now, result.prices)
+  }
 
   between(catalog, catalog.restocked(ingredient))
 }
