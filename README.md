@@ -43,7 +43,7 @@ The host calls `POST /restaurants` and `GET /restaurants`, and is an owner of ea
 | Cook | `PUT /ingredients/:id/stock` | Takes `{"in_stock": false}` or `true` † |
 | Cook | `GET /ingredients/:id/restock` | Previews a restock † |
 | Cook | `GET /off-menu` | The ingredients that are gone, and every reason for each item that's off |
-| Cook | `GET /catalog` | All that the owner has written, as the bodies of its PUTs |
+| Cook | `GET /catalog` | All that the owner has written, as the bodies of its PUTs. Take out any deleted dish or option before you send one back |
 | Owner | `PUT /{ingredients,groups,dishes,meals}/:id` | Creates or replaces one |
 | Owner | `DELETE /{ingredients,groups}/:id` | Gives 409 while something uses it |
 | Owner | `DELETE /{dishes,meals}/:id` | Deletes one † |
@@ -71,17 +71,21 @@ These hold for every catalog. src/orders.stet defines a valid order, its price a
 - Between two catalogs, `taken_off`, `brought_back` and `prices` have just what differs on their menus.
 - A restock's preview has just the items that would come back and the starting prices that would change. It never brings back what's hidden by hand.
 
-The proofs begin with a catalog that's been loaded, and end with the record that a route replies with. They're about calls that return, so they don't rule out a 500.
+The proofs begin with a catalog that's been loaded, and end with the menu, price, report or changes that are worked out from it. They're about calls that return, so they don't rule out a 500.
 
 ## What's only tested
 The first three are compared with a model that lists every possible order's price (src/model.tests), on drawn restaurants and drawn edits, and through the running server.
 - Saving and loading the catalog, the routes and their JSON, and that a restock does what its preview said.
 - The order of each list, that nothing is listed twice, which spare wins a tie, and that the menu leaves out empty choices and unused groups.
 - That an item has every reason that applies, the rest of the report (names, `gone_ingredients`, `unavailable` and `deleted`), and the `defaults` in a list of changes.
+- That `/orders` replies with the right two orders, and the reason that's given for a refused quote.
 - Who may see and change what. A generated test tries each of a restaurant's routes as another restaurant's staff, as a cook and as someone who has left.
 - That a guest can't tell an item that's off the menu from one that was deleted.
 - Reads and writes that arrive at the same time, and that generated requests get no 500.
-- A restaurant at every limit, with drawn prices and ingredients, in test/largest.py. There's no cache, so on a four-core machine a read then takes up to about a second, and a write that replies with changes takes 1 to 2 s. The test fails if a request takes over 5 s on three tries.
+- That no request has Postgres read more than three times the rows that are stored, whether its statistics are missing, current or older than the restaurant (test/rows_read.py).
+- A new restaurant at every limit, with drawn prices and ingredients, in test/largest.py. There's no cache, so on a four-core machine a read then takes up to about a second, and a write that replies with changes takes 1 to 2 s. The test fails if a request takes over 5 s on three tries.
+
+Those two scripts need Python 3 and psql.
 
 ## What's checked at run time
 The database itself refuses a negative price, and the deletion of an ingredient or a group that's in use.
