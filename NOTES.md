@@ -2,12 +2,8 @@
 
 ## Open questions
 - **Should an optional default be replaced by one that costs more?** The spec says that missing defaults are replaced, so they are, even where the guest needn't pick anything. Free cheese that runs out can thus become paid bacon, which the guest can untick. The starting price isn't affected.
-- **Can an option lower a price, as in "no cheese, 50 cents off"?** Not today: no price or supplement is negative.
-- **Should a dish that's hidden by hand still be served in set meals?** Today it isn't, so a dish can't be sold in set meals alone.
 - **Should a set meal with nothing left in it be hidden?** If all of its courses are optional and all of their dishes are gone, it stays on the menu at its full price, with no courses, and an empty order gets a quote. The spec hides only what can't be ordered, and no required choice is short. The alternative is to need at least one dish in every order, which could also raise such a meal's starting price.
 - **Should a PUT accept a deleted dish or option that the item already names?** After the soup is deleted, GET /catalog still lists it in lunch, and sending lunch back with a new price gets 400 until the soup is taken out. The same goes for a dish whose default has left its group. The alternative is to accept those names and keep them.
-- **Should removing an owner end the tokens that they gave out?** An owner is shown the token of each person they add. If they keep one, it still works after they've left, until that person is removed too. Ending those tokens would also lock out the honest staff they hired.
-- **Should guests' requests be limited, or menus cached?** Neither is done, and the restaurants share one server. On four cores, 48 guests who keep reading a menu that's at every limit delay another restaurant's cook by 1 to 2 s. With 100 dishes, 64 guests delay them by under 0.1 s.
 
 ## Rules that must always hold
 1. Whatever a guest sees on the menu can be ordered, with enough available options for every required choice.
@@ -23,6 +19,8 @@
 ## Other rules
 - A missing default is replaced by the cheapest available pick that isn't ticked yet, and a tie goes to the one listed first. The owner's default returns when it's available again. Too few defaults are made up to the choice's minimum in the same way.
 - A guest picks an option at most once in a choice, and a dish at most once in a course. For two of the same main, make two courses. A dish uses a group at most once.
+- No price or supplement is negative, so an option never lowers a price.
+- A dish that's hidden by hand is off in set meals too.
 - An ingredient is either in stock or gone, with no quantities. A new one is in stock.
 - A PUT never changes whether something is in stock or hidden. Deleting an item, or leaving an option out of its group, forgets that it was hidden.
 - A PUT may only name ingredients, groups, options and dishes that exist, or it gets 400.
@@ -33,5 +31,7 @@
 - Ids have 1 to 40 lower-case letters, digits or hyphens, and names up to 100 characters. A price is from 0 to 100,000,000 cents, in the restaurant's own currency.
 - A restaurant has at most 200 staff, 1,000 ingredients, 100 groups, 500 dishes and 100 set meals. A group has at most 50 options, an option or a dish 30 ingredients, a dish 10 choices, a meal 10 courses, a course 50 dishes, and a choice 20 picks.
 - A request's body is at most 2 MB. The largest possible order fits, unless its JSON is indented.
+- Guests' requests aren't limited, and menus aren't cached.
+- Removing an owner ends only their own token.
 - Sending POST /staff twice adds two people, even with an idempotency key.
 - A lost token is replaced by removing the person and adding them again. The host can't be removed. A restaurant can't be renamed or deleted.

@@ -52,6 +52,8 @@ The host calls `POST /restaurants` and `GET /restaurants`, and is an owner of ea
 
 † Replies with what's `taken_off` and `brought_back`, and the `prices` and `defaults` that change.
 
+**When you remove an owner, replace the tokens that they gave out.** Only their own token ends, and they were shown that of each person they added. Remove each of those people, and add them again.
+
 ## What's proved
 These hold for every catalog. src/orders.stet defines a valid order, its price and the right defaults.
 
