@@ -4,7 +4,7 @@ import keys { FakeKeys }
 import server/db { Schema }
 import server/scenarios { Reply, TestClient, as_user }
 import server/test_db
-import ./catalog { Catalog }
+import ./catalog { Catalog, Choice, Dish }
 import ./database
 import ./diner
 import ./main
@@ -75,4 +75,30 @@ pub fn mark_stock(cook: TestClient, ingredient: Str, in_stock: Bool) -> Reply {
 // `item` is a path such as "dishes/soup".
 pub fn set_hidden(owner: TestClient, item: Str, is_hidden: Bool) -> Reply {
   owner.put("/restaurants/diner/{item}/hidden", json.object().put("is_hidden", is_hidden).finish())
+}
+
+// Opens a restaurant, and writes each body to its path, such as "dishes/soup".
+pub fn open_serving(items: [(Text, Text)]) -> Team {
+  team = open_restaurant("diner")
+  for (item, body) in items {
+    expect team.owner.put("/restaurants/diner/{item}", body).status() == 204
+  }
+
+  team
+}
+
+pub const cheese_or_bacon: Str = `
+  {"name": "Toppings", "options": {
+    "cheese": {"name": "Cheese", "ingredients": ["milk"]},
+    "bacon": {"name": "Bacon", "price_cents": 250}}}
+  `
+
+// Its one dish is a burger at 900, which has this choice of these toppings.
+pub fn open_burger_bar(toppings: Str, choice: Choice) -> Team {
+  burger = Dish { name: "Burger", price_cents: 900, choices: Map.of_pairs([("toppings", choice)]) }
+  open_serving([
+    ("ingredients/milk", `{"name":"Milk"}`),
+    ("groups/toppings", toppings),
+    ("dishes/burger", json.encode(burger)),
+  ])
 }

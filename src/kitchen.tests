@@ -2,9 +2,13 @@ import json
 import keys
 import tasks
 import server/scenarios { anonymous, kill, start }
+import ./catalog { Choice, PickCount }
 import ./diner
 import ./drawn { Step }
-import ./helpers { open_diner, server_keys, set_hidden, mark_stock, with_server, write_catalog }
+import ./helpers {
+  cheese_or_bacon, open_burger_bar, open_serving, open_diner, server_keys, set_hidden, mark_stock,
+  with_server, write_catalog,
+}
 import ./model
 
 with scenarios
@@ -145,5 +149,82 @@ test "guests who read during two writes each see a menu that really stood" {
     })
 
     expect guests_menu() == menus[0][2]
+  })
+}
+
+// ## What replaces a default
+
+// What a guest pays who touches nothing.
+fn default_cents(item: Str) -> Int {
+  order = anonymous().get("{path}/menu/{item}/orders").json_at("defaults")
+  anonymous().post("{path}/menu/{item}/quote", order).int_at("total_cents")
+}
+
+test "running out of free cheese doesn't put bacon on the bill" {
+  with_server(() => {
+    cook = open_burger_bar(cheese_or_bacon, Choice { min: 0, max: 2, defaults: ["cheese"] }).cook
+    expect mark_stock(cook, "milk", false).json_at("defaults")
+      == `[{"item":{"dish":"burger"},"choice":"toppings","was":["cheese"],"now":[]}]`
+    expect default_cents("dishes/burger") == 900
+    expect mark_stock(cook, "milk", true).json_at("defaults.0.now") == `["cheese"]`
+  })
+}
+
+test "a spare that the choice needs goes on the bill, however dear" {
+  with_server(() => {
+    cook = open_burger_bar(cheese_or_bacon, Choice { min: 1, max: 2, defaults: ["cheese"] }).cook
+    expect mark_stock(cook, "milk", false).json_at("defaults.0.now") == `["bacon"]`
+    expect anonymous().get("{path}/menu").int_at("dishes.0.from_cents") == 1150
+  })
+}
+
+const five_toppings: Str = `
+  {"name": "Toppings", "options": {
+    "cheese": {"name": "Cheese", "price_cents": 100, "ingredients": ["milk"]},
+    "cream": {"name": "Cream", "price_cents": 150, "ingredients": ["milk"]},
+    "onion": {"name": "Onion", "price_cents": 50},
+    "egg": {"name": "Egg", "price_cents": EGG},
+    "bacon": {"name": "Bacon", "price_cents": 250}}}
+  `
+
+test "beyond the minimum, the spares together add no more to the bill than what's missing" {
+  (egg_cents, least, ticked): (Int, PickCount, Str) = each(
+    (200, 0, `["onion","egg"]`),
+    (201, 0, `["onion"]`),
+    (201, 1, `["onion"]`),
+    (201, 2, `["onion","egg"]`),
+  )
+
+  with_server(() => {
+    choice = Choice { min: least, max: 2, defaults: ["cheese", "cream"] }
+    cook = open_burger_bar(five_toppings.replace("EGG", "{egg_cents}"), choice).cook
+    expect mark_stock(cook, "milk", false).json_at("defaults.0.now") == ticked
+  })
+}
+
+const cake_or_fruit: Str = `
+  {"name": "Tea", "price_cents": 500, "courses": {
+    "dessert": {"name": "Dessert", "choice": {"min": 0, "max": 1, "defaults": ["cake"]},
+      "dishes": {"cake": {"supplement_cents": 100}, "fruit": {"supplement_cents": FRUIT}}}}}
+  `
+
+test "a spare dish and its required options add no more to the bill than the missing supplement" {
+  (fruit_cents, ticked) = each((50, `["fruit"]`), (51, "[]"))
+  with_server(() => {
+    team = open_serving([
+      (
+        "groups/sauces",
+        `
+          {"name": "Sauces", "options": {
+            "fudge": {"name": "Fudge", "price_cents": 80},
+            "honey": {"name": "Honey", "price_cents": 50}}}
+          `,
+      ),
+      ("dishes/cake", `{"name":"Cake","price_cents":400}`),
+      ("dishes/fruit", `{"name":"Fruit","price_cents":30,"choices":{"sauces":{"min":1,"max":1}}}`),
+      ("meals/tea", cake_or_fruit.replace("FRUIT", "{fruit_cents}")),
+    ])
+
+    expect team.owner.delete("{path}/dishes/cake").json_at("defaults.0.now") == ticked
   })
 }
