@@ -100,15 +100,31 @@ fn dishes_left(catalog: Catalog, course: Course) -> Candidates {
   })
 }
 
-fn ticks(choice: Choice, candidates: Candidates) -> List<Id> {
+// `listed` is all that the group or the course lists, each with what it counts for if it's missing.
+fn ticks(choice: Choice, candidates: Candidates, listed: [(Id, Int)]) -> List<Id> {
   var ticked = choice.defaults.filter(id => candidates.any(candidate => candidate.0 == id))
+  missing = not_among(choice.defaults, candidates)
+  missing_cents = listed.filter(((id, _)) => missing.has(id)).sum(((_, cents)) => cents)
+  var spares_cents = 0
   while ticked.size < choice.defaults.size or ticked.size < choice.min {
     spares = candidates.filter(candidate => not ticked.has(candidate.0))
     best = spares.first_where(spare => spares.all(other => spare.1 <= other.1)) else break
+    if ticked.size >= choice.min and spares_cents + best.1 > missing_cents { break }
     ticked.push(best.0)
+    spares_cents += best.1
   }
 
   ticked
+}
+
+fn ticked_options(catalog: Catalog, group: Id, choice: Choice) -> List<Id> {
+  listed = catalog.groups[group].options.map((id, option) => (id, Int(option.price_cents)))
+  ticks(choice, options_left(catalog, group), listed)
+}
+
+fn ticked_dishes(catalog: Catalog, course: Course) -> List<Id> {
+  listed = course.dishes.map((id, serving) => (id, Int(serving.supplement_cents)))
+  ticks(course.choice, dishes_left(catalog, course), listed)
 }
 
 // What's ticked in each of a dish's choices, or a meal's courses.
@@ -116,11 +132,10 @@ fn defaults(catalog: Catalog, item: Item) -> Map<Id, List<Id>> {
   Map.of_pairs(match item {
     :option(_, _) => []
     :dish(id) => catalog.dishes[id].choices.map(
-      (group, choice) => (group, ticks(choice, options_left(catalog, group)))
+      (group, choice) => (group, ticked_options(catalog, group, choice))
     )
-    :meal(id) => catalog.meals[id].courses.map(
-      (key, course) => (key, ticks(course.choice, dishes_left(catalog, course)))
-    )
+    :meal(id) =>
+      catalog.meals[id].courses.map((key, course) => (key, ticked_dishes(catalog, course)))
   })
 }
 
@@ -147,7 +162,7 @@ pub fn menu(name: Str, catalog: Catalog) -> MenuView {
         group,
         min: choice.min,
         max: choice.max,
-        defaults: ticks(choice, left),
+        defaults: ticked_options(catalog, group, choice),
       })
     }
 
@@ -171,7 +186,7 @@ pub fn menu(name: Str, catalog: Catalog) -> MenuView {
         name: course.name,
         min: course.choice.min,
         max: course.choice.max,
-        defaults: ticks(course.choice, left),
+        defaults: ticked_dishes(catalog, course),
         dishes: left.map(((dish, _)) => {
           ServingView { id: dish, supplement_cents: course.dishes[dish].supplement_cents }
         }),

@@ -95,55 +95,78 @@ pub spec fn is_served(catalog: Catalog, course: Course, dish: Id) -> Bool {
 
 // ## The rules for defaults
 
-// As many are ticked as the owner ticked or the choice requires, unless there aren't that many.
+// The most that are ticked: as many as the owner ticked, or as the choice requires.
 pub spec fn ticks_wanted(choice: Choice) -> Int { max(choice.defaults.size, choice.min) }
 
 pub spec fn option_price(catalog: Catalog, group: Id, id: Id) -> Int {
   option_in(catalog, group, id)?.price_cents else 0
 }
 
-// Each of the owner's defaults is ticked just if it's available. Any other that's ticked costs no
-// more than what was passed over.
+// Each of the owner's defaults is ticked just if it's available. If the guest could untick any, the
+// ticks cost no more than the owner's would have. A spare is only passed over for ones that are no
+// dearer, and because there are enough or it would cost too much.
 pub spec fn are_default_options(catalog: Catalog, group: Id, choice: Choice, ids: [Id]) -> Bool {
+  saving = choice_price(catalog, group, choice.defaults) - choice_price(catalog, group, ids)
   (every id in choice.defaults { ids.has(id) == is_available(catalog, group, id) })
     and ids.size <= ticks_wanted(choice)
+    and (ids.size <= choice.min or saving >= 0)
     and every spare: Id {
       if is_available(catalog, group, spare) and not ids.has(spare) {
-        ids.size == ticks_wanted(choice) and every id in ids {
-          choice.defaults.has(id)
-            or option_price(catalog, group, id) <= option_price(catalog, group, spare)
-        }
+        (ids.size == ticks_wanted(choice) or option_price(catalog, group, spare) > saving)
+          and every id in ids {
+            choice.defaults.has(id)
+              or option_price(catalog, group, id) <= option_price(catalog, group, spare)
+          }
       }
     }
 }
 
 // The same for a course's dishes.
 pub spec fn are_default_dishes(catalog: Catalog, course: Course, ids: [Id]) -> Bool {
-  choice = course.choice
-  (every id in choice.defaults { ids.has(id) == is_served(catalog, course, id) })
-    and ids.size <= ticks_wanted(choice)
-    and every spare: Id {
-      if is_served(catalog, course, spare) and not ids.has(spare) {
-        ids.size == ticks_wanted(choice) and every id in ids {
-          choice.defaults.has(id) or adds_no_more(catalog, course, id, spare)
-        }
-      }
-    }
-}
-
-// Some way to have the dish in this course is as cheap as every way to have its rival.
-pub spec fn adds_no_more(catalog: Catalog, course: Course, dish: Id, rival: Id) -> Bool {
-  any picks: Picks {
-    is_valid_dish(catalog, dish, picks) and every other: Picks {
-      if is_valid_dish(catalog, rival, other) {
-        added_price(catalog, course, dish, picks) <= added_price(catalog, course, rival, other)
-      }
-    }
+  any least: Map<Id, Size> {
+    are_least_added(catalog, course, least) and are_defaults_among(course, least, ids)
   }
 }
 
+pub spec fn are_defaults_among(course: Course, least: Map<Id, Size>, ids: [Id]) -> Bool {
+  choice = course.choice
+  saving = dishes_worth(course, least, choice.defaults) - dishes_worth(course, least, ids)
+  (every id in choice.defaults { ids.has(id) == least.has(id) })
+    and ids.size <= ticks_wanted(choice)
+    and (ids.size <= choice.min or saving >= 0)
+    and every spare, cents in least {
+      ids.has(spare)
+        or ((ids.size == ticks_wanted(choice) or cents > saving)
+          and every id in ids { choice.defaults.has(id) or (least.get(id) else 0) <= cents })
+    }
+}
+
+// A dish that can't be ordered counts at its supplement alone.
+pub spec fn dishes_worth(course: Course, least: Map<Id, Size>, ids: [Id]) -> Int {
+  ids.sum(id => if least.get(id) is some(cents) { cents } else { supplement(course, id) })
+}
+
+// Just the course's dishes that can be ordered, each with the least that it can add to the bill.
+pub spec fn are_least_added(catalog: Catalog, course: Course, least: Map<Id, Size>) -> Bool {
+  (every id: Id { least.has(id) == is_served(catalog, course, id) })
+    and every id, cents in least { is_least_added(catalog, course, id, cents) }
+}
+
+pub spec fn is_least_added(catalog: Catalog, course: Course, dish: Id, cents: Int) -> Bool {
+  (any picks: Picks {
+    is_valid_dish(catalog, dish, picks) and added_price(catalog, course, dish, picks) == cents
+  })
+    and every picks: Picks {
+      if is_valid_dish(catalog, dish, picks) { cents <= added_price(catalog, course, dish, picks) }
+    }
+}
+
 pub spec fn added_price(catalog: Catalog, course: Course, dish: Id, picks: Picks) -> Int {
-  (course.dishes.get(dish)?.supplement_cents else 0) + options_price(catalog, dish, picks)
+  supplement(course, dish) + options_price(catalog, dish, picks)
+}
+
+pub spec fn supplement(course: Course, dish: Id) -> Int {
+  course.dishes.get(dish)?.supplement_cents else 0
 }
 
 // ## Checking an order

@@ -143,26 +143,18 @@ proof fn offered_if_served(
   claim every id: Id { offers.has(id) == orders.is_served(catalog, course, id) }
 }
 
-proof fn cheaper_offer_adds_no_more(
+proof fn offer_is_least_added(
   catalog: Catalog,
   dishes: Map<Id, Listing>,
   course: Course,
   offers: Offers,
   id: Id,
-  rival: Id,
 ) {
-  require are_dishes_right(catalog, dishes), is_course_right(course, dishes, offers)
-  require offers.has(id), offers.has(rival), offers[id] <= offers[rival]
-  claim orders.adds_no_more(catalog, course, id, rival)
+  require are_dishes_right(catalog, dishes), is_course_right(course, dishes, offers), offers.has(id)
+  claim orders.is_least_added(catalog, course, id, offers[id])
 
-  picks = dishes[id].cheapest
-  prove orders.added_price(catalog, course, id, picks) == offers[id]
-  prove is_lowest_for_dish(catalog, rival, dishes.get(rival))
-  prove every other: Picks {
-    if is_valid_dish(catalog, rival, other) {
-      offers[rival] <= orders.added_price(catalog, course, rival, other)
-    }
-  }
+  prove orders.added_price(catalog, course, id, dishes[id].cheapest) == offers[id]
+  prove is_lowest_for_dish(catalog, id, dishes.get(id))
 }
 
 proof fn defaults_match_dishes(
@@ -178,15 +170,12 @@ proof fn defaults_match_dishes(
   claim orders.are_default_dishes(catalog, course, ids)
 
   offered_if_served(catalog, dishes, course, offers)
-  prove every id: Id {
-    every rival: Id {
-      if offers.has(id) and offers.has(rival) and offers[id] <= offers[rival] {
-        orders.adds_no_more(catalog, course, id, rival)
-      }
-    }
-  } by {
-    cheaper_offer_adds_no_more(catalog, dishes, course, offers, id, rival)
+  prove every id, cents in offers { orders.is_least_added(catalog, course, id, cents) } by {
+    offer_is_least_added(catalog, dishes, course, offers, id)
   }
+
+  prove orders.are_least_added(catalog, course, offers)
+  prove orders.are_defaults_among(course, offers, ids)
 }
 
 proof fn meal_keeps_defaults(
