@@ -1,7 +1,7 @@
 # Notes
 
 ## Open questions
-- **Should an optional default be replaced by one that costs more?** The spec says that missing defaults are replaced, so they are, even where the guest needn't pick anything. Free cheese that runs out can thus become paid bacon, which the guest can untick. The starting price isn't affected.
+- **Should a spare dish count at what its own ticks add?** It counts at the least that it adds, as the owner asked, but it's ticked with its own defaults. So if fruit replaces cake because its cheapest sauce is 50, and its default sauce is 80, a guest who touches nothing can still pay 30 more than before. The alternative is to count it with its defaults, which would tick fewer spares.
 - **Should a set meal with nothing left in it be hidden?** If all of its courses are optional and all of their dishes are gone, it stays on the menu at its full price, with no courses, and an empty order gets a quote. The spec hides only what can't be ordered, and no required choice is short. The alternative is to need at least one dish in every order, which could also raise such a meal's starting price.
 - **Should a PUT accept a deleted dish or option that the item already names?** After the soup is deleted, GET /catalog still lists it in lunch, and sending lunch back with a new price gets 400 until the soup is taken out. The same goes for a dish whose default has left its group. The alternative is to accept those names and keep them.
 
@@ -15,9 +15,12 @@
 7. Nobody changes another restaurant's menu or sees its kitchen, and a cook changes nothing but stock.
 8. A guest can't tell a dish or set meal that's off the menu, for whatever reason, from one that doesn't exist. An order for either is refused as `unavailable`.
 9. A request goes through the stored rows only a few times, however new the restaurant is.
+10. A replacement that the guest needn't take is ticked only if that choice's replacements together cost no more than its missing defaults.
 
 ## Other rules
 - A missing default is replaced by the cheapest available pick that isn't ticked yet, and a tie goes to the one listed first. The owner's default returns when it's available again. Too few defaults are made up to the choice's minimum in the same way.
+- Spares that are needed to reach the minimum are ticked whatever they cost. Beyond it, ticking stops before the first spare that would break rule 10.
+- A missing option counts at its price, or at 0 if it has left its group. A missing or deleted dish counts at its supplement alone, and a spare dish at the least that it adds, with its required options.
 - A guest picks an option at most once in a choice, and a dish at most once in a course. For two of the same main, make two courses. A dish uses a group at most once.
 - No price or supplement is negative, so an option never lowers a price.
 - A dish that's hidden by hand is off in set meals too.

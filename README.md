@@ -61,7 +61,7 @@ These hold for every catalog. src/orders.stet defines a valid order, its price a
 - Every dish and set meal on it has a valid order, and every one that has a valid order is on it.
 - Its starting price is exactly the price of its cheapest valid order.
 - It shows each choice and course that has anything left, with the owner's limits. A group lists just its available options, and a course just its dishes that can be ordered, at their own prices and supplements.
-- Its defaults make a valid order. Each of the owner's is kept just while it's available, and the missing ones are replaced by the cheapest spares for as long as there are any.
+- Its defaults make a valid order. Each of the owner's is kept just while it's available, and the missing ones are replaced by the cheapest spares. Beyond a choice's minimum, that goes on just while the spares together cost no more than the missing defaults. A spare dish counts at the least that it can add, and not with its own ticks.
 - A quote is given for just the valid orders, and at their price (src/guests.stet).
 
 **Restocking** (src/promises.stet)

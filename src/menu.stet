@@ -93,7 +93,7 @@ pub spec fn can_order_dish(catalog: Catalog, id: Id, listing: Listing) -> Bool {
     and is_valid_dish(catalog, id, listing.defaults)
 }
 
-// Each choice ticks the owner's defaults that are available, and the cheapest replacements.
+// Each choice ticks the owner's defaults that are available, and the right replacements.
 pub spec fn keeps_dish_defaults(catalog: Catalog, id: Id, listing: Listing) -> Bool {
   catalog.dishes.get(id) is some(dish) and every group, choice in dish.choices {
     are_default_options(catalog, group, choice, picked(listing.defaults, group))
@@ -320,11 +320,32 @@ fn list_dish(catalog: Catalog, options: Map<Id, Offers>, id: Id) -> Listing? {
   dish = catalog.dishes[id]
   if not catalog.can_serve(:dish(id), dish.ingredients) { return none }
 
-  listing = fill(dish.price_cents, dish.choices, options)
+  budgets = choice_budgets(catalog, options, dish)
+  listing = fill(dish.price_cents, dish.choices, options, budgets)
   proof dish_follows_from_fill(catalog, options, id, listing)
   filled = try listing
-  proof dish_keeps_defaults(catalog, options, id, filled)
+  proof dish_keeps_defaults(catalog, options, budgets, id, filled)
   filled
+}
+
+// A missing option counts at its price, or at 0 if it has left its group.
+fn choice_budgets(catalog: Catalog, options: Map<Id, Offers>, dish: Dish) -> Budgets {
+  claim are_choice_budgets(catalog, options, dish, result)
+
+  var budgets = Budgets()
+  for group, choice in dish.choices {
+    invariant every done, its in dish.choices {
+      _rest.has(done)
+        or budget_at(budgets, done) == missing_options_price(catalog, options, done, its)
+    }
+
+    listed = catalog.groups[group].options
+    offers = options[group]
+    budgets[group] =
+      choice.defaults.sum(id => if offers.has(id) { 0 } else { listed.get(id)?.price_cents else 0 })
+  }
+
+  budgets
 }
 
 // ## Set meals
@@ -371,11 +392,12 @@ fn list_meal(catalog: Catalog, dishes: Map<Id, Listing>, id: Id) -> ListedMeal? 
 
   meal = catalog.meals[id]
   (choices, courses) = open_courses(meal, dishes)
-  listing = fill(meal.price_cents, choices, courses)
+  budgets = course_budgets(meal, dishes)
+  listing = fill(meal.price_cents, choices, courses, budgets)
   proof meal_is_lowest(catalog, dishes, id, choices, courses, listing)
   filled = try listing
   proof meal_can_be_ordered(catalog, dishes, id, choices, courses, filled)
-  proof meal_keeps_defaults(catalog, dishes, id, choices, courses, filled)
+  proof meal_keeps_defaults(catalog, dishes, id, choices, courses, budgets, filled)
   ListedMeal { listing: filled, courses }
 }
 
@@ -426,6 +448,26 @@ fn course_offers(course: Course, dishes: Map<Id, Listing>) -> Offers {
   offers
 }
 
+// A missing dish counts at its supplement alone, so a guest can't tell whether it was deleted.
+fn course_budgets(meal: Meal, dishes: Map<Id, Listing>) -> Budgets {
+  claim are_course_budgets(meal, dishes, result)
+
+  var budgets = Budgets()
+  for key, course in meal.courses {
+    invariant every done, its in meal.courses {
+      _rest.has(done) or budget_at(budgets, done) == missing_supplements(its, dishes)
+    }
+
+    budgets[key] = course.choice.defaults.sum(id => if dishes.has(id) {
+      0
+    } else {
+      course.dishes[id].supplement_cents
+    })
+  }
+
+  budgets
+}
+
 // A whole order for a meal that's on this menu.
 pub fn Menu.meal_order(self, meal: ListedMeal, preset: Preset) -> MealPicks {
   claim if are_listed(@dishes, meal.listing.picks(preset)) {
@@ -454,10 +496,18 @@ fn course_order(dishes: Map<Id, Listing>, ids: [Id], preset: Preset) -> CoursePi
 
 // ## Filling an item's choices
 
+// What each choice's missing defaults cost together, which is what it may spend on replacing them.
+type Budgets = Map<Id, Size>
+
 // Each choice picks from the offers under its own key. Returns none if one can't be filled.
-fn fill(price_cents: Int, choices: Map<Id, Choice>, offers: Map<Id, Offers>) -> Listing? {
+fn fill(
+  price_cents: Int,
+  choices: Map<Id, Choice>,
+  offers: Map<Id, Offers>,
+  budgets: Budgets,
+) -> Listing? {
   claim is_filled(price_cents, choices, offers, result)
-  claim if result is some(listing) { are_ticked(choices, offers, listing) }
+  claim if result is some(listing) { are_ticked(choices, offers, budgets, listing) }
   claim if result is none {
     any key, choice in choices { offers_at(offers, key).size < choice.min }
   }
@@ -471,7 +521,7 @@ fn fill(price_cents: Int, choices: Map<Id, Choice>, offers: Map<Id, Offers>) -> 
     invariant every done in keys[..at] {
       is_cheapest(offers, done, choices[done], picked(cheapest, done))
         and fits(offers, done, choices[done], picked(defaults, done))
-        and keeps_defaults(offers, done, choices[done], picked(defaults, done))
+        and keeps_defaults(offers, budgets, done, choices[done], picked(defaults, done))
     }
 
     invariant choices_cents == keys[..at].sum(done => cost_at(offers, done, picked(cheapest, done)))
@@ -491,7 +541,7 @@ fn fill(price_cents: Int, choices: Map<Id, Choice>, offers: Map<Id, Offers>) -> 
       done => cost_at(offers, done, picked(cheapest, done)),
     )
 
-    defaults[key] = picking.defaults(on_offer, choice.defaults, choice.min)
+    defaults[key] = picking.defaults(on_offer, choice.defaults, choice.min, budgets[key])
   }
 
   Listing { from_cents: price_cents + choices_cents, choices_cents, cheapest, defaults }

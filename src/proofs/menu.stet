@@ -18,14 +18,27 @@ spec fn is_cheapest(offers: Map<Id, Offers>, key: Id, choice: Choice, ids: [Id])
   }
 }
 
-spec fn keeps_defaults(offers: Map<Id, Offers>, key: Id, choice: Choice, ids: [Id]) -> Bool {
-  picking.tops_up(offers_at(offers, key), choice.defaults, orders.ticks_wanted(choice), ids)
+spec fn budget_at(budgets: Budgets, key: Id) -> Int { budgets.get(key) else 0 }
+
+spec fn keeps_defaults(
+  offers: Map<Id, Offers>,
+  budgets: Budgets,
+  key: Id,
+  choice: Choice,
+  ids: [Id],
+) -> Bool {
+  picking.tops_up(offers_at(offers, key), choice.defaults, choice.min, budget_at(budgets, key), ids)
 }
 
-spec fn are_ticked(choices: Map<Id, Choice>, offers: Map<Id, Offers>, listing: Listing) -> Bool {
+spec fn are_ticked(
+  choices: Map<Id, Choice>,
+  offers: Map<Id, Offers>,
+  budgets: Budgets,
+  listing: Listing,
+) -> Bool {
   every key, choice in choices {
     fits(offers, key, choice, picked(listing.defaults, key))
-      and keeps_defaults(offers, key, choice, picked(listing.defaults, key))
+      and keeps_defaults(offers, budgets, key, choice, picked(listing.defaults, key))
   }
 }
 
@@ -107,27 +120,71 @@ proof fn dish_follows_from_fill(
   }
 }
 
+spec fn missing_options_price(
+  catalog: Catalog,
+  options: Map<Id, Offers>,
+  group: Id,
+  choice: Choice,
+) -> Int {
+  choice.defaults.sum(id => if offers_at(options, group).has(id) {
+    0
+  } else {
+    orders.option_price(catalog, group, id)
+  })
+}
+
+spec fn are_choice_budgets(
+  catalog: Catalog,
+  options: Map<Id, Offers>,
+  dish: Dish,
+  budgets: Budgets,
+) -> Bool {
+  every group, choice in dish.choices {
+    budget_at(budgets, group) == missing_options_price(catalog, options, group, choice)
+  }
+}
+
 proof fn defaults_match_options(
   catalog: Catalog,
   options: Map<Id, Offers>,
+  budgets: Budgets,
   group: Id,
   choice: Choice,
   ids: [Id],
 ) {
   require are_options_right(catalog, options)
-  require fits(options, group, choice, ids), keeps_defaults(options, group, choice, ids)
+  require budget_at(budgets, group) == missing_options_price(catalog, options, group, choice)
+  require fits(options, group, choice, ids), keeps_defaults(options, budgets, group, choice, ids)
   claim orders.are_default_options(catalog, group, choice, ids)
+
+  offers_match_options(catalog, options, group, choice, ids)
+  prove orders.choice_price(catalog, group, choice.defaults)
+    == budget_at(budgets, group) + cost_at(options, group, choice.defaults)
 }
 
-proof fn dish_keeps_defaults(catalog: Catalog, options: Map<Id, Offers>, id: Id, listing: Listing) {
+proof fn dish_keeps_defaults(
+  catalog: Catalog,
+  options: Map<Id, Offers>,
+  budgets: Budgets,
+  id: Id,
+  listing: Listing,
+) {
   require are_options_right(catalog, options), catalog.dishes.has(id)
-  require are_ticked(catalog.dishes[id].choices, options, listing)
+  require are_choice_budgets(catalog, options, catalog.dishes[id], budgets)
+  require are_ticked(catalog.dishes[id].choices, options, budgets, listing)
   claim keeps_dish_defaults(catalog, id, listing)
 
   prove every group, choice in catalog.dishes[id].choices {
     orders.are_default_options(catalog, group, choice, picked(listing.defaults, group))
   } by {
-    defaults_match_options(catalog, options, group, choice, picked(listing.defaults, group))
+    defaults_match_options(
+      catalog,
+      options,
+      budgets,
+      group,
+      choice,
+      picked(listing.defaults, group),
+    )
   }
 }
 
@@ -157,6 +214,16 @@ proof fn offer_is_least_added(
   prove is_lowest_for_dish(catalog, id, dishes.get(id))
 }
 
+spec fn missing_supplements(course: Course, dishes: Map<Id, Listing>) -> Int {
+  course.choice.defaults.sum(id => if dishes.has(id) { 0 } else { orders.supplement(course, id) })
+}
+
+spec fn are_course_budgets(meal: Meal, dishes: Map<Id, Listing>, budgets: Budgets) -> Bool {
+  every key, course in meal.courses {
+    budget_at(budgets, key) == missing_supplements(course, dishes)
+  }
+}
+
 proof fn defaults_match_dishes(
   catalog: Catalog,
   dishes: Map<Id, Listing>,
@@ -166,7 +233,13 @@ proof fn defaults_match_dishes(
 ) {
   require are_dishes_right(catalog, dishes), is_course_right(course, dishes, offers)
   require are_offered(offers, ids)
-  require picking.tops_up(offers, course.choice.defaults, orders.ticks_wanted(course.choice), ids)
+  require picking.tops_up(
+    offers,
+    course.choice.defaults,
+    course.choice.min,
+    missing_supplements(course, dishes),
+    ids,
+  )
   claim orders.are_default_dishes(catalog, course, ids)
 
   offered_if_served(catalog, dishes, course, offers)
@@ -175,6 +248,9 @@ proof fn defaults_match_dishes(
   }
 
   prove orders.are_least_added(catalog, course, offers)
+  prove orders.dishes_worth(course, offers, ids) == cost(offers, ids)
+  prove orders.dishes_worth(course, offers, course.choice.defaults)
+    == missing_supplements(course, dishes) + cost(offers, course.choice.defaults)
   prove orders.are_defaults_among(course, offers, ids)
 }
 
@@ -184,11 +260,13 @@ proof fn meal_keeps_defaults(
   id: Id,
   choices: Map<Id, Choice>,
   courses: Map<Id, Offers>,
+  budgets: Budgets,
   listing: Listing,
 ) {
   require are_dishes_right(catalog, dishes), catalog.meals.has(id)
   require are_courses_right(catalog.meals[id], dishes, choices, courses)
-  require are_ticked(choices, courses, listing)
+  require are_course_budgets(catalog.meals[id], dishes, budgets)
+  require are_ticked(choices, courses, budgets, listing)
   claim keeps_meal_defaults(catalog, id, listing)
   claim are_courses_served(catalog, id, courses)
 
