@@ -102,3 +102,20 @@ pub fn open_burger_bar(toppings: Str, choice: Choice) -> Team {
     ("dishes/burger", json.encode(burger)),
   ])
 }
+
+// Its one set meal is a lunch at 1,200, whose soup and cake are both optional.
+pub fn open_lunch_room() -> Team {
+  open_serving([
+    ("ingredients/leek", `{"name":"Leek"}`),
+    ("dishes/soup", `{"name":"Soup","price_cents":500,"ingredients":["leek"]}`),
+    ("dishes/cake", `{"name":"Cake","price_cents":400}`),
+    (
+      "meals/lunch",
+      `
+        {"name": "Lunch", "price_cents": 1200, "courses": {
+          "starter": {"name": "Starter", "choice": {"min": 0, "max": 1}, "dishes": {"soup": {}}},
+          "dessert": {"name": "Dessert", "choice": {"min": 0, "max": 1}, "dishes": {"cake": {}}}}}
+        `,
+    ),
+  ])
+}

@@ -6,8 +6,8 @@ import ./catalog { Choice, PickCount }
 import ./diner
 import ./drawn { Step }
 import ./helpers {
-  cheese_or_bacon, open_burger_bar, open_serving, open_diner, server_keys, set_hidden, mark_stock,
-  with_server, write_catalog,
+  cheese_or_bacon, open_burger_bar, open_lunch_room, open_serving, open_diner, server_keys,
+  set_hidden, mark_stock, with_server, write_catalog,
 }
 import ./model
 
@@ -226,5 +226,53 @@ test "a spare dish and its required options add no more to the bill than the mis
     ])
 
     expect team.owner.delete("{path}/dishes/cake").json_at("defaults.0.now") == ticked
+  })
+}
+
+// ## A set meal with nothing left
+
+fn order_nothing(meal: Str) -> scenarios.Reply {
+  anonymous().post("{path}/menu/meals/{meal}/quote", `{"picks":{}}`)
+}
+
+test "a meal of optional courses goes when it's empty, and returns with a dish" {
+  with_server(() => {
+    team = open_lunch_room()
+    expect team.owner.delete("{path}/dishes/cake").json_at("taken_off") == `[{"dish":"cake"}]`
+    expect anonymous().get("{path}/menu").int_at("meals.0.from_cents") == 1200
+    expect order_nothing("lunch").int_at("total_cents") == 1200
+
+    both = `[{"dish":"soup"},{"meal":"lunch"}]`
+    expect mark_stock(team.cook, "leek", false).json_at("taken_off") == both
+    no_dishes = `{"reason":"no_dishes_left","unavailable":["soup"],"deleted":["cake"]}`
+    expect team.cook.get("{path}/off-menu").json_at("off_menu.1.reasons") == "[{no_dishes}]"
+    expect anonymous().get("{path}/menu/meals/lunch/orders").status() == 404
+    refused = order_nothing("lunch")
+    expect refused.status() == 422 and refused.text_at("code") == "unavailable"
+
+    preview = "{path}/ingredients/leek/restock"
+    expect team.cook.get(preview).json_at("brought_back") == both
+    expect set_hidden(team.owner, "meals/lunch", true).status() == 200
+    expect team.cook.get(preview).json_at("brought_back") == `[{"dish":"soup"}]`
+    expect team.cook.get("{path}/off-menu").json_at("off_menu.1.reasons")
+      == `[{"reason":"hidden_by_hand"},` + "{no_dishes}]"
+
+    expect team.owner.delete("{path}/meals/lunch").status() == 200
+    expect order_nothing("lunch").body == refused.body
+  })
+}
+
+test "a meal with no courses is on sale, and one whose only course is empty isn't" {
+  with_server(() => {
+    buffet = `{"name":"Buffet","price_cents":1500,"courses":{}}`
+    team = open_serving([("meals/buffet", buffet)])
+    expect anonymous().get("{path}/menu").int_at("meals.0.from_cents") == 1500
+    expect order_nothing("buffet").int_at("total_cents") == 1500
+
+    courses = `{"main":{"name":"Main","choice":{"min":0,"max":1},"dishes":{}}}`
+    expect team.owner.put("{path}/meals/buffet", buffet.replace(`{}`, courses)).status() == 204
+    expect anonymous().get("{path}/menu").json_at("meals") == "[]"
+    expect team.cook.get("{path}/off-menu").json_at("off_menu.0.reasons")
+      == `[{"reason":"no_dishes_left","unavailable":[],"deleted":[]}]`
   })
 }
