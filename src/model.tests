@@ -45,6 +45,13 @@ fn dish_prices(catalog: Catalog, id: Id, base: Int) -> Set<Int> {
   totals
 }
 
+// The meal has courses, all optional, and none of them lists a dish that can be ordered.
+fn is_emptied(catalog: Catalog, meal: Id) -> Bool {
+  courses = catalog.meals[meal].courses.values()
+  courses.size > 0
+    and courses.all(course => course.choice.min == 0 and dishes_left(catalog, course).is_empty())
+}
+
 // It's empty if the item can't be ordered.
 pub fn prices(catalog: Catalog, item: Item) -> Set<Int> {
   match item {
@@ -58,7 +65,7 @@ pub fn prices(catalog: Catalog, item: Item) -> Set<Int> {
     }
     :dish(id) => dish_prices(catalog, id, catalog.dishes[id].price_cents)
     :meal(id) => {
-      if is_blocked(catalog, item, []) { return Set() }
+      if is_blocked(catalog, item, []) or is_emptied(catalog, id) { return Set() }
       var totals = Set.of([Int(catalog.meals[id].price_cents)])
       for _, course in catalog.meals[id].courses {
         dishes =

@@ -65,8 +65,16 @@ pub spec fn is_valid_course(catalog: Catalog, course: Course, dishes: CoursePick
 pub spec fn is_valid_meal(catalog: Catalog, id: Id, picks: MealPicks) -> Bool {
   meal = catalog.meals.get(id) else return false
   not catalog.hidden.has(:meal(id))
+    and not is_sold_out(catalog, meal)
     and (every key, _ in picks { meal.courses.has(key) })
     and every key, course in meal.courses { is_valid_course(catalog, course, served(picks, key)) }
+}
+
+// It has courses, and none of them has a dish that can be ordered.
+pub spec fn is_sold_out(catalog: Catalog, meal: Meal) -> Bool {
+  meal.courses.size > 0 and every _, course in meal.courses {
+    every dish: Id { not is_served(catalog, course, dish) }
+  }
 }
 
 pub spec fn serving_price(catalog: Catalog, course: Course, dishes: CoursePicks, id: Id) -> Int {

@@ -42,6 +42,20 @@ pub proof fn no_meal_sells_unlisted_or_for_less(catalog: Catalog, id: Id, picks:
   }
 }
 
+pub proof fn no_meal_is_listed_or_quoted_with_nothing_in_it(
+  catalog: Catalog,
+  id: Id,
+  picks: MealPicks,
+) {
+  require catalog.meals.has(id), catalog.meals[id].courses.size > 0
+  require every _, course in catalog.meals[id].courses {
+    every dish, _ in course.dishes { not orders.has_valid_order(catalog, dish) }
+  }
+
+  claim if Menu(catalog) returns shown { not shown.meals.has(id) }
+  claim not (orders.quote_meal(catalog, id, picks) returns _)
+}
+
 // The claims about reasons and changes use `has` and `listing`, as their code does. So this says
 // what those two mean.
 pub proof fn lookups_agree_with_the_menu(catalog: Catalog, group: Id, id: Id) {
