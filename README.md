@@ -59,7 +59,8 @@ These hold for every catalog. src/orders.stet defines a valid order, its price a
 
 **The menu that guests read** (src/views.stet and src/promises.stet)
 - Every dish and set meal on it has a valid order, and every one that has a valid order is on it.
-- Its starting price is exactly the price of its cheapest valid order.
+- A set meal that has courses is neither on it nor quoted when none of its dishes can be ordered.
+- Each starting price is exactly the price of that item's cheapest valid order.
 - It shows each choice and course that has anything left, with the owner's limits. A group lists just its available options, and a course just its dishes that can be ordered, at their own prices and supplements.
 - Its defaults make a valid order. Each of the owner's is kept just while it's available, and the missing ones are replaced by the cheapest spares. Beyond a choice's minimum, that goes on just while the spares together cost no more than the missing defaults. A spare dish counts at the least that it can add, and not with its own ticks.
 - A quote is given for just the valid orders, and at their price (src/guests.stet).
@@ -69,7 +70,7 @@ These hold for every catalog. src/orders.stet defines a valid order, its price a
 - It never hides a dish or a set meal, or raises its starting price.
 
 **What staff read** (src/reasons.stet and src/changes.stet)
-- The report lists just the items that are off the menu, each with at least one reason. A reason is true: the item is hidden, it lacks just those ingredients, or that choice has that many left and needs more.
+- The report lists just the items that are off the menu, each with at least one reason. A reason is true: the item is hidden, it lacks just those ingredients, that choice has that many left and needs more, or the meal's courses are all optional and have nothing left.
 - Between two catalogs, `taken_off`, `brought_back` and `prices` have just what differs on their menus.
 - A restock's preview has just the items that would come back and the starting prices that would change. It never brings back what's hidden by hand.
 

@@ -4,7 +4,8 @@ import ./catalog { Catalog, Choice, Course, Dish, Item, Meal, has_item }
 import ./names { Id }
 import ./orders {
   CoursePicks, MealPicks, Picks, are_default_dishes, are_default_options, dish_price, is_available,
-  is_served, is_valid_dish, is_valid_meal, meal_price, option_in, options_price, picked, served,
+  is_served, is_sold_out, is_valid_dish, is_valid_meal, meal_price, option_in, options_price,
+  picked, served,
 }
 import ./picking { Offers, are_offered, cost }
 
@@ -128,6 +129,7 @@ pub spec fn can_order_meal(
   listing: Listing,
 ) -> Bool {
   not catalog.hidden.has(:meal(id))
+    and (catalog.meals.get(id) is some(meal) and not is_sold_out(catalog, meal))
     and (every preset: Preset { are_listed(dishes, listing.picks(preset)) })
     and (every order: MealPicks {
       if spells_out(order, dishes, listing.cheapest, :cheapest) {
@@ -231,6 +233,7 @@ pub spec fn is_meal_blocked(
   meal: Meal,
 ) -> Bool {
   catalog.hidden.has(:meal(id))
+    or has_run_out(meal, dishes)
     or any _, course in meal.courses { dishes_left(course, dishes) < course.choice.min }
 }
 
@@ -388,9 +391,10 @@ fn list_meal(catalog: Catalog, dishes: Map<Id, Listing>, id: Id) -> ListedMeal? 
   claim is_lowest_for_meal(catalog, id, result)
   claim if result is none { is_meal_blocked(catalog, dishes, id, catalog.meals[id]) }
 
-  if catalog.hidden.has(:meal(id)) { return none }
-
   meal = catalog.meals[id]
+  prove has_run_out(meal, dishes) == is_sold_out(catalog, meal)
+  if catalog.hidden.has(:meal(id)) or has_run_out(meal, dishes) { return none }
+
   (choices, courses) = open_courses(meal, dishes)
   budgets = course_budgets(meal, dishes)
   listing = fill(meal.price_cents, choices, courses, budgets)
@@ -399,6 +403,12 @@ fn list_meal(catalog: Catalog, dishes: Map<Id, Listing>, id: Id) -> ListedMeal? 
   proof meal_can_be_ordered(catalog, dishes, id, choices, courses, filled)
   proof meal_keeps_defaults(catalog, dishes, id, choices, courses, budgets, filled)
   ListedMeal { listing: filled, courses }
+}
+
+// Whether the meal has courses, and none of them lists any of these dishes.
+pub fn has_run_out(meal: Meal, dishes: Map<Id, Listing>) -> Bool {
+  not meal.courses.is_empty()
+    and meal.courses.all((_, course) => course.dishes.all((id, _) => not dishes.has(id)))
 }
 
 // Each course's choice, and what it has on offer.

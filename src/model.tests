@@ -4,7 +4,7 @@ import json
 import ./catalog { Catalog, Choice, Course, Item }
 import ./changes { Changes, DefaultsChange, PriceChange }
 import ./names { Id }
-import ./reasons { Absence, Missing, Reason, Report, ShortCourse, ShortGroup }
+import ./reasons { Absence, EmptyMeal, Missing, Reason, Report, ShortCourse, ShortGroup }
 import ./views {
   ChoiceView, CourseView, DishView, GroupView, MealView, MenuView, OptionView, ServingView,
 }
@@ -274,6 +274,18 @@ fn absence(catalog: Catalog, item: Item) -> Absence {
 
       if short.left < short.needed { reasons.push(:too_few_dishes(short)) }
     }
+  }
+
+  if item is :meal(id) and is_emptied(catalog, id) {
+    var empty = EmptyMeal { unavailable: [], deleted: [] }
+    for _, course in catalog.meals[id].courses {
+      for dish, _ in course.dishes {
+        edit named = if catalog.dishes.has(dish) { empty.unavailable } else { empty.deleted }
+        if not named.has(dish) { named.push(dish) }
+      }
+    }
+
+    reasons.push(:no_dishes_left(empty))
   }
 
   Absence { item, name, reasons }

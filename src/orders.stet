@@ -1,6 +1,7 @@
 // What a valid order is, and what it costs. The menu's claims are stated in these terms, so the
 // spec functions read the catalog alone, and call none of the code that they judge.
 import ./catalog { Catalog, Choice, Course, Meal, Option }
+import ./menu { Menu }
 import ./names { Id }
 
 // The options that a guest picked for a dish, by group. A group that's left out has no picks.
@@ -215,6 +216,17 @@ pub fn quote_meal(catalog: Catalog, id: Id, picks: MealPicks) -> Int {
     }
 
     cents += quote_course(catalog, key, meal.courses[key], picks.get(key) else nothing)
+  }
+
+  // An order with a dish in it has shown that one is left. Only an empty one needs the whole menu.
+  prove every key, dishes in picks { dishes.is_empty() or not is_sold_out(catalog, meal) } by {
+    prove is_valid_course(catalog, meal.courses[key], dishes)
+    prove dishes.is_empty() or is_served(catalog, meal.courses[key], dishes.keys()[0])
+  }
+
+  skips_every_course = keys.size > 0 and picks.all((_, dishes) => dishes.is_empty())
+  if skips_every_course and not Menu(catalog).meals.has(id) {
+    fail Refusal { problem: :unavailable, at: id }
   }
 
   meal.price_cents + cents

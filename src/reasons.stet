@@ -1,6 +1,6 @@
 // Tells staff why things are off the menu.
 import json { Json }
-import ./catalog { Catalog, Item, has_item }
+import ./catalog { Catalog, Item, Meal, has_item }
 import ./menu { Menu }
 import ./names { Id }
 import ./orders
@@ -15,6 +15,7 @@ pub type Reason =
   | missing_ingredients(Missing)
   | too_few_options(ShortGroup)
   | too_few_dishes(ShortCourse)
+  | no_dishes_left(EmptyMeal)
 
 pub Reason is Json { tag = :member("reason") }
 
@@ -30,6 +31,9 @@ pub data ShortCourse {
   unavailable: List<Id>,
   deleted: List<Id>,
 }
+
+// This is only for a meal whose courses are all optional. Any other has a ShortCourse.
+pub data EmptyMeal { unavailable: List<Id>, deleted: List<Id> }
 
 // ## What it promises
 
@@ -57,6 +61,15 @@ pub spec fn is_true(catalog: Catalog, shown: Menu, item: Item, reason: Reason) -
       and short.needed == course.choice.min
       and short.left == menu.dishes_left(course, shown.dishes)
       and short.left < short.needed
+    :no_dishes_left(_) =>
+      item is :meal(id) and catalog.meals.get(id) is some(meal) and is_emptied(shown, meal)
+  }
+}
+
+// It has courses, and each is optional and has nothing left.
+pub spec fn is_emptied(shown: Menu, meal: Meal) -> Bool {
+  meal.courses.size > 0 and every _, course in meal.courses {
+    course.choice.min == 0 and every dish, _ in course.dishes { not shown.dishes.has(dish) }
   }
 }
 
@@ -130,7 +143,8 @@ fn explain(catalog: Catalog, shown: Menu, item: Item) -> Absence {
     }
     :meal(id) => {
       meal = catalog.meals[id]
-      Absence { item, name: meal.name, reasons: by_hand + short_courses(catalog, shown, id) }
+      reasons = by_hand + short_courses(catalog, shown, id) + no_dishes(catalog, shown, meal)
+      Absence { item, name: meal.name, reasons }
     }
   }
 }
@@ -201,4 +215,17 @@ fn short_courses(catalog: Catalog, shown: Menu, id: Id) -> List<Reason> {
   }
 
   reasons
+}
+
+fn no_dishes(catalog: Catalog, shown: Menu, meal: Meal) -> List<Reason> {
+  claim (result.size > 0) == is_emptied(shown, meal)
+  claim every reason in result { reason is :no_dishes_left(_) }
+
+  has_required_course = meal.courses.any((_, course) => course.choice.min > 0)
+  if has_required_course or not menu.has_run_out(meal, shown.dishes) { return [] }
+
+  off = Set.of(meal.courses.values().flat_map(course => course.dishes.keys())).keys()
+  unavailable = off.filter(dish => catalog.dishes.has(dish))
+  deleted = off.filter(dish => not catalog.dishes.has(dish))
+  [:no_dishes_left(EmptyMeal { unavailable, deleted })]
 }

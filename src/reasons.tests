@@ -1,3 +1,4 @@
+import ./catalog { Choice, Serving }
 import ./diner
 import ./drawn { Steps }
 import ./model
@@ -50,6 +51,37 @@ test "an item has every reason that applies" {
       unavailable: ["fries", "slaw", "hash"],
     }),
   ]
+}
+
+fn with_optional_courses(take catalog: Catalog) -> Catalog {
+  for _, edit meal in catalog.meals {
+    for _, edit course in meal.courses { course.choice = Choice { ..course.choice, min: 0 } }
+  }
+
+  catalog
+}
+
+test "an empty meal names each dish once, where it's first listed" {
+  var catalog = with_optional_courses(diner.catalog(gone: ["beef", "leek"]))
+  for course in ["starter", "main"] {
+    for dish in ["tart", "burger", "pie"] {
+      catalog.meals["lunch"].courses[drawn.id(course)].dishes[drawn.id(dish)] = Serving {}
+    }
+  }
+
+  empty = EmptyMeal { unavailable: ["soup", "burger", "steak"], deleted: ["tart", "pie"] }
+  expect why(catalog, :meal("lunch")) == [:no_dishes_left(empty)]
+}
+
+test "an empty meal that has a required course is only reported for that" {
+  expect why(diner.catalog(gone: ["beef", "leek"]), :meal("lunch")) is [:too_few_dishes(_)]
+}
+
+// Few drawn meals have only optional courses.
+test "drawn meals of optional courses have the model's reasons" (seed: u64?, steps: Steps) {
+  for catalog in drawn.history(seed, steps).map(each => with_optional_courses(each)) {
+    expect report(catalog) == model.report(catalog)
+  }
 }
 
 test "a drawn restaurant's reasons are the model's" (seed: u64?, steps: Steps) {

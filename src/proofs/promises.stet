@@ -12,6 +12,17 @@ proof fn dish_order_survives(
   claim orders.options_price(after, id, picks) == orders.options_price(before, id, picks)
 }
 
+proof fn dish_survives(before: Catalog, after: Catalog, ingredient: Id, id: Id) {
+  require is_restock(before, after, ingredient)
+  claim if orders.has_valid_order(before, id) { orders.has_valid_order(after, id) }
+
+  prove every picks: Picks {
+    if is_valid_dish(before, id, picks) { is_valid_dish(after, id, picks) }
+  } by {
+    dish_order_survives(before, after, ingredient, id, picks)
+  }
+}
+
 proof fn course_order_survives(
   before: Catalog,
   after: Catalog,
@@ -44,6 +55,14 @@ proof fn meal_order_survives(
   claim meal_price(after, id, order) == meal_price(before, id, order)
 
   meal = before.meals[id]
+  prove not orders.is_sold_out(after, meal) by {
+    prove every dish: Id {
+      if orders.has_valid_order(before, dish) { orders.has_valid_order(after, dish) }
+    } by {
+      dish_survives(before, after, ingredient, dish)
+    }
+  }
+
   prove every key, course in meal.courses {
     orders.is_valid_course(after, course, orders.served(order, key))
       and orders.course_price(after, meal, order, key)
