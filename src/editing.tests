@@ -1,8 +1,13 @@
 import json
 import keys
-import server/scenarios
+import tasks
+import server/scenarios { Reply, TestClient, anonymous }
+import ./catalog { Choice }
 import ./diner
-import ./helpers { open_diner, open_restaurant, server_keys, with_server }
+import ./helpers {
+  cheese_or_bacon, open_burger_bar, open_diner, open_lunch_room, open_restaurant, server_keys,
+  with_server,
+}
 
 with scenarios
 with keys.Keys, KeyChecks = server_keys()
@@ -127,5 +132,68 @@ test "only a restaurant's own owner writes its dishes, though another has the sa
     expect team.cook.put("{path}/dishes/burger", plain).status() == 403
     expect rival.put("/restaurants/cafe/dishes/burger", plain).status() == 204
     expect team.cook.get("{path}/catalog").json_at("dishes") == json.encode(diner.catalog().dishes)
+  })
+}
+
+// ## Sending back a body that names something that's gone
+
+fn is_unknown(reply: Reply, field: Str) -> Bool {
+  reply.status() == 400 and reply.text_at("code") == "unknown" and reply.text_at("field") == field
+}
+
+const cake: Str = `"cake":{"supplement_cents":0}`
+
+test "a meal that's sent back keeps a deleted dish, but only where it's still listed" {
+  with_server(() => {
+    owner = open_lunch_room().owner
+    expect owner.delete("{path}/dishes/cake").status() == 200
+    lunch = owner.get("{path}/catalog").json_at("meals.lunch").replace("1200", "1300")
+    expect owner.put("{path}/meals/lunch", lunch).status() == 204
+    expect anonymous().get("{path}/menu").int_at("meals.0.from_cents") == 1300
+    expect lunch.contains(cake) and owner.get("{path}/catalog").json_at("meals.lunch") == lunch
+
+    moved = owner.put("{path}/meals/lunch", lunch.replace("soup", "cake"))
+    expect is_unknown(moved, "courses.starter.dishes.cake")
+    expect is_unknown(owner.put("{path}/meals/tea", lunch), "courses.dessert.dishes.cake")
+    expect owner.put("{path}/meals/lunch", lunch.replace(cake, "")).status() == 204
+    expect is_unknown(owner.put("{path}/meals/lunch", lunch), "courses.dessert.dishes.cake")
+  })
+}
+
+test "a dish that's sent back keeps a default that has left its group, but only where it was" {
+  with_server(() => {
+    owner = open_burger_bar(cheese_or_bacon, Choice { min: 0, max: 2, defaults: ["cheese"] }).owner
+    just_bacon = `{"name":"Toppings","options":{"bacon":{"name":"Bacon","price_cents":250}}}`
+    expect owner.put("{path}/groups/toppings", just_bacon).status() == 204
+    expect anonymous().get("{path}/menu").json_at("dishes.0.choices.0.defaults") == "[]"
+    burger = owner.get("{path}/catalog").json_at("dishes.burger").replace("900", "950")
+    expect owner.put("{path}/dishes/burger", burger).status() == 204
+
+    expect is_unknown(owner.put("{path}/dishes/melt", burger), "choices.toppings.defaults.cheese")
+    expect owner.put("{path}/groups/extras", just_bacon).status() == 204
+    moved = owner.put("{path}/dishes/burger", burger.replace("toppings", "extras"))
+    expect is_unknown(moved, "choices.extras.defaults.cheese")
+
+    expect owner.put("{path}/groups/toppings", cheese_or_bacon).status() == 204
+    expect anonymous().get("{path}/menu").json_at("dishes.0.choices.0.defaults") == `["cheese"]`
+
+    expect owner.put("{path}/groups/toppings", just_bacon).status() == 204
+    expect owner.put("{path}/dishes/burger", burger.replace(`"cheese"`, "")).status() == 204
+    expect is_unknown(owner.put("{path}/dishes/burger", burger), "choices.toppings.defaults.cheese")
+  })
+}
+
+test "a meal that's sent back while another PUT drops its deleted dish doesn't restore it" {
+  with_server(() => {
+    owner = open_lunch_room().owner
+    expect owner.delete("{path}/dishes/cake").status() == 200
+    lunch = owner.get("{path}/catalog").json_at("meals.lunch")
+    bodies: List<Text> = [lunch, lunch.replace(cake, "")]
+    simulate(only: [], () => {
+      statuses = tasks.map_index(2, i => owner.put("{path}/meals/lunch", bodies[i]).status())
+      expect statuses == [204, 204] or statuses == [400, 204]
+    })
+
+    expect owner.get("{path}/catalog").json_at("meals.lunch") == bodies[1]
   })
 }
