@@ -112,6 +112,22 @@ fn check_orders(expected: Catalog) {
   }
 }
 
+// Each body in the catalog is accepted by its PUT, and that changes nothing.
+fn check_sending_back(team: Team, expected: Catalog) {
+  written = team.cook.get("{path}/catalog")
+  for (kind, ids) in [
+    ("ingredients", expected.ingredients.keys()),
+    ("groups", expected.groups.keys()),
+    ("dishes", expected.dishes.keys()),
+    ("meals", expected.meals.keys()),
+  ] {
+    for key in ids { write(team, "{kind}/{key}", written.json_at("{kind}.{key}")) }
+  }
+
+  expect team.cook.get("{path}/catalog").body == written.body
+  check_reads(team, expected)
+}
+
 fn check_history(seed: u64?, steps: [Step]) {
   catalogs = drawn.history(seed, steps)
   with_server(() => {
@@ -121,6 +137,8 @@ fn check_history(seed: u64?, steps: [Step]) {
       check_reads(team, expected)
       check_orders(expected)
     }
+
+    check_sending_back(team, catalogs[steps.size])
   })
 }
 
