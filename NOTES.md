@@ -2,7 +2,6 @@
 
 ## Open questions
 - **Should a spare dish count at what its own ticks add?** It counts at the least that it adds, as the owner asked, but it's ticked with its own defaults. So if fruit replaces cake because its cheapest sauce is 50, and its default sauce is 80, a guest who touches nothing can still pay 30 more than before. The alternative is to count it with its defaults, which would tick fewer spares.
-- **Should a PUT accept a deleted dish or option that the item already names?** After the soup is deleted, GET /catalog still lists it in lunch, and sending lunch back with a new price gets 400 until the soup is taken out. The same goes for a dish whose default has left its group. The alternative is to accept those names and keep them.
 
 ## Rules that must always hold
 1. Whatever a guest sees on the menu can be ordered, with enough available options for every required choice.
@@ -16,6 +15,7 @@
 9. A request goes through the stored rows only a few times, however new the restaurant is.
 10. A replacement that the guest needn't take is ticked only if that choice's replacements together cost no more than its missing defaults.
 11. A set meal that has courses is never shown or quoted when none of its dishes can be ordered.
+12. Every body in GET /catalog can be sent straight back by its PUT, and that changes nothing.
 
 ## Other rules
 - A missing default is replaced by the cheapest available pick that isn't ticked yet, and a tie goes to the one listed first. The owner's default returns when it's available again. Too few defaults are made up to the choice's minimum in the same way.
@@ -26,8 +26,8 @@
 - A dish that's hidden by hand is off in set meals too.
 - An ingredient is either in stock or gone, with no quantities. A new one is in stock.
 - A PUT never changes whether something is in stock or hidden. Deleting an item, or leaving an option out of its group, forgets that it was hidden.
-- A PUT may only name ingredients, groups, options and dishes that exist, or it gets 400.
-- A set meal goes on listing a deleted dish until the meal is next written, so that staff can see why a course is short. A new dish with the same id takes its place.
+- A PUT may only name ingredients, groups, options and dishes that exist, or it gets 400. But it may keep a deleted dish that the stored meal lists in that same course, and a departed option that the stored dish has as a default of that same choice.
+- A set meal goes on listing a deleted dish until a PUT leaves it out, so that staff can see why a course is short. A new dish with the same id takes its place. A dish keeps a default that has left its group in the same way.
 - A set meal whose courses are all optional takes an empty order while one of its dishes is left. With none left, staff get `no_dishes_left`, after any `hidden_by_hand`. It names each dish once, as `unavailable` or `deleted`, in the order first listed. A meal with a required course gets `too_few_dishes` instead, and one with no courses stays on sale.
 - A choice may need more picks than its group has. The dish is saved, and stays off the menu.
 - The menu leaves out an optional choice that has nothing left, and a group that no dish on it uses. A suggested order still names such a choice, with no picks. Staff's reports count an option as on the menu whenever it's available.

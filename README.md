@@ -43,7 +43,7 @@ The host calls `POST /restaurants` and `GET /restaurants`, and is an owner of ea
 | Cook | `PUT /ingredients/:id/stock` | Takes `{"in_stock": false}` or `true` † |
 | Cook | `GET /ingredients/:id/restock` | Previews a restock † |
 | Cook | `GET /off-menu` | The ingredients that are gone, and every reason for each item that's off |
-| Cook | `GET /catalog` | All that the owner has written, as the bodies of its PUTs. Take out any deleted dish or option before you send one back |
+| Cook | `GET /catalog` | All that the owner has written, as the bodies of its PUTs. Each can be sent back as it is |
 | Owner | `PUT /{ingredients,groups,dishes,meals}/:id` | Creates or replaces one |
 | Owner | `DELETE /{ingredients,groups}/:id` | Gives 409 while something uses it |
 | Owner | `DELETE /{dishes,meals}/:id` | Deletes one † |
@@ -78,10 +78,11 @@ The proofs begin with a catalog that's been loaded, and end with the menu, price
 
 ## What's only tested
 The first three are compared with a model that lists every possible order's price (src/model.tests), on drawn restaurants and drawn edits, and through the running server.
-- Saving and loading the catalog, the routes and their JSON, and that a restock does what its preview said.
+- Saving and loading the catalog, the routes and their JSON, that a restock does what its preview said, and that sending back each body in `GET /catalog` changes nothing.
 - The order of each list, that nothing is listed twice, which spare wins a tie, and that the menu leaves out empty choices and unused groups.
 - That an item has every reason that applies, the rest of the report (names, `gone_ingredients`, `unavailable` and `deleted`), and the `defaults` in a list of changes.
 - That `/orders` replies with the right two orders, and the reason that's given for a refused quote.
+- Which deleted dishes and departed options a PUT may name.
 - Who may see and change what. A generated test tries each of a restaurant's routes as another restaurant's staff, as a cook and as someone who has left.
 - That a guest can't tell an item that's off the menu from one that was deleted.
 - Reads and writes that arrive at the same time, and that generated requests get no 500.

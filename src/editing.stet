@@ -154,8 +154,14 @@ fn put_dish(owner: Owner, edit tx: Tx, id: Id, dish: Dish) {
   groups = dish.choices.keys()
   check_known("choices", groups, tx.all<Id>("select id from {owner.groups()}"))
   for group, choice in dish.choices {
-    options = tx.all<Id>("select id from {owner.options()} where group_id = {group}")
-    check_known("choices.{group}.defaults", choice.defaults, options)
+    // A default that this choice already has may stay, even if it has left its group.
+    known = tx.all<Id>("""
+      select id from {owner.options()} where group_id = {group}
+      union all
+      select unnest(defaults) from {owner.dish_choices()} where dish_id = {id} and group_id = {group}
+      """)
+
+    check_known("choices.{group}.defaults", choice.defaults, known)
   }
 
   tx.execute("""
@@ -196,7 +202,12 @@ fn put_meal(owner: Owner, edit tx: Tx, id: Id, meal: Meal) {
   check_room(edit tx, "select count(*) from {owner.meals()} where id <> {id}", max_meals)
   dishes = tx.all<Id>("select id from {owner.dishes()}")
   for key, course in meal.courses {
-    check_known("courses.{key}.dishes", course.dishes.keys(), dishes)
+    // A dish that this course already lists may stay, even if it has been deleted.
+    listed = tx.all<Id>(
+      "select dish_id from {owner.course_dishes()} where meal_id = {id} and course_id = {key}"
+    )
+
+    check_known("courses.{key}.dishes", course.dishes.keys(), dishes + listed)
     check_known("courses.{key}.choice.defaults", course.choice.defaults, course.dishes.keys())
   }
 
