@@ -157,9 +157,39 @@ def check():
         assert timed("DELETE", path, retries=others)["taken_off"] == [{name: keys[0]}]
 
 
+def check_optional():
+    """Sends every dish and meal back with nothing required, and with some of what they name gone."""
+    options = CATALOG["groups"][GROUPS[0]]["options"]
+    call("PUT", f"{BASE}/groups/{GROUPS[0]}",
+         {"name": NAME, "options": dict(zip(ids("new", 50), options.values()))}, 204)
+    written = call("GET", f"{BASE}/catalog")
+    for body in written["dishes"].values():
+        for each in body["choices"].values():
+            each["min"] = 0
+        body["ingredients"][0] = SALT
+    for body in written["meals"].values():
+        for each in body["courses"].values():
+            each["choice"]["min"] = 0
+    for kind in ["dishes", "meals"]:
+        for key, body in written[kind].items():
+            call("PUT", f"{BASE}/{kind}/{key}", body, 204)
+        timed("PUT", f"/{kind}/{key}", body, 204)
+    assert call("GET", f"{BASE}/catalog") == written
+
+    assert {meal["from_cents"] for meal in timed("GET", "/menu")["meals"]} == {100_000_000}
+    quote = f"/menu/meals/{MEALS[-1]}/quote"
+    assert timed("POST", quote, {})["total_cents"] == 100_000_000
+    assert {"meal": MEALS[-1]} in timed("PUT", f"/ingredients/{SALT}/stock", {"in_stock": False})["taken_off"]
+    assert timed("POST", quote, {}, 422)["code"] == "unavailable"
+    reasons = [absence["reasons"][-1]["reason"] for absence in timed("GET", "/off-menu")["off_menu"]]
+    assert reasons.count("no_dishes_left") == len(written["meals"])
+    restock(SALT)
+
+
 with running_server():
     stop_autovacuum()
     open_neighbour()
     gather_statistics()  # So Postgres expects the big restaurant to have no rows.
     fill()
     check()
+    check_optional()
