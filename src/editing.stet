@@ -207,7 +207,8 @@ fn put_meal(owner: Owner, edit tx: Tx, id: Id, meal: Meal) {
       "select dish_id from {owner.course_dishes()} where meal_id = {id} and course_id = {key}"
     )
 
-    check_known("courses.{key}.dishes", course.dishes.keys(), dishes + listed)
+    added = course.dishes.keys().filter(dish => not listed.has(dish))
+    check_known("courses.{key}.dishes", added, dishes)
     check_known("courses.{key}.choice.defaults", course.choice.defaults, course.dishes.keys())
   }
 
