@@ -247,11 +247,11 @@ proof fn defaults_match_dishes(
     offer_is_least_added(catalog, dishes, course, offers, id)
   }
 
+  // The offers are the `least` that the rule asks for.
   prove orders.are_least_added(catalog, course, offers)
   prove orders.dishes_worth(course, offers, ids) == cost(offers, ids)
   prove orders.dishes_worth(course, offers, course.choice.defaults)
     == missing_supplements(course, dishes) + cost(offers, course.choice.defaults)
-  prove orders.are_defaults_among(course, offers, ids)
 }
 
 proof fn meal_keeps_defaults(
@@ -468,8 +468,8 @@ proof fn preset_is_valid(
   }
 
   prove every key, _ in order { meal.courses.has(key) } by {
-    prove picks.has(key)
-    prove choices.has(key)
+    prove picks.has(key)  // The order has just the listing's courses,
+    prove choices.has(key)  // and those are among the meal's.
   }
 
   prove every key, course in meal.courses {
