@@ -468,7 +468,7 @@ proof fn preset_is_valid(
   }
 
   prove every key, _ in order { meal.courses.has(key) } by {
-    prove picks.has(key)  // The order has just the listing's courses,
+    prove picks.has(key)    // The order has just the listing's courses,
     prove choices.has(key)  // and those are among the meal's.
   }
 
