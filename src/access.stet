@@ -144,6 +144,14 @@ Ingredients is tables.OfTenant {
   tenant_column = "restaurant_id"
 }
 
+pub type RecipeParts {}
+
+RecipeParts is tables.OfTenant {
+  Tenant = Restaurant
+  name = "recipe_part"
+  tenant_column = "restaurant_id"
+}
+
 pub type Groups {}
 
 Groups is tables.OfTenant {
@@ -228,6 +236,7 @@ pub fn Cook.reader(self) -> Reader { Reader { restaurant: @restaurant } }
 pub fn Owner.reader(self) -> Reader { Reader { restaurant: @restaurant } }
 
 pub fn Reader.ingredients(self) -> sql.Rows<Ingredients> { Ingredients.readable(@restaurant) }
+pub fn Reader.recipe_parts(self) -> sql.Rows<RecipeParts> { RecipeParts.readable(@restaurant) }
 pub fn Reader.groups(self) -> sql.Rows<Groups> { Groups.readable(@restaurant) }
 pub fn Reader.options(self) -> sql.Rows<Options> { Options.readable(@restaurant) }
 
@@ -255,6 +264,7 @@ pub fn Cook.set_stock(self, ingredient: Id, in_stock: Bool) -> sql.Statement {
 }
 
 pub fn Owner.ingredients(self) -> sql.Writable<Ingredients> { Ingredients.writable(@restaurant) }
+pub fn Owner.recipe_parts(self) -> sql.Writable<RecipeParts> { RecipeParts.writable(@restaurant) }
 pub fn Owner.groups(self) -> sql.Writable<Groups> { Groups.writable(@restaurant) }
 pub fn Owner.options(self) -> sql.Writable<Options> { Options.writable(@restaurant) }
 

@@ -9,7 +9,16 @@ pub type PickCount = Int where 0 <= it <= 20
 pub type Ids = List<Id>
   where it.size <= 30 and Set.of(it).size == it.size, "must have at most 30 ids, and none twice"
 
-pub data Ingredient is Json { name: Name }
+// The parts of which any one will do. Each is another ingredient.
+pub type Need = List<Id>
+  where 1 <= it.size <= 5 and Set.of(it).size == it.size, "must have 1 to 5 parts, and none twice"
+
+// It's empty for an ingredient that the kitchen doesn't make itself.
+pub type Recipe = List<Need> where it.size <= 10, "must have at most 10 needs"
+
+pub data Ingredient is Json { name: Name, made_from: Recipe = [] }
+
+pub fn Ingredient.parts(self) -> List<Id> { @made_from.flat_map(need => need) }
 
 pub data Option is Json { name: Name, price_cents: Cents = 0, ingredients: Ids = [] }
 

@@ -175,5 +175,20 @@ pub Migrations is db.Schema {
       "unindex_dish_choice_by_restaurant",
       "drop index concurrently if exists dish_choice_restaurant_id_group_id_idx",
     ).ignorable(),
+    db.step(
+      "create_recipe_part",
+      """
+        create table recipe_part (
+          restaurant_id text not null,
+          ingredient_id text not null,
+          need integer not null,
+          part_id text not null,
+          position integer not null,
+          primary key (restaurant_id, ingredient_id, need, part_id),
+          foreign key (restaurant_id, ingredient_id) references ingredient on delete cascade,
+          foreign key (restaurant_id, part_id) references ingredient);
+        create index recipe_part_by_part on recipe_part (part_id, restaurant_id)
+        """,
+    ),
   ]
 }

@@ -77,6 +77,8 @@ fn check_unused(edit tx: Tx, uses: sql.Statement<Int>) {
 
 // ## Ingredients
 
+data RecipePart is Row { ingredient_id: Id, need: Int, part_id: Id, position: Int }
+
 // A new one is in stock.
 fn put_ingredient(owner: Owner, edit tx: Tx, id: Id, ingredient: Ingredient) {
   check_room(
@@ -84,10 +86,27 @@ fn put_ingredient(owner: Owner, edit tx: Tx, id: Id, ingredient: Ingredient) {
     "select count(*) from {owner.ingredients()} where id <> {id}",
     max_ingredients,
   )
+  check_recipe(owner, edit tx, ingredient)
+
   tx.execute("""
     insert into {owner.ingredients()} (id, name) values ({id}, {ingredient.name})
     on conflict (id) do update set name = excluded.name
     """)
+
+  var parts = List<RecipePart>()
+  for need, part_ids in ingredient.made_from {
+    for position, part_id in part_ids {
+      parts.push(RecipePart { ingredient_id: id, need, part_id, position })
+    }
+  }
+
+  tx.execute("delete from {owner.recipe_parts()} where ingredient_id = {id}")
+  _ = tx.insert_all(owner.recipe_parts(), parts)
+}
+
+fn check_recipe(owner: Owner, edit tx: Tx, ingredient: Ingredient) {
+  if ingredient.made_from.is_empty() { return }
+  check_known("made_from", ingredient.parts(), tx.all<Id>("select id from {owner.ingredients()}"))
 }
 
 // Dropping it from recipes would reveal what can't be made without it, so it has to be unused.
@@ -100,6 +119,7 @@ fn delete_ingredient(owner: Owner, edit tx: Tx, id: Id) {
     edit tx,
     "select count(*) from {owner.dish_ingredients()} where ingredient_id = {id}",
   )
+  check_unused(edit tx, "select count(*) from {owner.recipe_parts()} where part_id = {id}")
   tx.must_change("delete from {owner.ingredients()} where id = {id}")
 }
 

@@ -2,12 +2,15 @@ import json
 import keys
 import tasks
 import server/scenarios { Reply, TestClient, anonymous }
+import server/test_db
 import ./catalog { Choice }
+import ./database
 import ./diner
 import ./helpers {
-  cheese_or_bacon, open_burger_bar, open_diner, open_lunch_room, open_restaurant, server_keys,
-  with_server,
+  cheese_or_bacon, open_burger_bar, open_chip_shop, open_diner, open_lunch_room, open_restaurant,
+  open_serving, recipe, server_keys, with_server,
 }
+import ./main
 
 with scenarios
 with keys.Keys, KeyChecks = server_keys()
@@ -195,5 +198,91 @@ test "a meal that's sent back while another PUT drops its deleted dish doesn't r
     })
 
     expect owner.get("{path}/catalog").json_at("meals.lunch") == bodies[1]
+  })
+}
+
+// ## Recipes
+
+fn put_recipe(owner: TestClient, id: Str, needs: Str) -> Reply {
+  owner.put("{path}/ingredients/{id}", recipe(id, needs))
+}
+
+test "a recipe reads back as it was written, and the next PUT replaces it" {
+  with_server(() => {
+    owner = open_chip_shop().owner
+    expect owner.get("{path}/catalog").json_at("ingredients.egg") == recipe("Egg", "[]")
+
+    most = ["sunflower", "egg", "rapeseed", "mayo", "garlic"]
+    largest = json.encode(List.filled_by(10, at => most[at % 5..] + most[..at % 5]))
+    for needs in [largest, `[["rapeseed","egg"],["egg"],["egg"]]`, "[]"] {
+      expect put_recipe(owner, "aioli", needs).status() == 204
+      expect owner.get("{path}/catalog").json_at("ingredients.aioli.made_from") == needs
+    }
+  })
+}
+
+test "a recipe has to fit the limits, and its parts have to be its own restaurant's" {
+  with_server(() => {
+    expect open_restaurant("cafe").owner
+        .put("/restaurants/cafe/ingredients/flour", `{"name":"Flour"}`)
+        .status()
+      == 204
+    owner = open_chip_shop().owner
+    written = owner.get("{path}/catalog").body
+    expect is_unknown(put_recipe(owner, "dough", `[["flour"]]`), "made_from.flour")
+    expect is_unknown(put_recipe(owner, "mayo", `[["egg"],["garlic","flour"]]`), "made_from.flour")
+
+    all_six = `[["egg","sunflower","rapeseed","garlic","mayo","aioli"]]`
+    for needs in ["[[]]", `[["egg","egg"]]`, all_six, json.encode(List.filled(11, ["egg"]))] {
+      expect put_recipe(owner, "dough", needs).status() == 400
+    }
+
+    expect owner.get("{path}/catalog").body == written
+  })
+}
+
+test "an ingredient can't be deleted while it's a part, and takes its own recipe with it" {
+  with_server(() => {
+    owner = open_chip_shop().owner
+    refused = owner.delete("{path}/ingredients/rapeseed")
+    expect refused.status() == 409 and refused.text_at("code") == "in_use"
+
+    expect owner.put("{path}/ingredients/mayo", `{"name":"Mayonnaise"}`).status() == 204
+    expect put_recipe(owner, "dough", `[["rapeseed"]]`).status() == 204
+    expect owner.delete("{path}/ingredients/rapeseed").status() == 409
+    expect owner.delete("{path}/ingredients/dough").status() == 204
+    expect owner.delete("{path}/ingredients/rapeseed").status() == 204
+  })
+}
+
+test "a part isn't deleted from under a recipe that's being written" {
+  with_server(() => {
+    owner = open_serving([("ingredients/flour", `{"name":"Flour"}`)]).owner
+    simulate(only: [], () => {
+      statuses = tasks.map_index(2, i => {
+        if i == 0 { return owner.delete("{path}/ingredients/flour").status() }
+        put_recipe(owner, "dough", `[["flour"]]`).status()
+      })
+
+      expect statuses == [204, 400] or statuses == [409, 204]
+    })
+  })
+}
+
+test "an ingredient that was saved before there were recipes has none" {
+  inserts: List<Sql> = [
+    "insert into restaurant values ('diner', 'Diner')",
+    "insert into staff (restaurant_id, id, name, role) values ('diner', 'host', 'Host', 'owner')",
+    """
+      insert into ingredient (restaurant_id, id, name, in_stock)
+      values ('diner', 'egg', 'Egg', false), ('diner', 'mayo', 'Mayo', true)
+      """,
+  ]
+
+  test_db.run(main.main, database.Migrations.steps[..13], inserts: inserts, () => {
+    owner = helpers.host()
+    expect owner.get("{path}/catalog").json_at("ingredients.mayo") == recipe("Mayo", "[]")
+    expect owner.get("{path}/off-menu").json_at("gone_ingredients") == `["egg"]`
+    expect put_recipe(owner, "mayo", `[["egg"]]`).status() == 204
   })
 }

@@ -103,6 +103,43 @@ pub fn open_burger_bar(toppings: Str, choice: Choice) -> Team {
   ])
 }
 
+pub fn recipe(name: Str, needs: Str) -> Text { `{"name":"` + name + `","made_from":` + needs + "}" }
+
+// It makes its own mayo, for the slaw that's all of its lunch, and aioli from that for a dip.
+pub fn open_chip_shop() -> Team {
+  open_serving([
+    ("ingredients/egg", `{"name":"Egg"}`),
+    ("ingredients/sunflower", `{"name":"Sunflower oil"}`),
+    ("ingredients/rapeseed", `{"name":"Rapeseed oil"}`),
+    ("ingredients/garlic", `{"name":"Garlic"}`),
+    ("ingredients/mayo", recipe("Mayonnaise", `[["egg"],["sunflower","rapeseed"]]`)),
+    ("ingredients/aioli", recipe("Aioli", `[["mayo"],["garlic"]]`)),
+    (
+      "groups/dips",
+      `
+        {"name": "Dips", "options": {
+          "white": {"name": "White", "price_cents": 50, "ingredients": ["aioli"]},
+          "ketchup": {"name": "Ketchup", "price_cents": 80}}}
+        `,
+    ),
+    (
+      "dishes/fries",
+      `
+        {"name": "Fries", "price_cents": 400, "choices": {
+          "dips": {"min": 1, "max": 1, "defaults": ["white"]}}}
+        `,
+    ),
+    ("dishes/slaw", `{"name":"Slaw","price_cents":300,"ingredients":["mayo"]}`),
+    (
+      "meals/lunch",
+      `
+        {"name": "Lunch", "price_cents": 1000, "courses": {
+          "main": {"name": "Main", "choice": {"min": 1, "max": 1}, "dishes": {"slaw": {}}}}}
+        `,
+    ),
+  ])
+}
+
 // Its one set meal is a lunch at 1,200, whose soup and cake are both optional.
 pub fn open_lunch_room() -> Team {
   open_serving([

@@ -3,7 +3,8 @@ import sql { Row }
 import server/db { Tx }
 import ./access { Reader }
 import ./catalog {
-  Catalog, Cents, Choice, Course, Dish, Group, Ids, Ingredient, Meal, Option, PickCount, Serving,
+  Catalog, Cents, Choice, Course, Dish, Group, Ids, Ingredient, Meal, Need, Option, PickCount,
+  Serving,
 }
 import ./names { Id, Name }
 
@@ -18,11 +19,21 @@ pub fn load(reader: Reader, edit tx: Tx) -> Catalog {
 }
 
 data IngredientRow is Row { id: Id, name: Name, in_stock: Bool }
+data NeedRow is Row { ingredient_id: Id, parts: Need }
 
 fn load_ingredients(reader: Reader, edit tx: Tx, edit catalog: Catalog) {
   for row in tx.all<IngredientRow>("select * from {reader.ingredients()} order by position") {
     catalog.ingredients[row.id] = Ingredient { name: row.name }
     if row.in_stock { catalog.in_stock.add(row.id) }
+  }
+
+  needs = tx.all<NeedRow>("""
+    select ingredient_id, array_agg(part_id order by position) as parts
+    from {reader.recipe_parts()} group by ingredient_id, need order by need
+    """)
+
+  for row in needs {
+    catalog.ingredients[row.ingredient_id].made_from.push(row.parts)
   }
 }
 

@@ -167,6 +167,7 @@ test "what's deleted or left out, and then written again, is no longer hidden" {
 
 const all_but_stock: List<Sql> = [
   "select restaurant_id, id, position, name from ingredient",
+  "select * from recipe_part",
   "select * from option_group",
   "select * from group_option",
   "select * from option_ingredient",
@@ -189,6 +190,7 @@ fn set_up_restaurant(name: Str) -> Customer {
   for (item, body) in [
     ("ingredients/egg", `{"name":"WHO egg"}`),
     ("ingredients/ham", `{"name":"WHO ham"}`),
+    ("ingredients/mayo", `{"name":"WHO mayo","made_from":[["egg","ham"],["ham"]]}`),
     ("ingredients/spare", `{"name":"WHO spare"}`),
     ("groups/spare", `{"name":"WHO spare","options":{}}`),
     (
@@ -276,6 +278,7 @@ fn set_up_briefly(name: Str) -> Customer {
   base = "/restaurants/{name}"
   for (item, body) in [
     ("ingredients/egg", `{"name":"Egg"}`),
+    ("ingredients/mayo", `{"name":"Mayo","made_from":[["egg"]]}`),
     ("groups/eggs", `{"name":"Eggs","options":{"fried":{"name":"Fried","ingredients":["egg"]}}}`),
     ("dishes/toast", `{"name":"Toast","price_cents":5,"choices":{"eggs":{"min":1,"max":1}}}`),
     (
