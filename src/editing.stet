@@ -8,9 +8,10 @@ import server/http
 import server/row
 import server/verbs { Verbs }
 import ./access { Cook, Owner }
-import ./catalog { Cents, Course, Dish, Group, Ingredient, Meal }
+import ./catalog { Catalog, Cents, Course, Dish, Group, Ingredient, Meal }
 import ./loading
 import ./names { Id }
+import ./recipes
 
 pub fn add_routes(edit router: http.Router<Text>) {
   router.query("GET /restaurants/:restaurant/catalog", show_catalog)
@@ -86,7 +87,7 @@ fn put_ingredient(owner: Owner, edit tx: Tx, id: Id, ingredient: Ingredient) {
     "select count(*) from {owner.ingredients()} where id <> {id}",
     max_ingredients,
   )
-  check_recipe(owner, edit tx, ingredient)
+  check_recipe(owner, edit tx, id, ingredient)
 
   tx.execute("""
     insert into {owner.ingredients()} (id, name) values ({id}, {ingredient.name})
@@ -104,9 +105,17 @@ fn put_ingredient(owner: Owner, edit tx: Tx, id: Id, ingredient: Ingredient) {
   _ = tx.insert_all(owner.recipe_parts(), parts)
 }
 
-fn check_recipe(owner: Owner, edit tx: Tx, ingredient: Ingredient) {
+// No other recipe can change before the commit, since admitting the owner locked the restaurant.
+fn check_recipe(owner: Owner, edit tx: Tx, id: Id, ingredient: Ingredient) {
   if ingredient.made_from.is_empty() { return }
-  check_known("made_from", ingredient.parts(), tx.all<Id>("select id from {owner.ingredients()}"))
+
+  var edited = Catalog {}
+  loading.load_ingredients(owner.reader(), edit tx, edit edited)
+  edited.ingredients[id] = ingredient
+  check_known("made_from", ingredient.parts(), edited.ingredients.keys())
+  if recipes.is_made_from_itself(edited.ingredients, id) {
+    fail error.conflict("It would be made from itself.", code: "circular")
+  }
 }
 
 // Dropping it from recipes would reveal what can't be made without it, so it has to be unused.

@@ -286,3 +286,43 @@ test "an ingredient that was saved before there were recipes has none" {
     expect put_recipe(owner, "mayo", `[["egg"]]`).status() == 204
   })
 }
+
+fn is_circular(reply: Reply) -> Bool {
+  reply.status() == 409 and reply.text_at("code") == "circular"
+}
+
+test "a recipe can't lead back to its own ingredient, whatever is in stock" {
+  with_server(() => {
+    team = open_chip_shop()
+    expect helpers.mark_stock(team.cook, "aioli", each(true, false)).status() == 200
+    written = team.owner.get("{path}/catalog").body
+    expect is_circular(put_recipe(team.owner, "egg", `[["garlic","aioli"]]`))
+    expect is_circular(put_recipe(team.owner, "rapeseed", `[["egg"],["aioli"]]`))
+    expect is_circular(put_recipe(team.owner, "mayo", `[["egg","mayo"]]`))
+    expect is_circular(put_recipe(team.owner, "dough", `[["dough"]]`))
+    expect is_unknown(put_recipe(team.owner, "dough", `[["dough","flour"]]`), "made_from.flour")
+    expect team.owner.get("{path}/catalog").body == written
+
+    // A recipe that has been replaced no longer counts.
+    expect put_recipe(team.owner, "aioli", `[["garlic"]]`).status() == 204
+    expect put_recipe(team.owner, "egg", `[["garlic","aioli"]]`).status() == 204
+  })
+}
+
+test "of the PUTs that would together make a circle, just one is refused" {
+  circle = each<List<Text>>(["egg", "garlic"], ["egg", "garlic", "rapeseed"])
+  with_server(() => {
+    owner = open_chip_shop().owner
+    simulate(only: [], () => {
+      replies = tasks.map_index(circle.size, i => {
+        put_recipe(owner, circle[i], json.encode([[circle[(i + 1) % circle.size]]]))
+      })
+
+      expect replies.count(reply => is_circular(reply)) == 1
+      expect replies.count(reply => reply.status() == 204) == circle.size - 1
+    })
+
+    written = owner.get("{path}/catalog")
+    expect circle.count(id => written.json_at("ingredients.{id}.made_from") == "[]") == 1
+  })
+}

@@ -1,0 +1,28 @@
+import ./catalog { Need }
+import ./drawn { Food, id }
+
+// Each pair is an ingredient and one of its parts.
+fn made_from(uses: [(Food, Food)]) -> Ingredients {
+  Map.of(Food.all, food => {
+    parts = Set.of(uses.filter(use => use.0 == food).map(use => id(use.1.name))).keys()
+    needs = parts.chunks(3).map(need => Need.of(need) else panic("a chunk is a need"))
+    (id(food.name), Ingredient { name: food.name, made_from: needs })
+  })
+}
+
+test "an ingredient is made from itself just if some chain of parts leads back" (
+  uses: List<(Food, Food)>,
+) {
+  var leads_to = Set.of(uses)
+  for middle in Food.all {
+    for from in Food.all {
+      for to in Food.all {
+        if leads_to.has((from, middle)) and leads_to.has((middle, to)) { leads_to.add((from, to)) }
+      }
+    }
+  }
+
+  for food in Food.all {
+    expect is_made_from_itself(made_from(uses), id(food.name)) == leads_to.has((food, food))
+  }
+}
