@@ -107,8 +107,8 @@ pub spec fn has_item(catalog: Catalog, item: Item) -> Bool {
 }
 
 // Whether the item itself can be served, leaving aside any choices that it needs.
-pub fn Catalog.can_serve(self, item: Item, ingredients: [Id]) -> Bool {
-  not @hidden.has(item) and ingredients.all(id => @in_stock.has(id))
+pub fn Catalog.can_serve(self, item: Item, ingredients: [Id], usable: Set<Id>) -> Bool {
+  not @hidden.has(item) and ingredients.all(id => usable.has(id))
 }
 
 // The catalog as it would be if this one ingredient came back.
@@ -121,7 +121,8 @@ pub fn Catalog.restocked(self, ingredient: Id) -> Catalog {
 }
 
 pub spec fn is_restock(before: Catalog, after: Catalog, ingredient: Id) -> Bool {
-  identical(after.groups, before.groups)
+  identical(after.ingredients, before.ingredients)
+    and identical(after.groups, before.groups)
     and identical(after.dishes, before.dishes)
     and identical(after.meals, before.meals)
     and identical(after.hidden, before.hidden)

@@ -1,8 +1,11 @@
 // Drawn restaurants, and what can happen to them. They have few ids and few prices, so that
 // ingredients are shared, prices tie and choices run short.
 import random { Rng }
-import ./catalog { Catalog, Cents, Choice, Course, Dish, Group, Ids, Item, Meal, Option, Serving }
+import ./catalog {
+  Catalog, Cents, Choice, Course, Dish, Group, Ids, Ingredient, Item, Meal, Need, Option, Serving,
+}
 import ./diner
+import ./model
 import ./names { Id }
 
 pub type Food = beef | bun | potato | cabbage | cheddar | bacon | leek
@@ -19,6 +22,7 @@ pub type Step =
   | hide_meal(Sitting, Bool)
   | delete_dish(Plate)
   | delete_meal(Sitting)
+  | write_ingredient(Food, seed: u64)
   | write_group(Shelf, seed: u64)
   | write_dish(Plate, seed: u64)
   | write_meal(Sitting, seed: u64)
@@ -42,6 +46,25 @@ fn draw_choice(edit rng: Rng, candidates: [Id]) -> Choice {
   least = [0, 0, 1, 1, 1, 2, 3][rng.below(7)]
   most = least + rng.below(3)
   Choice { min: least, max: most, defaults: some_of(edit rng, candidates, 0, most) }
+}
+
+fn draw_ingredient(edit rng: Rng, parts: [Id]) -> Ingredient {
+  var ingredient = Ingredient { name: "Ingredient {rng.below(100)}" }
+  for _ in 0..[0, 1, 1, 2, 3][rng.below(5)] {
+    if Need.of(some_of(edit rng, parts, 1, 2)) is some(need) { ingredient.made_from.push(need) }
+  }
+
+  ingredient
+}
+
+// The body of a :write_ingredient. It may be circular.
+pub fn ingredient(seed: u64) -> Ingredient {
+  var rng = random.new(seed)
+  draw_ingredient(edit rng, diner.ingredients)
+}
+
+pub fn is_circular(catalog: Catalog, food: Food, written: Ingredient) -> Bool {
+  written.made_from.any(need => need.any(part => model.leads_to(catalog, part, id(food.name))))
 }
 
 fn draw_group(edit rng: Rng) -> Group {
@@ -105,6 +128,13 @@ pub fn start(seed: u64?) -> Catalog {
 
   catalog.in_stock.extend(some_of(edit rng, diner.ingredients, 5, 7))
   catalog.hidden.extend(catalog.items().filter(_ => rng.below(12) == 0))
+
+  // A part may have been created before or after what's made from it.
+  order = some_of(edit rng, diner.ingredients, 7, 7)
+  for at in rng.below(order.size + 1)..order.size {
+    catalog.ingredients[order[at]] = draw_ingredient(edit rng, order[max(at - 3, 0)..at])
+  }
+
   catalog
 }
 
@@ -125,6 +155,10 @@ pub fn after(before: Catalog, step: Step) -> Catalog {
     :hide_meal(sitting, is_hidden) => catalog.hide(:meal(id(sitting.name)), is_hidden)
     :delete_dish(plate) => catalog.dishes.retain((key, _) => key != plate.name)
     :delete_meal(sitting) => catalog.meals.retain((key, _) => key != sitting.name)
+    :write_ingredient(food, seed) => {
+      written = ingredient(seed)
+      if not is_circular(before, food, written) { catalog.ingredients[id(food.name)] = written }
+    }
     :write_group(shelf, seed) => {
       var rng = random.new(seed)
       catalog.groups[id(shelf.name)] = draw_group(edit rng)

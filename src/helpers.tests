@@ -4,7 +4,7 @@ import keys { FakeKeys }
 import server/db { Schema }
 import server/scenarios { Reply, TestClient, as_user }
 import server/test_db
-import ./catalog { Catalog, Choice, Dish }
+import ./catalog { Catalog, Choice, Dish, Ingredient }
 import ./database
 import ./diner
 import ./main
@@ -49,6 +49,13 @@ pub fn open_diner(id: Str = "diner") -> Team {
 pub fn write_catalog(owner: TestClient, restaurant: Str, catalog: Catalog) {
   path = "/restaurants/{restaurant}"
   for id, ingredient in catalog.ingredients {
+    plain = Ingredient { name: ingredient.name }
+    expect owner.put("{path}/ingredients/{id}", json.encode(plain)).status() == 204
+  }
+
+  // Recipes come second, since one may name a later ingredient.
+  for id, ingredient in catalog.ingredients {
+    if ingredient.made_from.is_empty() { continue }
     expect owner.put("{path}/ingredients/{id}", json.encode(ingredient)).status() == 204
   }
 

@@ -1,13 +1,13 @@
 import json
 import keys
 import tasks
-import server/scenarios { anonymous, kill, start }
+import server/scenarios { TestClient, anonymous, kill, start }
 import ./catalog { Choice, PickCount }
 import ./diner
 import ./drawn { Step }
 import ./helpers {
-  cheese_or_bacon, open_burger_bar, open_lunch_room, open_serving, open_diner, server_keys,
-  set_hidden, mark_stock, with_server, write_catalog,
+  Team, cheese_or_bacon, open_burger_bar, open_chip_shop, open_lunch_room, open_serving, open_diner,
+  server_keys, set_hidden, mark_stock, with_server, write_catalog,
 }
 import ./model
 
@@ -274,5 +274,62 @@ test "a meal with no courses is on sale, and one whose only course is empty isn'
     expect anonymous().get("{path}/menu").json_at("meals") == "[]"
     expect team.cook.get("{path}/off-menu").json_at("off_menu.0.reasons")
       == `[{"reason":"no_dishes_left","unavailable":[],"deleted":[]}]`
+  })
+}
+
+// ## What the kitchen makes itself
+
+const the_three: Str = `[{"option":["dips","white"]},{"dish":"slaw"},{"meal":"lunch"}]`
+const just_white: Str = `[{"option":["dips","white"]}]`
+const no_changes: Str = `{"taken_off":[],"brought_back":[],"prices":[],"defaults":[]}`
+
+fn preview_of(cook: TestClient, ingredient: Str) -> scenarios.Reply {
+  cook.get("{path}/ingredients/{ingredient}/restock")
+}
+
+fn reported(cook: TestClient, field: Str) -> Text { cook.get("{path}/off-menu").json_at(field) }
+
+test "a missing egg is followed through the mayo and the aioli" {
+  with_server(() => {
+    Team { owner, cook } = open_chip_shop()
+    told = mark_stock(cook, "egg", false)
+    expect told.json_at("taken_off") == the_three
+    expect told.json_at("prices") == `[{"item":{"dish":"fries"},"was_cents":450,"now_cents":480}]`
+    expect told.json_at("defaults")
+      == `[{"item":{"dish":"fries"},"choice":"dips","was":["white"],"now":["ketchup"]}]`
+
+    for (item, order) in [
+      ("dishes/slaw", `{}`),
+      ("dishes/fries", `{"picks":{"dips":["white"]}}`),
+      ("meals/lunch", `{"picks":{"main":{"slaw":{}}}}`),
+    ] {
+      refused = anonymous().post("{path}/menu/{item}/quote", order)
+      expect refused.status() == 422 and refused.text_at("code") == "unavailable"
+    }
+
+    expect reported(cook, "off_menu.1.reasons")
+      == `[{"reason":"missing_ingredients","ingredients":["mayo"]}]`
+    expect reported(cook, "gone_ingredients") == `["egg"]`
+
+    expect mark_stock(cook, "mayo", true).body == no_changes
+    expect preview_of(cook, "egg").json_at("brought_back") == the_three
+    expect set_hidden(owner, "dishes/slaw", true).status() == 200
+    expect preview_of(cook, "egg").json_at("brought_back") == just_white
+  })
+}
+
+test "either oil will do, but not without an egg" {
+  with_server(() => {
+    cook = open_chip_shop().cook
+    expect mark_stock(cook, "sunflower", false).body == no_changes
+    expect mark_stock(cook, "rapeseed", false).json_at("taken_off") == the_three
+    for oil in ["sunflower", "rapeseed"] {
+      expect preview_of(cook, oil).json_at("brought_back") == the_three
+    }
+
+    expect mark_stock(cook, "egg", false).body == no_changes
+    for part in ["egg", "sunflower", "rapeseed"] {
+      expect preview_of(cook, part).body == no_changes
+    }
   })
 }

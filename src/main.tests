@@ -55,6 +55,11 @@ fn take_step(team: Team, step: Step, before: Catalog, after: Catalog) {
     :hide_meal(sitting, is_hidden) => hide(team, before, :meal(id(sitting.name)), is_hidden, told)
     :delete_dish(plate) => delete(team, before, :dish(id(plate.name)), told)
     :delete_meal(sitting) => delete(team, before, :meal(id(sitting.name)), told)
+    :write_ingredient(food, seed) => {
+      written = drawn.ingredient(seed)
+      expect team.owner.put("{path}/ingredients/{food}", json.encode(written)).status()
+        == if drawn.is_circular(before, food, written) { 409 } else { 204 }
+    }
     :write_group(shelf, _) =>
       write(team, "groups/{shelf}", json.encode(after.groups[id(shelf.name)]))
     :write_dish(plate, _) =>
@@ -87,6 +92,7 @@ fn check_reads(team: Team, expected: Catalog) {
   expect team.cook.get("{path}/off-menu").body == json.encode(model.report(expected))
 
   written = team.cook.get("{path}/catalog")
+  expect written.json_at("ingredients") == json.encode(expected.ingredients)
   expect written.json_at("groups") == json.encode(expected.groups)
   expect written.json_at("dishes") == json.encode(expected.dishes)
   expect written.json_at("meals") == json.encode(expected.meals)

@@ -1,5 +1,6 @@
-// Works out what guests see from the catalog: first the options that remain, then the dishes that
-// those can fill, and then the set meals that those dishes can fill.
+// Works out what guests see from the catalog: first the ingredients that are usable and the options
+// that remain, then the dishes that those can fill, and then the set meals that those dishes can
+// fill.
 import ./catalog { Catalog, Choice, Course, Dish, Item, Meal, has_item }
 import ./names { Id }
 import ./orders {
@@ -8,6 +9,7 @@ import ./orders {
   picked, served,
 }
 import ./picking { Offers, are_offered, cost }
+import ./recipes { are_usable, is_usable }
 
 part proofs/menu
 
@@ -45,8 +47,9 @@ pub fn Menu.new(catalog: Catalog) -> Menu {
   claim are_meals_right(catalog, result.dishes, result.meals)
   claim leaves_out_only_blocked(catalog, result)
 
-  options = open_options(catalog)
-  dishes = list_dishes(catalog, options)
+  usable = recipes.usable(catalog)
+  options = open_options(catalog, usable)
+  dishes = list_dishes(catalog, usable, options)
   Menu { meals: list_meals(catalog, dishes), dishes, options }
 }
 
@@ -222,7 +225,7 @@ pub spec fn is_dish_blocked(
   dish: Dish,
 ) -> Bool {
   catalog.hidden.has(:dish(id))
-    or (any ingredient in dish.ingredients { not catalog.in_stock.has(ingredient) })
+    or (any ingredient in dish.ingredients { not is_usable(catalog, ingredient) })
     or any group, choice in dish.choices { (options.get(group)?.size else 0) < choice.min }
 }
 
@@ -251,15 +254,17 @@ pub proof fn lists_known_items(catalog: Catalog, shown: Menu) {
 
 // ## Options
 
-fn open_options(catalog: Catalog) -> Map<Id, Offers> {
+fn open_options(catalog: Catalog, usable: Set<Id>) -> Map<Id, Offers> {
+  proved require are_usable(catalog, usable)
   claim are_options_right(catalog, result)
 
   var options = Map<Id, Offers>()
-  for id, _ in catalog.groups { options[id] = group_offers(catalog, id) }
+  for id, _ in catalog.groups { options[id] = group_offers(catalog, usable, id) }
   options
 }
 
-fn group_offers(catalog: Catalog, group: Id) -> Offers {
+fn group_offers(catalog: Catalog, usable: Set<Id>, group: Id) -> Offers {
+  proved require are_usable(catalog, usable)
   proved require catalog.groups.has(group)
   claim are_offers_right(catalog, group, result)
 
@@ -274,9 +279,11 @@ fn group_offers(catalog: Catalog, group: Id) -> Offers {
     invariant every each, cents in offers { option_in(catalog, group, each)?.price_cents == cents }
 
     option = options[id]
-    prove catalog.can_serve(:option(group, id), option.ingredients)
+    prove catalog.can_serve(:option(group, id), option.ingredients, usable)
       == is_available(catalog, group, id)
-    if catalog.can_serve(:option(group, id), option.ingredients) { offers[id] = option.price_cents }
+    if catalog.can_serve(:option(group, id), option.ingredients, usable) {
+      offers[id] = option.price_cents
+    }
   }
 
   offers
@@ -284,7 +291,8 @@ fn group_offers(catalog: Catalog, group: Id) -> Offers {
 
 // ## Dishes
 
-fn list_dishes(catalog: Catalog, options: Map<Id, Offers>) -> Map<Id, Listing> {
+fn list_dishes(catalog: Catalog, usable: Set<Id>, options: Map<Id, Offers>) -> Map<Id, Listing> {
+  proved require are_usable(catalog, usable)
   proved require are_options_right(catalog, options)
   claim are_dishes_right(catalog, result)
   claim every id, dish in catalog.dishes {
@@ -307,13 +315,14 @@ fn list_dishes(catalog: Catalog, options: Map<Id, Offers>) -> Map<Id, Listing> {
       _rest.has(done) or dishes.has(done) or is_dish_blocked(catalog, options, done, dish)
     }
 
-    if list_dish(catalog, options, id) is some(listing) { dishes[id] = listing }
+    if list_dish(catalog, usable, options, id) is some(listing) { dishes[id] = listing }
   }
 
   dishes
 }
 
-fn list_dish(catalog: Catalog, options: Map<Id, Offers>, id: Id) -> Listing? {
+fn list_dish(catalog: Catalog, usable: Set<Id>, options: Map<Id, Offers>, id: Id) -> Listing? {
+  proved require are_usable(catalog, usable)
   proved require are_options_right(catalog, options) and catalog.dishes.has(id)
   claim if result is some(listing) { can_order_dish(catalog, id, listing) }
   claim if result is some(listing) { keeps_dish_defaults(catalog, id, listing) }
@@ -321,7 +330,7 @@ fn list_dish(catalog: Catalog, options: Map<Id, Offers>, id: Id) -> Listing? {
   claim if result is none { is_dish_blocked(catalog, options, id, catalog.dishes[id]) }
 
   dish = catalog.dishes[id]
-  if not catalog.can_serve(:dish(id), dish.ingredients) { return none }
+  if not catalog.can_serve(:dish(id), dish.ingredients, usable) { return none }
 
   budgets = choice_budgets(catalog, options, dish)
   listing = fill(dish.price_cents, dish.choices, options, budgets)

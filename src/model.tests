@@ -9,6 +9,22 @@ import ./views {
   ChoiceView, CourseView, DishView, GroupView, MealView, MenuView, OptionView, ServingView,
 }
 
+// ## Ingredients
+
+pub fn is_usable(catalog: Catalog, id: Id) -> Bool {
+  needs = catalog.ingredients[id].made_from
+  catalog.in_stock.has(id)
+    and (needs.is_empty() or needs.all(need => need.any(part => is_usable(catalog, part))))
+}
+
+// Whether `target` is the ingredient, or a part of it at any depth.
+pub fn leads_to(catalog: Catalog, id: Id, target: Id) -> Bool {
+  id == target
+    or catalog.ingredients[id].made_from.any(
+      need => need.any(part => leads_to(catalog, part, target))
+    )
+}
+
 // ## Prices
 
 // The price of each way to make a choice, given the prices that each candidate can have.
@@ -28,7 +44,7 @@ fn sums(totals: Set<Int>, prices: Set<Int>) -> Set<Int> {
 }
 
 fn is_blocked(catalog: Catalog, item: Item, ingredients: [Id]) -> Bool {
-  catalog.hidden.has(item) or ingredients.any(id => not catalog.in_stock.has(id))
+  catalog.hidden.has(item) or ingredients.any(id => not is_usable(catalog, id))
 }
 
 fn dish_prices(catalog: Catalog, id: Id, base: Int) -> Set<Int> {
@@ -239,7 +255,7 @@ fn absence(catalog: Catalog, item: Item) -> Absence {
 
   var reasons = List<Reason>()
   if catalog.hidden.has(item) { reasons.push(:hidden_by_hand) }
-  gone = needs.filter(id => not catalog.in_stock.has(id))
+  gone = needs.filter(id => not is_usable(catalog, id))
   if gone.size > 0 {
     reasons.push(:missing_ingredients(Missing { ingredients: gone }))
   }

@@ -3,6 +3,7 @@
 import ./catalog { Catalog, Choice, Course, Meal, Option }
 import ./menu { Menu }
 import ./names { Id }
+import ./recipes { are_usable, is_usable }
 
 // The options that a guest picked for a dish, by group. A group that's left out has no picks.
 pub type Picks = Map<Id, List<Id>>
@@ -24,7 +25,7 @@ pub spec fn option_in(catalog: Catalog, group: Id, id: Id) -> Option? {
 pub spec fn is_available(catalog: Catalog, group: Id, id: Id) -> Bool {
   option = option_in(catalog, group, id) else return false
   not catalog.hidden.has(:option(group, id))
-    and every ingredient in option.ingredients { catalog.in_stock.has(ingredient) }
+    and every ingredient in option.ingredients { is_usable(catalog, ingredient) }
 }
 
 pub spec fn is_valid_choice(catalog: Catalog, group: Id, choice: Choice, ids: [Id]) -> Bool {
@@ -36,7 +37,7 @@ pub spec fn is_valid_choice(catalog: Catalog, group: Id, choice: Choice, ids: [I
 pub spec fn is_valid_dish(catalog: Catalog, id: Id, picks: Picks) -> Bool {
   dish = catalog.dishes.get(id) else return false
   not catalog.hidden.has(:dish(id))
-    and (every ingredient in dish.ingredients { catalog.in_stock.has(ingredient) })
+    and (every ingredient in dish.ingredients { is_usable(catalog, ingredient) })
     and (every group, _ in picks { dish.choices.has(group) })
     and every group, choice in dish.choices {
       is_valid_choice(catalog, group, choice, picked(picks, group))
@@ -191,7 +192,7 @@ pub fn quote_dish(catalog: Catalog, id: Id, picks: Picks) -> Int {
   claim succeeds == is_valid_dish(catalog, id, picks)
   claim if succeeds { result == dish_price(catalog, id, picks) }
 
-  options_cents = quote_options(catalog, id, picks)
+  options_cents = quote_options(catalog, recipes.usable(catalog), id, picks)
   catalog.dishes[id].price_cents + options_cents
 }
 
@@ -206,6 +207,7 @@ pub fn quote_meal(catalog: Catalog, id: Id, picks: MealPicks) -> Int {
     if not meal.courses.has(key) { fail Refusal { problem: :no_such_choice, at: key } }
   }
 
+  usable = recipes.usable(catalog)
   nothing = CoursePicks()
   keys = meal.courses.keys()
   var cents = 0
@@ -215,7 +217,7 @@ pub fn quote_meal(catalog: Catalog, id: Id, picks: MealPicks) -> Int {
       is_valid_course(catalog, meal.courses[done], served(picks, done))
     }
 
-    cents += quote_course(catalog, key, meal.courses[key], picks.get(key) else nothing)
+    cents += quote_course(catalog, usable, key, meal.courses[key], picks.get(key) else nothing)
   }
 
   // An order with a dish in it has shown that one is left. Only an empty one needs the whole menu.
@@ -232,7 +234,14 @@ pub fn quote_meal(catalog: Catalog, id: Id, picks: MealPicks) -> Int {
   meal.price_cents + cents
 }
 
-fn quote_course(catalog: Catalog, key: Id, course: Course, dishes: CoursePicks) -> Int {
+fn quote_course(
+  catalog: Catalog,
+  usable: Set<Id>,
+  key: Id,
+  course: Course,
+  dishes: CoursePicks,
+) -> Int {
+  proved require are_usable(catalog, usable)
   claim succeeds == is_valid_course(catalog, course, dishes)
   claim if succeeds {
     result == dishes.keys().sum(id => serving_price(catalog, course, dishes, id))
@@ -248,18 +257,19 @@ fn quote_course(catalog: Catalog, key: Id, course: Course, dishes: CoursePicks) 
     }
 
     serving = course.dishes.get(id) else fail Refusal { problem: :unavailable, at: id }
-    cents += serving.supplement_cents + quote_options(catalog, id, dishes[id])
+    cents += serving.supplement_cents + quote_options(catalog, usable, id, dishes[id])
   }
 
   cents
 }
 
-fn quote_options(catalog: Catalog, id: Id, picks: Picks) -> Int {
+fn quote_options(catalog: Catalog, usable: Set<Id>, id: Id, picks: Picks) -> Int {
+  proved require are_usable(catalog, usable)
   claim succeeds == is_valid_dish(catalog, id, picks)
   claim if succeeds { result == options_price(catalog, id, picks) }
 
   dish = catalog.dishes.get(id) else fail Refusal { problem: :unavailable, at: id }
-  if not catalog.can_serve(:dish(id), dish.ingredients) {
+  if not catalog.can_serve(:dish(id), dish.ingredients, usable) {
     fail Refusal { problem: :unavailable, at: id }
   }
 
@@ -272,13 +282,14 @@ fn quote_options(catalog: Catalog, id: Id, picks: Picks) -> Int {
   for at, group in groups {
     invariant cents == groups[..at].sum(each => choice_price(catalog, each, picked(picks, each)))
 
-    cents += quote_choice(catalog, group, dish.choices[group], picks.get(group) else [])
+    cents += quote_choice(catalog, usable, group, dish.choices[group], picks.get(group) else [])
   }
 
   cents
 }
 
-fn quote_choice(catalog: Catalog, group: Id, choice: Choice, ids: [Id]) -> Int {
+fn quote_choice(catalog: Catalog, usable: Set<Id>, group: Id, choice: Choice, ids: [Id]) -> Int {
+  proved require are_usable(catalog, usable)
   claim succeeds == is_valid_choice(catalog, group, choice, ids)
   claim if succeeds { result == choice_price(catalog, group, ids) }
 
@@ -286,12 +297,13 @@ fn quote_choice(catalog: Catalog, group: Id, choice: Choice, ids: [Id]) -> Int {
   if Set.of(ids).size != ids.size { fail Refusal { problem: :picked_twice, at: group } }
 
   var cents = 0
-  for id in ids { cents += quote_option(catalog, group, id) }
+  for id in ids { cents += quote_option(catalog, usable, group, id) }
 
   cents
 }
 
-fn quote_option(catalog: Catalog, group: Id, id: Id) -> Int {
+fn quote_option(catalog: Catalog, usable: Set<Id>, group: Id, id: Id) -> Int {
+  proved require are_usable(catalog, usable)
   claim succeeds == is_available(catalog, group, id)
   claim if succeeds {
     result == (option_in(catalog, group, id)?.price_cents else 0)
@@ -299,7 +311,7 @@ fn quote_option(catalog: Catalog, group: Id, id: Id) -> Int {
 
   if catalog.groups.get(group) is some(found)
       and found.options.get(id) is some(option)
-      and catalog.can_serve(:option(group, id), option.ingredients) {
+      and catalog.can_serve(:option(group, id), option.ingredients, usable) {
     return option.price_cents
   }
 

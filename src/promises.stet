@@ -3,6 +3,7 @@ import ./catalog { Catalog, is_restock }
 import ./menu { Menu }
 import ./names { Id }
 import ./orders { MealPicks, Picks, dish_price, is_valid_dish, is_valid_meal, meal_price }
+import ./recipes { is_usable }
 
 part proofs/promises
 
@@ -74,8 +75,11 @@ pub proof fn lookups_agree_with_the_menu(catalog: Catalog, group: Id, id: Id) {
 
 // ## Restocking
 
-spec fn lacks_nothing_else(catalog: Catalog, needs: [Id], restocked: Id) -> Bool {
-  every ingredient in needs { ingredient == restocked or catalog.in_stock.has(ingredient) }
+// None of them was gone, apart from the one that's restocked, and all are usable afterwards.
+spec fn lacks_nothing_else(before: Catalog, after: Catalog, needs: [Id], restocked: Id) -> Bool {
+  every ingredient in needs {
+    (ingredient == restocked or before.in_stock.has(ingredient)) and is_usable(after, ingredient)
+  }
 }
 
 pub proof fn restocking_reveals_nothing_hidden_or_lacking(
@@ -92,13 +96,13 @@ pub proof fn restocking_reveals_nothing_hidden_or_lacking(
       and offers.has(id) {
     not before.hidden.has(:option(group, id))
       and orders.option_in(before, group, id) is some(option)
-      and lacks_nothing_else(before, option.ingredients, ingredient)
+      and lacks_nothing_else(before, after, option.ingredients, ingredient)
   }
 
   claim if Menu(after) returns shown and shown.dishes.has(id) {
     not before.hidden.has(:dish(id))
       and before.dishes.get(id) is some(dish)
-      and lacks_nothing_else(before, dish.ingredients, ingredient)
+      and lacks_nothing_else(before, after, dish.ingredients, ingredient)
   }
 
   claim if Menu(after) returns shown and shown.meals.has(id) { not before.hidden.has(:meal(id)) }

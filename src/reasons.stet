@@ -4,6 +4,7 @@ import ./catalog { Catalog, Item, Meal, has_item }
 import ./menu { Menu }
 import ./names { Id }
 import ./orders
+import ./recipes { are_usable, is_usable }
 
 pub data Report is Json { gone_ingredients: List<Id>, off_menu: List<Absence> }
 
@@ -73,11 +74,11 @@ pub spec fn is_emptied(shown: Menu, meal: Meal) -> Bool {
   }
 }
 
-// Just the ingredients that the item needs and that are gone.
+// Just the ingredients that the item itself needs and that aren't usable.
 pub spec fn is_missing(catalog: Catalog, item: Item, gone: Missing) -> Bool {
   opaque
   gone.ingredients.size > 0 and every id: Id {
-    gone.ingredients.has(id) == (needs(catalog, item, id) and not catalog.in_stock.has(id))
+    gone.ingredients.has(id) == (needs(catalog, item, id) and not is_usable(catalog, id))
   }
 }
 
@@ -105,6 +106,7 @@ pub fn report(catalog: Catalog) -> Report {
   }
 
   shown = Menu(catalog)
+  usable = recipes.usable(catalog)
   items = catalog.items()
   var off_menu = List<Absence>()
   for at, item in items {
@@ -112,14 +114,15 @@ pub fn report(catalog: Catalog) -> Report {
       shown.has(done) or any absence in off_menu { absence.item == done }
     }
 
-    if not shown.has(item) { off_menu.push(explain(catalog, shown, item)) }
+    if not shown.has(item) { off_menu.push(explain(catalog, usable, shown, item)) }
   }
 
   gone_ingredients = catalog.ingredients.keys().filter(id => not catalog.in_stock.has(id))
   Report { gone_ingredients, off_menu }
 }
 
-fn explain(catalog: Catalog, shown: Menu, item: Item) -> Absence {
+fn explain(catalog: Catalog, usable: Set<Id>, shown: Menu, item: Item) -> Absence {
+  proved require are_usable(catalog, usable)
   proved require has_item(catalog, item) and not shown.has(item)
   proved require menu.are_options_right(catalog, shown.options)
     and menu.leaves_out_only_blocked(catalog, shown)
@@ -132,13 +135,14 @@ fn explain(catalog: Catalog, shown: Menu, item: Item) -> Absence {
       Absence {
         item,
         name: option.name,
-        reasons: by_hand + missing(catalog, item, option.ingredients),
+        reasons: by_hand + missing(catalog, usable, item, option.ingredients),
       }
     }
     :dish(id) => {
       dish = catalog.dishes[id]
-      reasons =
-        by_hand + missing(catalog, item, dish.ingredients) + short_groups(catalog, shown, id)
+      reasons = by_hand
+        + missing(catalog, usable, item, dish.ingredients)
+        + short_groups(catalog, shown, id)
       Absence { item, name: dish.name, reasons }
     }
     :meal(id) => {
@@ -149,15 +153,16 @@ fn explain(catalog: Catalog, shown: Menu, item: Item) -> Absence {
   }
 }
 
-fn missing(catalog: Catalog, item: Item, recipe: [Id]) -> List<Reason> {
-  proved require every id: Id { recipe.has(id) == needs(catalog, item, id) }
+fn missing(catalog: Catalog, usable: Set<Id>, item: Item, needed: [Id]) -> List<Reason> {
+  proved require are_usable(catalog, usable)
+  proved require every id: Id { needed.has(id) == needs(catalog, item, id) }
   claim every reason in result {
     reason is :missing_ingredients(gone) and is_missing(catalog, item, gone)
   }
 
-  claim result.size > 0 or every id in recipe { catalog.in_stock.has(id) }
+  claim result.size > 0 or every id in needed { is_usable(catalog, id) }
 
-  ingredients = recipe.filter(id => not catalog.in_stock.has(id))
+  ingredients = needed.filter(id => not usable.has(id))
   if ingredients.is_empty() { [] } else { [:missing_ingredients(Missing { ingredients })] }
 }
 

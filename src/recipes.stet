@@ -1,9 +1,82 @@
 // Follows ingredients through what the kitchen makes itself.
 import graph
-import ./catalog { Ingredient }
+import ./catalog { Catalog, Ingredient, Need }
 import ./names { Id }
 
 pub type Ingredients = Map<Id, Ingredient>
+
+// ## The rule
+
+pub spec fn needs_of(catalog: Catalog, id: Id) -> [Need] {
+  catalog.ingredients.get(id)?.made_from else []
+}
+
+// Whether the ingredient is usable, given which of its parts are.
+pub spec fn follows_from(catalog: Catalog, parts: Set<Id>, id: Id) -> Bool {
+  catalog.in_stock.has(id) and every need in needs_of(catalog, id) {
+    any part in need { parts.has(part) }
+  }
+}
+
+// The rule adds nothing to it.
+pub spec fn is_settled(catalog: Catalog, known: Set<Id>) -> Bool {
+  every id: Id { known.has(id) or not follows_from(catalog, known, id) }
+}
+
+// The rule leads to it, in however many steps.
+pub spec fn is_usable(catalog: Catalog, id: Id) -> Bool {
+  opaque
+  every known: Set<Id> { known.has(id) or not is_settled(catalog, known) }
+}
+
+pub spec fn are_usable(catalog: Catalog, ids: Set<Id>) -> Bool {
+  every id: Id { ids.has(id) == is_usable(catalog, id) }
+}
+
+// ## What the kitchen can use
+
+pub fn usable(catalog: Catalog) -> Set<Id> {
+  claim are_usable(catalog, result)
+
+  // Any order gives the same answer. With parts first, the second pass finds nothing new.
+  places = places_after_parts(catalog.ingredients)
+  stocked = catalog.in_stock.keys().sorted_by(id => places[id])
+  var found = Set<Id>()
+  loop {
+    count = found.size
+    for id in stocked {
+      if not found.has(id) and can_supply(catalog, found, id) { found.add(id) }
+    }
+
+    if found.size == count { return found }
+  }
+}
+
+fn can_supply(catalog: Catalog, parts: Set<Id>, id: Id) -> Bool {
+  catalog.ingredients[id].made_from.all(need => need.any(part => parts.has(part)))
+}
+
+// Numbers the ingredients, so that each comes after all of its parts.
+fn places_after_parts(ingredients: Ingredients) -> Map<Id, Int> {
+  links = links_to_parts(ingredients, at => ingredients.value_at(at).made_from)
+  var places = Map<Id, Int>()
+  for place, at in links.postorder(List.filled_by(ingredients.size, at => at)) {
+    places[ingredients.key_at(at)] = place
+  }
+
+  places
+}
+
+// Leads from each ingredient to the parts in some of its needs. A node is a position in the map.
+fn links_to_parts(ingredients: Ingredients, needs_at: fn(Int) -> List<Need>) -> graph.Graph {
+  graph.Graph.filled_by(ingredients.size, (links, at) => {
+    for need in needs_at(at) {
+      for part in need {
+        links.add(ingredients.position(part) else panic("a part exists"))
+      }
+    }
+  })
+}
 
 // ## Recipes that lead back to themselves
 

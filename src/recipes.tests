@@ -1,5 +1,6 @@
 import ./catalog { Need }
-import ./drawn { Food, id }
+import ./drawn { Food, Steps, id }
+import ./model
 
 // Each pair is an ingredient and one of its parts.
 fn made_from(uses: [(Food, Food)]) -> Ingredients {
@@ -24,5 +25,12 @@ test "an ingredient is made from itself just if some chain of parts leads back" 
 
   for food in Food.all {
     expect is_made_from_itself(made_from(uses), id(food.name)) == leads_to.has((food, food))
+  }
+}
+
+test "what a drawn kitchen can use is the model's" (seed: u64?, steps: Steps) {
+  for catalog in drawn.history(seed, steps) {
+    expect usable(catalog)
+      == Set.of(catalog.ingredients.keys().filter(each => model.is_usable(catalog, each)))
   }
 }

@@ -87,7 +87,7 @@ proof fn dish_follows_from_fill(
 ) {
   require are_options_right(catalog, options), catalog.dishes.has(id)
   require not catalog.hidden.has(:dish(id))
-  require every ingredient in catalog.dishes[id].ingredients { catalog.in_stock.has(ingredient) }
+  require every ingredient in catalog.dishes[id].ingredients { is_usable(catalog, ingredient) }
   require is_filled(catalog.dishes[id].price_cents, catalog.dishes[id].choices, options, filled)
   claim if filled is some(listing) { can_order_dish(catalog, id, listing) }
   claim is_lowest_for_dish(catalog, id, filled)
