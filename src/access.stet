@@ -258,9 +258,19 @@ pub fn Reader.course_dishes(self) -> sql.Rows<CourseDishes> { CourseDishes.reada
 
 // ## Changing the catalog
 
-// The one change that a cook may make.
+// These two are the only changes that a cook may make. What's gone has no batch.
 pub fn Cook.set_stock(self, ingredient: Id, in_stock: Bool) -> sql.Statement {
-  "update {Ingredients.writable(@restaurant)} set in_stock = {in_stock} where id = {ingredient}"
+  """
+    update {Ingredients.writable(@restaurant)}
+    set in_stock = {in_stock}, has_batch = has_batch and {in_stock} where id = {ingredient}
+    """
+}
+
+pub fn Cook.set_batch(self, ingredient: Id, has_batch: Bool) -> sql.Statement {
+  """
+    update {Ingredients.writable(@restaurant)}
+    set has_batch = {has_batch}, in_stock = in_stock or {has_batch} where id = {ingredient}
+    """
 }
 
 pub fn Owner.ingredients(self) -> sql.Writable<Ingredients> { Ingredients.writable(@restaurant) }

@@ -63,6 +63,7 @@ pub data Catalog {
   dishes: Map<Id, Dish> = Map(),
   meals: Map<Id, Meal> = Map(),
   in_stock: Set<Id> = Set(),
+  batches: Set<Id> = Set(),  // The ingredients of which some is ready made.
   hidden: Set<Item> = Set(),
 }
 
@@ -125,6 +126,7 @@ pub spec fn is_restock(before: Catalog, after: Catalog, ingredient: Id) -> Bool 
     and identical(after.groups, before.groups)
     and identical(after.dishes, before.dishes)
     and identical(after.meals, before.meals)
+    and identical(after.batches, before.batches)
     and identical(after.hidden, before.hidden)
     and every id: Id {
       after.in_stock.has(id) == (id == ingredient or before.in_stock.has(id))

@@ -190,5 +190,12 @@ pub Migrations is db.Schema {
         create index recipe_part_by_part on recipe_part (part_id, restaurant_id)
         """,
     ),
+    db.step(
+      "add_ingredient_has_batch",
+      """
+        alter table ingredient
+        add column has_batch boolean not null default false check (in_stock or not has_batch)
+        """,
+    ),
   ]
 }

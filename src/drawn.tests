@@ -17,6 +17,7 @@ pub type Sitting = lunch | supper
 pub type Step =
   | run_out(Food)
   | restock(Food)
+  | batch(Food, Bool)
   | hide_option(Shelf, Extra, Bool)
   | hide_dish(Plate, Bool)
   | hide_meal(Sitting, Bool)
@@ -66,6 +67,8 @@ pub fn ingredient(seed: u64) -> Ingredient {
 pub fn is_circular(catalog: Catalog, food: Food, written: Ingredient) -> Bool {
   written.made_from.any(need => need.any(part => model.leads_to(catalog, part, id(food.name))))
 }
+
+pub fn has_recipe(catalog: Catalog, key: Id) -> Bool { catalog.ingredients[key].made_from.size > 0 }
 
 fn draw_group(edit rng: Rng) -> Group {
   var group = Group { name: "Group {rng.below(100)}", options: Map() }
@@ -135,6 +138,9 @@ pub fn start(seed: u64?) -> Catalog {
     catalog.ingredients[order[at]] = draw_ingredient(edit rng, order[max(at - 3, 0)..at])
   }
 
+  made = catalog.in_stock.keys().filter(key => has_recipe(catalog, key))
+  catalog.batches.extend(some_of(edit rng, made, 0, 2))
+
   catalog
 }
 
@@ -146,8 +152,16 @@ fn Catalog.hide(edit self, item: Item, is_hidden: Bool) {
 pub fn after(before: Catalog, step: Step) -> Catalog {
   var catalog = copy before
   match step {
-    :run_out(food) => _ = catalog.in_stock.swap_remove(id(food.name))
+    :run_out(food) => {
+      _ = catalog.in_stock.swap_remove(id(food.name))
+      _ = catalog.batches.swap_remove(id(food.name))
+    }
     :restock(food) => catalog.in_stock.add(id(food.name))
+    :batch(food, true) => if has_recipe(before, id(food.name)) {
+      catalog.batches.add(id(food.name))
+      catalog.in_stock.add(id(food.name))
+    }
+    :batch(food, false) => _ = catalog.batches.swap_remove(id(food.name))
     :hide_option(shelf, extra, is_hidden) => {
       catalog.hide(:option(id(shelf.name), id(extra.name)), is_hidden)
     }
@@ -158,6 +172,7 @@ pub fn after(before: Catalog, step: Step) -> Catalog {
     :write_ingredient(food, seed) => {
       written = ingredient(seed)
       if not is_circular(before, food, written) { catalog.ingredients[id(food.name)] = written }
+      if written.made_from.is_empty() { _ = catalog.batches.swap_remove(id(food.name)) }
     }
     :write_group(shelf, seed) => {
       var rng = random.new(seed)

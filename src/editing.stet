@@ -80,7 +80,7 @@ fn check_unused(edit tx: Tx, uses: sql.Statement<Int>) {
 
 data RecipePart is Row { ingredient_id: Id, need: Int, part_id: Id, position: Int }
 
-// A new one is in stock.
+// A new one is in stock. One that's left with no recipe loses its batch.
 fn put_ingredient(owner: Owner, edit tx: Tx, id: Id, ingredient: Ingredient) {
   check_room(
     edit tx,
@@ -91,7 +91,8 @@ fn put_ingredient(owner: Owner, edit tx: Tx, id: Id, ingredient: Ingredient) {
 
   tx.execute("""
     insert into {owner.ingredients()} (id, name) values ({id}, {ingredient.name})
-    on conflict (id) do update set name = excluded.name
+    on conflict (id) do update
+    set name = excluded.name, has_batch = ingredient.has_batch and {not ingredient.made_from.is_empty()}
     """)
 
   var parts = List<RecipePart>()

@@ -284,6 +284,7 @@ test "an ingredient that was saved before there were recipes has none" {
     expect owner.get("{path}/catalog").json_at("ingredients.mayo") == recipe("Mayo", "[]")
     expect owner.get("{path}/off-menu").json_at("gone_ingredients") == `["egg"]`
     expect put_recipe(owner, "mayo", `[["egg"]]`).status() == 204
+    expect owner.get("{path}/off-menu").json_at("batches") == "[]"
   })
 }
 
@@ -295,6 +296,7 @@ test "a recipe can't lead back to its own ingredient, whatever is in stock" {
   with_server(() => {
     team = open_chip_shop()
     expect helpers.mark_stock(team.cook, "aioli", each(true, false)).status() == 200
+    expect helpers.mark_batch(team.cook, "mayo", each(true, false)).status() == 200
     written = team.owner.get("{path}/catalog").body
     expect is_circular(put_recipe(team.owner, "egg", `[["garlic","aioli"]]`))
     expect is_circular(put_recipe(team.owner, "rapeseed", `[["egg"],["aioli"]]`))

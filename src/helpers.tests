@@ -79,6 +79,13 @@ pub fn mark_stock(cook: TestClient, ingredient: Str, in_stock: Bool) -> Reply {
   )
 }
 
+pub fn mark_batch(cook: TestClient, ingredient: Str, has_batch: Bool) -> Reply {
+  cook.put(
+    "/restaurants/diner/ingredients/{ingredient}/batch",
+    json.object().put("has_batch", has_batch).finish(),
+  )
+}
+
 // `item` is a path such as "dishes/soup".
 pub fn set_hidden(owner: TestClient, item: Str, is_hidden: Bool) -> Reply {
   owner.put("/restaurants/diner/{item}/hidden", json.object().put("is_hidden", is_hidden).finish())

@@ -15,6 +15,7 @@ import ./reasons { Report }
 pub fn add_routes(edit router: http.Router<Text>) {
   router.query("GET /restaurants/:restaurant/off-menu", show_reasons)
   router.change("PUT /restaurants/:restaurant/ingredients/:id/stock", set_stock)
+  router.change("PUT /restaurants/:restaurant/ingredients/:id/batch", set_batch)
   router.query("GET /restaurants/:restaurant/ingredients/:id/restock", preview_restock)
   router.change("PUT /restaurants/:restaurant/groups/:group/options/:id/hidden", hide_option)
   router.change("PUT /restaurants/:restaurant/dishes/:id/hidden", hide_dish)
@@ -38,6 +39,19 @@ data Stock is Json { in_stock: Bool }
 
 fn set_stock(cook: Cook, edit tx: Tx, id: Id, stock: Stock) -> Changes {
   apply(cook.reader(), edit tx, cook.set_stock(id, stock.in_stock))
+}
+
+data Batch is Json { has_batch: Bool }
+
+fn set_batch(cook: Cook, edit tx: Tx, id: Id, batch: Batch) -> Changes {
+  reader = cook.reader()
+  has_recipe = error.found(tx.one<Bool>("""
+    select exists (select 1 from {reader.recipe_parts()} where ingredient_id = {id})
+    from {reader.ingredients()} where id = {id}
+    """))
+
+  if not has_recipe { fail error.conflict("It has no recipe.", code: "no_recipe") }
+  apply(reader, edit tx, cook.set_batch(id, batch.has_batch))
 }
 
 fn preview_restock(cook: Cook, edit tx: Tx, id: Id) -> Changes {

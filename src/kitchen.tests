@@ -7,7 +7,7 @@ import ./diner
 import ./drawn { Step }
 import ./helpers {
   Team, cheese_or_bacon, open_burger_bar, open_chip_shop, open_lunch_room, open_serving, open_diner,
-  server_keys, set_hidden, mark_stock, with_server, write_catalog,
+  server_keys, set_hidden, mark_batch, mark_stock, recipe, with_server, write_catalog,
 }
 import ./model
 
@@ -331,5 +331,113 @@ test "either oil will do, but not without an egg" {
     for part in ["egg", "sunflower", "rapeseed"] {
       expect preview_of(cook, part).body == no_changes
     }
+  })
+}
+
+// ## Batches
+
+const slaw_and_lunch: Str = `[{"dish":"slaw"},{"meal":"lunch"}]`
+
+// There's a batch of mayo, and the eggs have gone.
+fn open_with_batch() -> Team {
+  team = open_chip_shop()
+  expect mark_batch(team.cook, "mayo", true).body == no_changes
+  expect mark_stock(team.cook, "egg", false).body == no_changes
+  team
+}
+
+test "a batch keeps things on the menu until it's used up" {
+  with_server(() => {
+    cook = open_with_batch().cook
+    expect reported(cook, "batches") == `["mayo"]`
+    expect mark_stock(cook, "garlic", false).json_at("taken_off") == just_white
+    expect mark_batch(cook, "mayo", false).json_at("taken_off") == slaw_and_lunch
+    expect reported(cook, "gone_ingredients") == `["egg","garlic"]`
+  })
+}
+
+test "marking something as gone ends its batch, and a new batch puts it in stock" {
+  with_server(() => {
+    cook = open_with_batch().cook
+    expect mark_stock(cook, "mayo", false).json_at("taken_off") == the_three
+    expect reported(cook, "batches") == "[]"
+    for part in ["egg", "mayo"] { expect preview_of(cook, part).body == no_changes }
+    expect mark_batch(cook, "mayo", false).body == no_changes
+    expect reported(cook, "gone_ingredients") == `["egg","mayo"]`
+
+    expect mark_batch(cook, "mayo", true).json_at("brought_back") == the_three
+    expect reported(cook, "gone_ingredients") == `["egg"]`
+    expect mark_stock(cook, "mayo", true).body == no_changes
+    expect reported(cook, "batches") == `["mayo"]`
+  })
+}
+
+test "only what has a recipe can have a batch" {
+  with_server(() => {
+    cook = open_chip_shop().cook
+    expect mark_stock(cook, "egg", false).status() == 200
+    report = cook.get("{path}/off-menu").body
+    for has_batch in [true, false] {
+      refused = mark_batch(cook, "egg", has_batch)
+      expect refused.status() == 409 and refused.text_at("code") == "no_recipe"
+      expect mark_batch(cook, "flour", has_batch).status() == 404
+    }
+
+    expect cook.get("{path}/off-menu").body == report
+  })
+}
+
+test "an owner's PUT keeps a batch, unless it leaves no recipe" {
+  with_server(() => {
+    Team { owner, cook } = open_with_batch()
+    full = guests_menu()
+    for kind, bodies in json.decode<Map<Text, Map<Text, json.Tree>>>(
+      cook.get("{path}/catalog").body
+    ) {
+      for id, body in bodies {
+        expect owner.put("{path}/{kind}/{id}", json.encode_deep(body)).status() == 204
+      }
+    }
+
+    expect reported(cook, "batches") == `["mayo"]` and guests_menu() == full
+
+    mayo = "{path}/ingredients/mayo"
+    expect owner.put(mayo, `{"name":"Mayonnaise"}`).status() == 204
+    expect reported(cook, "batches") == "[]" and guests_menu() == full
+    expect owner.delete("{path}/ingredients/rapeseed").status() == 204
+
+    expect owner.put(mayo, recipe("Mayonnaise", `[["egg"]]`)).status() == 204
+    off = json.parse(reported(cook, "off_menu")).root().items().map(each => each.at("name").text())
+    expect off == ["White", "Slaw", "Lunch"]
+  })
+}
+
+test "a batch that's recorded as its recipe is dropped doesn't outlive the recipe" {
+  with_server(() => {
+    Team { owner, cook } = open_chip_shop()
+    simulate(only: [], () => {
+      statuses = tasks.map_index(2, i => {
+        if i == 0 { return mark_batch(cook, "mayo", true).status() }
+        owner.put("{path}/ingredients/mayo", `{"name":"Mayonnaise"}`).status()
+      })
+
+      expect statuses == [200, 204] or statuses == [409, 204]
+    })
+
+    expect reported(cook, "batches") == "[]"
+  })
+}
+
+test "a guest can't tell a batch from a kitchen that has everything" {
+  with_server(() => {
+    cook = open_chip_shop().cook
+    full = guests_menu()
+    expect mark_batch(cook, "aioli", true).status() == 200
+    expect mark_batch(cook, "mayo", true).status() == 200
+    expect mark_stock(cook, "egg", false).status() == 200
+    expect reported(cook, "batches") == `["mayo","aioli"]`
+    expect guests_menu() == full
+    for word in ["egg", "mayo", "aioli", "batch", "made_from"] { expect not full.contains(word) }
+    expect mark_batch(anonymous(), "mayo", false).status() == 401
   })
 }

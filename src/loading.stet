@@ -18,13 +18,14 @@ pub fn load(reader: Reader, edit tx: Tx) -> Catalog {
   catalog
 }
 
-data IngredientRow is Row { id: Id, name: Name, in_stock: Bool }
+data IngredientRow is Row { id: Id, name: Name, in_stock: Bool, has_batch: Bool }
 data NeedRow is Row { ingredient_id: Id, parts: Need }
 
 pub fn load_ingredients(reader: Reader, edit tx: Tx, edit catalog: Catalog) {
   for row in tx.all<IngredientRow>("select * from {reader.ingredients()} order by position") {
     catalog.ingredients[row.id] = Ingredient { name: row.name }
     if row.in_stock { catalog.in_stock.add(row.id) }
+    if row.has_batch { catalog.batches.add(row.id) }
   }
 
   needs = tx.all<NeedRow>("""

@@ -7,7 +7,7 @@ import server/scenarios { anonymous, kill, start }
 import server/test_db
 import ./catalog { Catalog, Item }
 import ./drawn { Step, Steps, id }
-import ./helpers { Team, mark_stock, server_keys, set_hidden, with_server }
+import ./helpers { Team, mark_batch, mark_stock, server_keys, set_hidden, with_server }
 import ./model
 
 with scenarios
@@ -32,6 +32,8 @@ fn open_with(catalog: Catalog) -> Team {
     if not catalog.in_stock.has(key) { expect mark_stock(team.cook, key, false).status() == 200 }
   }
 
+  for key in catalog.batches { expect mark_batch(team.cook, key, true).status() == 200 }
+
   for item in catalog.hidden {
     expect set_hidden(team.owner, path_of(item), true).status() == 200
   }
@@ -47,6 +49,14 @@ fn take_step(team: Team, step: Step, before: Catalog, after: Catalog) {
     :restock(food) => {
       expect team.cook.get("{path}/ingredients/{food}/restock").body == told
       expect mark_stock(team.cook, food.name, true).body == told
+    }
+    :batch(food, has_batch) => {
+      reply = mark_batch(team.cook, food.name, has_batch)
+      if drawn.has_recipe(before, id(food.name)) {
+        expect reply.body == told
+      } else {
+        expect reply.status() == 409
+      }
     }
     :hide_option(shelf, extra, is_hidden) => {
       hide(team, before, :option(id(shelf.name), id(extra.name)), is_hidden, told)
@@ -242,6 +252,7 @@ fn set_up_restaurant(name: Str) -> Customer {
 
   expect team.cook.put("{base}/ingredients/ham/stock", `{"in_stock":false}`).status() == 200
   expect team.cook.get("{base}/ingredients/ham/restock").status() == 200
+  expect team.cook.put("{base}/ingredients/mayo/batch", `{"has_batch":true}`).status() == 200
 
   for item in ["dishes/toast", "meals/brunch"] {
     order = team.owner.get("{base}/menu/{item}/orders").json_at("cheapest")
@@ -261,7 +272,7 @@ fn set_up_restaurant(name: Str) -> Customer {
       (team.cook, "/restaurants/:restaurant/staff/*"),
       (
         team.cook,
-        "PUT DELETE /restaurants/:restaurant/* except /restaurants/:restaurant/ingredients/:id/stock",
+        "PUT DELETE /restaurants/:restaurant/* except /restaurants/:restaurant/ingredients/:id/stock /restaurants/:restaurant/ingredients/:id/batch",
       ),
     ],
     never_changes: all_but_stock.map(query => ([team.cook], query)),
@@ -299,6 +310,7 @@ fn set_up_briefly(name: Str) -> Customer {
   }
 
   expect owner.put("{base}/groups/eggs/options/fried/hidden", `{"is_hidden":true}`).status() == 200
+  expect owner.put("{base}/ingredients/mayo/batch", `{"has_batch":true}`).status() == 200
   expect owner.put("{base}/ingredients/spare", `{"name":"Spare"}`).status() == 204
   expect owner.delete("{base}/ingredients/spare").status() == 204
   expect owner.put("{base}/groups/spare", `{"name":"Spare","options":{}}`).status() == 204

@@ -14,7 +14,9 @@ import ./views {
 pub fn is_usable(catalog: Catalog, id: Id) -> Bool {
   needs = catalog.ingredients[id].made_from
   catalog.in_stock.has(id)
-    and (needs.is_empty() or needs.all(need => need.any(part => is_usable(catalog, part))))
+    and (needs.is_empty()
+      or catalog.batches.has(id)
+      or needs.all(need => need.any(part => is_usable(catalog, part))))
 }
 
 // Whether `target` is the ingredient, or a part of it at any depth.
@@ -310,6 +312,7 @@ fn absence(catalog: Catalog, item: Item) -> Absence {
 pub fn report(catalog: Catalog) -> Report {
   Report {
     gone_ingredients: catalog.ingredients.keys().filter(id => not catalog.in_stock.has(id)),
+    batches: catalog.ingredients.keys().filter(id => catalog.batches.has(id)),
     off_menu: lowest_prices(catalog)
       .filter_map((item, cents) => if cents is none { absence(catalog, item) } else { none }),
   }

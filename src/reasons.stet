@@ -6,7 +6,7 @@ import ./names { Id }
 import ./orders
 import ./recipes { are_usable, is_usable }
 
-pub data Report is Json { gone_ingredients: List<Id>, off_menu: List<Absence> }
+pub data Report is Json { gone_ingredients: List<Id>, batches: List<Id>, off_menu: List<Absence> }
 
 // It has every reason, so that mending one doesn't just uncover the next.
 pub data Absence { item: Item, name: Text, reasons: List<Reason> }
@@ -118,7 +118,8 @@ pub fn report(catalog: Catalog) -> Report {
   }
 
   gone_ingredients = catalog.ingredients.keys().filter(id => not catalog.in_stock.has(id))
-  Report { gone_ingredients, off_menu }
+  batches = catalog.ingredients.keys().filter(id => catalog.batches.has(id))
+  Report { gone_ingredients, batches, off_menu }
 }
 
 fn explain(catalog: Catalog, usable: Set<Id>, shown: Menu, item: Item) -> Absence {

@@ -13,9 +13,12 @@ pub spec fn needs_of(catalog: Catalog, id: Id) -> [Need] {
 
 // Whether the ingredient is usable, given which of its parts are.
 pub spec fn follows_from(catalog: Catalog, parts: Set<Id>, id: Id) -> Bool {
-  catalog.in_stock.has(id) and every need in needs_of(catalog, id) {
-    any part in need { parts.has(part) }
-  }
+  catalog.in_stock.has(id)
+    and (catalog.batches.has(id) or every need in needs_of(catalog, id) { is_met(need, parts) })
+}
+
+pub spec fn is_met(need: [Id], parts: Set<Id>) -> Bool {
+  any part in need { parts.has(part) }
 }
 
 // The rule adds nothing to it.
@@ -53,7 +56,8 @@ pub fn usable(catalog: Catalog) -> Set<Id> {
 }
 
 fn can_supply(catalog: Catalog, parts: Set<Id>, id: Id) -> Bool {
-  catalog.ingredients[id].made_from.all(need => need.any(part => parts.has(part)))
+  catalog.batches.has(id)
+    or catalog.ingredients[id].made_from.all(need => need.any(part => parts.has(part)))
 }
 
 // Numbers the ingredients, so that each comes after all of its parts.
