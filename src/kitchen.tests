@@ -310,6 +310,9 @@ test "a missing egg is followed through the mayo and the aioli" {
     expect reported(cook, "off_menu.1.reasons")
       == `[{"reason":"missing_ingredients","ingredients":["mayo"]}]`
     expect reported(cook, "gone_ingredients") == `["egg"]`
+    expect reported(cook, "cannot_make")
+      == `[{"id":"mayo","unmet":[["egg"]],"waiting_for":["egg"]},`
+        + `{"id":"aioli","unmet":[["mayo"]],"waiting_for":["egg"]}]`
 
     expect mark_stock(cook, "mayo", true).body == no_changes
     expect preview_of(cook, "egg").json_at("brought_back") == the_three
@@ -322,7 +325,11 @@ test "either oil will do, but not without an egg" {
   with_server(() => {
     cook = open_chip_shop().cook
     expect mark_stock(cook, "sunflower", false).body == no_changes
+    expect reported(cook, "cannot_make") == "[]"
     expect mark_stock(cook, "rapeseed", false).json_at("taken_off") == the_three
+    expect reported(cook, "cannot_make")
+      == `[{"id":"mayo","unmet":[["sunflower","rapeseed"]],"waiting_for":["sunflower","rapeseed"]},`
+        + `{"id":"aioli","unmet":[["mayo"]],"waiting_for":["sunflower","rapeseed"]}]`
     for oil in ["sunflower", "rapeseed"] {
       expect preview_of(cook, oil).json_at("brought_back") == the_three
     }
@@ -349,9 +356,14 @@ fn open_with_batch() -> Team {
 test "a batch keeps things on the menu until it's used up" {
   with_server(() => {
     cook = open_with_batch().cook
-    expect reported(cook, "batches") == `["mayo"]`
+    expect reported(cook, "batches") == `["mayo"]` and reported(cook, "cannot_make") == "[]"
     expect mark_stock(cook, "garlic", false).json_at("taken_off") == just_white
+    expect reported(cook, "cannot_make")
+      == `[{"id":"aioli","unmet":[["garlic"]],"waiting_for":["garlic"]}]`
+
     expect mark_batch(cook, "mayo", false).json_at("taken_off") == slaw_and_lunch
+    expect reported(cook, "cannot_make.1")
+      == `{"id":"aioli","unmet":[["mayo"],["garlic"]],"waiting_for":["egg","garlic"]}`
     expect reported(cook, "gone_ingredients") == `["egg","garlic"]`
   })
 }
@@ -361,6 +373,9 @@ test "marking something as gone ends its batch, and a new batch puts it in stock
     cook = open_with_batch().cook
     expect mark_stock(cook, "mayo", false).json_at("taken_off") == the_three
     expect reported(cook, "batches") == "[]"
+    expect reported(cook, "cannot_make")
+      == `[{"id":"mayo","unmet":[["egg"]],"waiting_for":["egg"]},`
+        + `{"id":"aioli","unmet":[["mayo"]],"waiting_for":["egg","mayo"]}]`
     for part in ["egg", "mayo"] { expect preview_of(cook, part).body == no_changes }
     expect mark_batch(cook, "mayo", false).body == no_changes
     expect reported(cook, "gone_ingredients") == `["egg","mayo"]`

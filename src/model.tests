@@ -1,10 +1,11 @@
 // A slow, plain version of the menu for tests. It lists the price of every order that could be
 // made, and calls none of the code that it checks.
 import json
-import ./catalog { Catalog, Choice, Course, Item }
+import ./catalog { Catalog, Choice, Course, Item, Need }
 import ./changes { Changes, DefaultsChange, PriceChange }
 import ./names { Id }
 import ./reasons { Absence, EmptyMeal, Missing, Reason, Report, ShortCourse, ShortGroup }
+import ./recipes { Shortage }
 import ./views {
   ChoiceView, CourseView, DishView, GroupView, MealView, MenuView, OptionView, ServingView,
 }
@@ -309,10 +310,30 @@ fn absence(catalog: Catalog, item: Item) -> Absence {
   Absence { item, name, reasons }
 }
 
+fn unmet(catalog: Catalog, id: Id) -> List<Need> {
+  catalog.ingredients[id].made_from.filter(need => need.all(part => not is_usable(catalog, part)))
+}
+
+// Whether following unmet needs down from the ingredient comes to `target`.
+fn is_below(catalog: Catalog, id: Id, target: Id) -> Bool {
+  unmet(catalog, id)
+    .any(need => need.any(part => part == target or is_below(catalog, part, target)))
+}
+
+fn cannot_make(catalog: Catalog) -> List<Shortage> {
+  ids = catalog.ingredients.keys()
+  ids.filter(id => not catalog.batches.has(id) and unmet(catalog, id).size > 0).map(id => Shortage {
+    id,
+    unmet: unmet(catalog, id),
+    waiting_for: ids.filter(part => not catalog.in_stock.has(part) and is_below(catalog, id, part)),
+  })
+}
+
 pub fn report(catalog: Catalog) -> Report {
   Report {
     gone_ingredients: catalog.ingredients.keys().filter(id => not catalog.in_stock.has(id)),
     batches: catalog.ingredients.keys().filter(id => catalog.batches.has(id)),
+    cannot_make: cannot_make(catalog),
     off_menu: lowest_prices(catalog)
       .filter_map((item, cents) => if cents is none { absence(catalog, item) } else { none }),
   }

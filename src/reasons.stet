@@ -4,9 +4,14 @@ import ./catalog { Catalog, Item, Meal, has_item }
 import ./menu { Menu }
 import ./names { Id }
 import ./orders
-import ./recipes { are_usable, is_usable }
+import ./recipes { Shortage, are_usable, is_usable }
 
-pub data Report is Json { gone_ingredients: List<Id>, batches: List<Id>, off_menu: List<Absence> }
+pub data Report is Json {
+  gone_ingredients: List<Id>,
+  batches: List<Id>,
+  cannot_make: List<Shortage>,
+  off_menu: List<Absence>,
+}
 
 // It has every reason, so that mending one doesn't just uncover the next.
 pub data Absence { item: Item, name: Text, reasons: List<Reason> }
@@ -119,7 +124,7 @@ pub fn report(catalog: Catalog) -> Report {
 
   gone_ingredients = catalog.ingredients.keys().filter(id => not catalog.in_stock.has(id))
   batches = catalog.ingredients.keys().filter(id => catalog.batches.has(id))
-  Report { gone_ingredients, batches, off_menu }
+  Report { gone_ingredients, batches, cannot_make: recipes.shortages(catalog, usable), off_menu }
 }
 
 fn explain(catalog: Catalog, usable: Set<Id>, shown: Menu, item: Item) -> Absence {

@@ -10,7 +10,8 @@ fn why(catalog: Catalog, item: Item) -> List<Reason> {
 }
 
 test "a full menu has nothing to report" {
-  expect report(diner.catalog()) == Report { gone_ingredients: [], batches: [], off_menu: [] }
+  expect report(diner.catalog())
+    == Report { gone_ingredients: [], batches: [], cannot_make: [], off_menu: [] }
 }
 
 test "reasons lead from a meal, through its dishes and their options, to the ingredients" {

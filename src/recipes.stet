@@ -48,16 +48,17 @@ pub fn usable(catalog: Catalog) -> Set<Id> {
   loop {
     count = found.size
     for id in stocked {
-      if not found.has(id) and can_supply(catalog, found, id) { found.add(id) }
+      if not found.has(id) and unmet_needs(catalog, found, id).is_empty() { found.add(id) }
     }
 
     if found.size == count { return found }
   }
 }
 
-fn can_supply(catalog: Catalog, parts: Set<Id>, id: Id) -> Bool {
-  catalog.batches.has(id)
-    or catalog.ingredients[id].made_from.all(need => need.any(part => parts.has(part)))
+// A batch leaves nothing unmet.
+fn unmet_needs(catalog: Catalog, parts: Set<Id>, id: Id) -> List<Need> {
+  if catalog.batches.has(id) { return [] }
+  catalog.ingredients[id].made_from.filter(need => not need.any(part => parts.has(part)))
 }
 
 // Numbers the ingredients, so that each comes after all of its parts.
@@ -80,6 +81,27 @@ fn links_to_parts(ingredients: Ingredients, needs_at: fn(Int) -> List<Need>) -> 
       }
     }
   })
+}
+
+// ## What it can't make
+
+// `waiting_for` has the parts that are marked as gone, at any depth below the unmet needs.
+pub data Shortage { id: Id, unmet: List<Need>, waiting_for: List<Id> }
+
+pub fn shortages(catalog: Catalog, usable_ids: Set<Id>) -> List<Shortage> {
+  ids = catalog.ingredients.keys()
+  unmet = ids.map(id => unmet_needs(catalog, usable_ids, id))
+  links = links_to_parts(catalog.ingredients, at => unmet[at])
+  gone = List.filled_by(ids.size, at => at).filter(at => not catalog.in_stock.has(ids[at]))
+  var found = List<Shortage>()
+  for at, id in ids {
+    if unmet[at].is_empty() { continue }
+    is_reached = links.reached([at])
+    waiting_for = gone.filter(part => part != at and is_reached[part]).map(part => ids[part])
+    found.push(Shortage { id, unmet: unmet[at], waiting_for })
+  }
+
+  found
 }
 
 // ## Recipes that lead back to themselves

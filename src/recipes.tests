@@ -34,3 +34,12 @@ test "what a drawn kitchen can use is the model's" (seed: u64?, steps: Steps) {
       == Set.of(catalog.ingredients.keys().filter(each => model.is_usable(catalog, each)))
   }
 }
+
+// Few drawn kitchens have much that's gone.
+test "a bare kitchen's shortages are the model's" (seed: u64, gone: List<Food>) {
+  var catalog = drawn.start(seed)
+  for food in gone {
+    catalog = drawn.after(catalog, :run_out(food))
+    expect shortages(catalog, usable(catalog)) == model.report(catalog).cannot_make
+  }
+}
