@@ -46,8 +46,9 @@ def running_server():
         server.wait()
 
 
-def sql(statement):
-    return subprocess.check_output(["psql", "-XqAtc", statement, os.environ["DATABASE_URL"]], text=True)
+def sql(statement, stdin=""):
+    command = ["psql", "-XqAtc", statement, os.environ["DATABASE_URL"]]
+    return subprocess.check_output(command, input=stdin, text=True)
 
 
 def tables():

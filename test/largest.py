@@ -68,7 +68,7 @@ def meal():
 
 
 CATALOG = {
-    "ingredients": {key: {"name": NAME} for key in INGREDIENTS},
+    "ingredients": {key: {"name": NAME, "made_from": []} for key in INGREDIENTS},
     "groups": {key: group() for key in GROUPS},
     "dishes": {key: dish() for key in DISHES},
     "meals": {key: meal() for key in MEALS},
@@ -186,10 +186,15 @@ def check_optional():
     restock(SALT)
 
 
-with running_server():
+def open_largest():
     stop_autovacuum()
     open_neighbour()
     gather_statistics()  # So Postgres expects the big restaurant to have no rows.
     fill()
-    check()
-    check_optional()
+
+
+if __name__ == "__main__":
+    with running_server():
+        open_largest()
+        check()
+        check_optional()

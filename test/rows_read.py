@@ -21,6 +21,10 @@ DISHES, MEALS, COURSES = ids("d", 200), ids("m", 40), ids("c", 10)
 ONE = {"min": 1, "max": 1}
 
 
+def ingredient(parts):
+    return {"name": "Ingredient", "made_from": [draw.sample(parts, 5) for _ in range(4)]}
+
+
 def group(options=OPTIONS):
     return {"name": "Group", "options": {
         key: {"name": "Option", "ingredients": draw.sample(INGREDIENTS, 10)} for key in options}}
@@ -45,6 +49,8 @@ def open_restaurant(name):
                                  ("groups", GROUPS, group), ("dishes", DISHES, dish), ("meals", MEALS, meal)]:
             for key in keys + ["spare"]:
                 call("PUT", f"/restaurants/{name}/{kind}/{key}", body(), 204)
+        for at, key in list(enumerate(INGREDIENTS + ["spare"]))[5:]:
+            call("PUT", f"/restaurants/{name}/ingredients/{key}", ingredient(INGREDIENTS[:at]), 204)
 
 
 REQUESTS = [
@@ -54,6 +60,7 @@ REQUESTS = [
     ("POST", "/menu/dishes/d0/quote", {}, 422),
     ("POST", "/menu/meals/m0/quote", {}, 422),
     ("PUT", "/ingredients/i0/stock", {"in_stock": False}, 200),
+    ("PUT", "/ingredients/i5/batch", {"has_batch": True}, 200),
     ("GET", "/ingredients/i0/restock", None, 200),
     ("GET", "/off-menu", None, 200),
     ("GET", "/catalog", None, 200),
@@ -61,6 +68,9 @@ REQUESTS = [
     ("PUT", "/dishes/d0/hidden", {"is_hidden": True}, 200),
     ("PUT", "/meals/m0/hidden", {"is_hidden": True}, 200),
     ("PUT", "/ingredients/i0", {"name": "Salt"}, 204),
+    ("PUT", "/ingredients/i299", ingredient(INGREDIENTS[200:299]), 204),
+    ("PUT", "/ingredients/i0", ingredient(INGREDIENTS[200:299]), 409),
+    ("DELETE", "/ingredients/i6", None, 409),
     ("PUT", "/groups/g0", group(ids("new", 50)), 204),  # This deletes all of its old options.
     ("PUT", "/dishes/d0", dish(), 204),
     ("PUT", "/meals/m0", meal(), 204),
