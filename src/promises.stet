@@ -3,7 +3,7 @@ import ./catalog { Catalog, is_restock }
 import ./menu { Menu }
 import ./names { Id }
 import ./orders { MealPicks, Picks, dish_price, is_valid_dish, is_valid_meal, meal_price }
-import ./recipes { is_usable }
+import ./recipes { is_usable, needs_of }
 
 part proofs/promises
 
@@ -73,7 +73,39 @@ pub proof fn lookups_agree_with_the_menu(catalog: Catalog, group: Id, id: Id) {
   }
 }
 
+// ## Recipes
+
+// It has no recipe, or a batch, or a usable part in each of its needs.
+spec fn lacks_no_part(catalog: Catalog, id: Id) -> Bool {
+  catalog.batches.has(id) or every need in needs_of(catalog, id) {
+    any part in need { is_usable(catalog, part) }
+  }
+}
+
+// The claims about orders and the menu say `is_usable`, so this says that it's the owner's rule.
+pub proof fn usable_means_in_stock_and_lacking_no_part(catalog: Catalog, id: Id) {
+  claim if recipes.usable(catalog) returns _ {
+    is_usable(catalog, id) == (catalog.in_stock.has(id) and lacks_no_part(catalog, id))
+  }
+
+  if recipes.usable(catalog) returns found { parts_are_usable(catalog, found, id) }
+}
+
 // ## Restocking
+
+pub proof fn restocking_makes_nothing_usable_that_is_gone_or_lacking(
+  before: Catalog,
+  ingredient: Id,
+  id: Id,
+) {
+  claim if before.restocked(ingredient) returns after
+      and recipes.usable(after) returns now
+      and now.has(id) {
+    (id == ingredient or before.in_stock.has(id))
+      and (before.batches.has(id)
+        or every need in needs_of(before, id) { recipes.is_met(need, now) })
+  }
+}
 
 // None of them was gone, apart from the one that's restocked, and all are usable afterwards.
 spec fn lacks_nothing_else(before: Catalog, after: Catalog, needs: [Id], restocked: Id) -> Bool {
@@ -106,6 +138,8 @@ pub proof fn restocking_reveals_nothing_hidden_or_lacking(
   }
 
   claim if Menu(after) returns shown and shown.meals.has(id) { not before.hidden.has(:meal(id)) }
+
+  recipes.usable_is_in_stock(after)
 }
 
 pub proof fn restocking_hides_no_dish_and_raises_no_price(
@@ -122,6 +156,7 @@ pub proof fn restocking_hides_no_dish_and_raises_no_price(
     now.dishes.get(id) is some(listing) and listing.from_cents <= old_listing.from_cents
   }
 
+  recipes.restocking_keeps_usable(before, after, ingredient)
   prove every picks: Picks {
     if is_valid_dish(before, id, picks) {
       is_valid_dish(after, id, picks)

@@ -110,6 +110,10 @@ pub fn report(catalog: Catalog) -> Report {
       }
   }
 
+  claim if recipes.usable(catalog) returns parts {
+    recipes.lists_shortages(catalog, parts, result.cannot_make)
+  }
+
   shown = Menu(catalog)
   usable = recipes.usable(catalog)
   items = catalog.items()

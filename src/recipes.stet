@@ -1,7 +1,9 @@
 // Follows ingredients through what the kitchen makes itself.
 import graph
-import ./catalog { Catalog, Ingredient, Need }
+import ./catalog { Catalog, Ingredient, Need, is_restock }
 import ./names { Id }
+
+part proofs/recipes
 
 pub type Ingredients = Map<Id, Ingredient>
 
@@ -13,8 +15,12 @@ pub spec fn needs_of(catalog: Catalog, id: Id) -> [Need] {
 
 // Whether the ingredient is usable, given which of its parts are.
 pub spec fn follows_from(catalog: Catalog, parts: Set<Id>, id: Id) -> Bool {
-  catalog.in_stock.has(id)
-    and (catalog.batches.has(id) or every need in needs_of(catalog, id) { is_met(need, parts) })
+  catalog.in_stock.has(id) and can_supply(catalog, parts, id)
+}
+
+// What has no recipe has no needs.
+pub spec fn can_supply(catalog: Catalog, parts: Set<Id>, id: Id) -> Bool {
+  catalog.batches.has(id) or every need in needs_of(catalog, id) { is_met(need, parts) }
 }
 
 pub spec fn is_met(need: [Id], parts: Set<Id>) -> Bool {
@@ -40,23 +46,45 @@ pub spec fn are_usable(catalog: Catalog, ids: Set<Id>) -> Bool {
 
 pub fn usable(catalog: Catalog) -> Set<Id> {
   claim are_usable(catalog, result)
+  claim every id: Id { result.has(id) == follows_from(catalog, result, id) }
 
   // Any order gives the same answer. With parts first, the second pass finds nothing new.
   places = places_after_parts(catalog.ingredients)
   stocked = catalog.in_stock.keys().sorted_by(id => places[id])
   var found = Set<Id>()
   loop {
+    invariant is_forced(catalog, found)
+
     count = found.size
-    for id in stocked {
+    for at, id in stocked {
+      invariant is_forced(catalog, found) and found.size >= count
+      invariant found.size > count
+        or every done in stocked[..at] { found.has(done) or not follows_from(catalog, found, done) }
+
       if not found.has(id) and unmet_needs(catalog, found, id).is_empty() { found.add(id) }
     }
 
-    if found.size == count { return found }
+    if found.size == count {
+      proof settled_and_forced(catalog, found)
+      return found
+    }
   }
 }
 
-// A batch leaves nothing unmet.
+// Just the needs that none of these parts meets. A batch leaves nothing unmet.
+pub spec fn are_unmet(catalog: Catalog, parts: Set<Id>, id: Id, needs: [Need]) -> Bool {
+  every need: Need {
+    needs.has(need)
+      == (not catalog.batches.has(id)
+        and needs_of(catalog, id).has(need)
+        and not is_met(need, parts))
+  }
+}
+
 fn unmet_needs(catalog: Catalog, parts: Set<Id>, id: Id) -> List<Need> {
+  claim are_unmet(catalog, parts, id, result)
+  claim result.is_empty() == can_supply(catalog, parts, id)
+
   if catalog.batches.has(id) { return [] }
   catalog.ingredients[id].made_from.filter(need => not need.any(part => parts.has(part)))
 }
@@ -88,13 +116,34 @@ fn links_to_parts(ingredients: Ingredients, needs_at: fn(Int) -> List<Need>) -> 
 // `waiting_for` has the parts that are marked as gone, at any depth below the unmet needs.
 pub data Shortage { id: Id, unmet: List<Need>, waiting_for: List<Id> }
 
+// Just the ingredients that have no batch and an unmet need, each with just those needs.
+pub spec fn lists_shortages(catalog: Catalog, parts: Set<Id>, found: [Shortage]) -> Bool {
+  opaque
+  (every shortage in found { is_short(catalog, parts, shortage) })
+    and every id, _ in catalog.ingredients {
+      can_supply(catalog, parts, id) or any shortage in found { shortage.id == id }
+    }
+}
+
+pub spec fn is_short(catalog: Catalog, parts: Set<Id>, shortage: Shortage) -> Bool {
+  not can_supply(catalog, parts, shortage.id)
+    and are_unmet(catalog, parts, shortage.id, shortage.unmet)
+}
+
 pub fn shortages(catalog: Catalog, usable_ids: Set<Id>) -> List<Shortage> {
+  claim lists_shortages(catalog, usable_ids, result)
+
   ids = catalog.ingredients.keys()
   unmet = ids.map(id => unmet_needs(catalog, usable_ids, id))
   links = links_to_parts(catalog.ingredients, at => unmet[at])
   gone = List.filled_by(ids.size, at => at).filter(at => not catalog.in_stock.has(ids[at]))
   var found = List<Shortage>()
   for at, id in ids {
+    invariant every shortage in found { is_short(catalog, usable_ids, shortage) }
+    invariant every done in ids[..at] {
+      can_supply(catalog, usable_ids, done) or any shortage in found { shortage.id == done }
+    }
+
     if unmet[at].is_empty() { continue }
     is_reached = links.reached([at])
     waiting_for = gone.filter(part => part != at and is_reached[part]).map(part => ids[part])

@@ -10,6 +10,8 @@ proof fn dish_order_survives(
   require is_restock(before, after, ingredient), is_valid_dish(before, id, picks)
   claim is_valid_dish(after, id, picks)
   claim orders.options_price(after, id, picks) == orders.options_price(before, id, picks)
+
+  recipes.restocking_keeps_usable(before, after, ingredient)
 }
 
 proof fn dish_survives(before: Catalog, after: Catalog, ingredient: Id, id: Id) {
@@ -70,4 +72,9 @@ proof fn meal_order_survives(
   } by {
     course_order_survives(before, after, ingredient, course, orders.served(order, key))
   }
+}
+
+proof fn parts_are_usable(catalog: Catalog, found: Set<Id>, id: Id) {
+  require recipes.are_usable(catalog, found)
+  claim lacks_no_part(catalog, id) == recipes.can_supply(catalog, found, id)
 }
