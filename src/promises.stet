@@ -3,7 +3,7 @@ import ./catalog { Catalog, is_restock }
 import ./menu { Menu }
 import ./names { Id }
 import ./orders { MealPicks, Picks, dish_price, is_valid_dish, is_valid_meal, meal_price }
-import ./recipes { is_usable, needs_of }
+import ./recipes { Ingredients, is_circle, is_usable, needs_of }
 
 part proofs/promises
 
@@ -89,6 +89,19 @@ pub proof fn usable_means_in_stock_and_lacking_no_part(catalog: Catalog, id: Id)
   }
 
   if recipes.usable(catalog) returns found { parts_are_usable(catalog, found, id) }
+}
+
+pub proof fn an_accepted_recipe_makes_no_circle(before: Ingredients, after: Ingredients, id: Id) {
+  require every ids: List<Id> { not is_circle(before, ids) }
+  require every other: Id { other == id or after.get(other) == before.get(other) }
+
+  claim if recipes.is_made_from_itself(after, id) returns false {
+    every ids: List<Id> { not is_circle(after, ids) }
+  }
+
+  prove every ids: List<Id> {
+    if is_circle(after, ids) { ids.has(id) or is_circle(before, ids) }
+  }
 }
 
 // ## Restocking

@@ -155,11 +155,42 @@ pub fn shortages(catalog: Catalog, usable_ids: Set<Id>) -> List<Shortage> {
 
 // ## Recipes that lead back to themselves
 
+pub spec fn has_part(ingredients: Ingredients, id: Id, part: Id) -> Bool {
+  ingredients.get(id) is some(ingredient) and any need in ingredient.made_from { need.has(part) }
+}
+
+// Each has the next as a part, and it ends where it began.
+pub spec fn is_circle(ingredients: Ingredients, ids: [Id]) -> Bool {
+  ids.size > 1
+    and ids[0] == ids[ids.size - 1]
+    and every at in 1..ids.size { has_part(ingredients, ids[at - 1], ids[at]) }
+}
+
 // It follows every part, whatever is in stock.
 pub fn is_made_from_itself(ingredients: Ingredients, id: Id) -> Bool {
-  graph.reachable(parts_of(ingredients, id), part => parts_of(ingredients, part)).has(id)
+  claim result or every ids: List<Id> { not (is_circle(ingredients, ids) and ids.has(id)) }
+
+  below = graph.reachable(parts_of(ingredients, id), part => parts_of(ingredients, part))
+  prove every part: Id { below.has(part) or not has_part(ingredients, id, part) }
+  prove every whole in below {
+    every part in parts_of(ingredients, whole) { below.has(part) }
+  }
+
+  prove every whole in below {
+    every part: Id { below.has(part) or not has_part(ingredients, whole, part) }
+  }
+
+  prove every ids: List<Id> {
+    if is_circle(ingredients, ids) and ids.has(id) { below.has(id) }
+  } by {
+    circle_stays_below(ingredients, id, below, ids)
+  }
+
+  below.has(id)
 }
 
 fn parts_of(ingredients: Ingredients, id: Id) -> List<Id> {
+  claim every part: Id { result.has(part) == has_part(ingredients, id, part) }
+
   if ingredients.get(id) is some(ingredient) { ingredient.parts() } else { [] }
 }

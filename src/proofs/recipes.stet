@@ -37,3 +37,20 @@ pub proof fn restocking_keeps_usable(before: Catalog, after: Catalog, ingredient
     unfold is_usable(after, id)
   }
 }
+
+proof fn circle_stays_below(ingredients: Ingredients, id: Id, below: Set<Id>, ids: [Id]) {
+  require is_circle(ingredients, ids), ids.has(id)
+  require every part: Id { below.has(part) or not has_part(ingredients, id, part) }
+  require every whole in below {
+    every part: Id { below.has(part) or not has_part(ingredients, whole, part) }
+  }
+
+  claim below.has(id)
+
+  // From the ingredient to the end of the list, and then from its start.
+  if ids.find(id) is some(start) {
+    prove every at in start + 1..ids.size { below.has(ids[at]) }
+    prove below.has(ids[0])
+    prove every at in 0..ids.size { below.has(ids[at]) }
+  }
+}
