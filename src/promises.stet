@@ -98,10 +98,6 @@ pub proof fn an_accepted_recipe_makes_no_circle(before: Ingredients, after: Ingr
   claim if recipes.is_made_from_itself(after, id) returns false {
     every ids: List<Id> { not is_circle(after, ids) }
   }
-
-  prove every ids: List<Id> {
-    if is_circle(after, ids) { ids.has(id) or is_circle(before, ids) }
-  }
 }
 
 // ## Restocking

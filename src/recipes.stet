@@ -171,13 +171,8 @@ pub fn is_made_from_itself(ingredients: Ingredients, id: Id) -> Bool {
   claim result or every ids: List<Id> { not (is_circle(ingredients, ids) and ids.has(id)) }
 
   below = graph.reachable(parts_of(ingredients, id), part => parts_of(ingredients, part))
-  prove every part: Id { below.has(part) or not has_part(ingredients, id, part) }
   prove every whole in below {
     every part in parts_of(ingredients, whole) { below.has(part) }
-  }
-
-  prove every whole in below {
-    every part: Id { below.has(part) or not has_part(ingredients, whole, part) }
   }
 
   prove every ids: List<Id> {
