@@ -1,6 +1,6 @@
 # Taking It Off the Menu
 
-An HTTP service on Postgres that hosts menus for several restaurants. When a cook marks an ingredient as gone, or an owner hides or deletes something, it follows that through options, dishes and set meals. It replaces missing defaults, hides only what can't be ordered, and updates each starting price. Staff see why each item went, and what restocking one ingredient would bring back.
+An HTTP service on Postgres that hosts menus for several restaurants. When a cook marks an ingredient as gone, or an owner hides or deletes something, it follows that through the kitchen's own recipes, options, dishes and set meals. It replaces missing defaults, hides only what can't be ordered, and updates each starting price. Staff see why each item went, and what restocking one ingredient would bring back.
 
 ## Running it
 Build it with `stet build`. It needs Postgres 14 or later, and makes its own tables.
@@ -32,6 +32,18 @@ It listens on 127.0.0.1:8080, or on HOST and PORT. In production, run the progra
 
 A dish costs its price plus the options picked. A set meal costs its price plus each picked dish's supplement and options, but not that dish's own price.
 
+### What the kitchen makes itself
+An ingredient's `made_from` is a list of needs, and any one of a need's parts will do. A part may have a recipe too.
+
+    for part in egg sunflower rapeseed; do api PUT /diner/ingredients/$part "{\"name\": \"$part\"}"; done
+    api PUT /diner/ingredients/mayo '{"name": "Mayonnaise", "made_from": [["egg"], ["sunflower", "rapeseed"]]}'
+    api PUT /diner/ingredients/mayo/batch '{"has_batch": true}'    # there's a tub in the fridge
+    api PUT /diner/ingredients/egg/stock '{"in_stock": false}'     # so mayo is still usable
+    api PUT /diner/ingredients/mayo/batch '{"has_batch": false}'   # and now it isn't
+    api GET /diner/off-menu                                        # mayo is waiting for egg
+
+An ingredient is *usable* if it isn't marked as gone, and it has no recipe, or a batch, or a usable part in each of its needs. An option or a dish needs all of its ingredients to be usable.
+
 ## Routes
 The host calls `POST /restaurants` and `GET /restaurants`, and is an owner of each. An owner may do all that a cook may. These paths follow `/restaurants/:restaurant`.
 
@@ -41,8 +53,9 @@ The host calls `POST /restaurants` and `GET /restaurants`, and is an owner of ea
 | Anyone | `GET /menu/{dishes,meals}/:id/orders` | The item's cheapest order, and its default one |
 | Anyone | `POST /menu/{dishes,meals}/:id/quote` | Prices an order, or gives 422 and why. Nothing is saved |
 | Cook | `PUT /ingredients/:id/stock` | Takes `{"in_stock": false}` or `true` † |
+| Cook | `PUT /ingredients/:id/batch` | Takes `{"has_batch": true}` or `false`, for one that has a recipe † |
 | Cook | `GET /ingredients/:id/restock` | Previews a restock † |
-| Cook | `GET /off-menu` | The ingredients that are gone, and every reason for each item that's off |
+| Cook | `GET /off-menu` | The ingredients that are gone, have a batch or can't be made, and every reason for each item that's off |
 | Cook | `GET /catalog` | All that the owner has written, as the bodies of its PUTs. Each can be sent back as it is |
 | Owner | `PUT /{ingredients,groups,dishes,meals}/:id` | Creates or replaces one |
 | Owner | `DELETE /{ingredients,groups}/:id` | Gives 409 while something uses it |
@@ -55,7 +68,11 @@ The host calls `POST /restaurants` and `GET /restaurants`, and is an owner of ea
 **When you remove an owner, replace the tokens that they gave out.** Only their own token ends, and they were shown that of each person they added. Remove each of those people, and add them again.
 
 ## What's proved
-These hold for every catalog. src/orders.stet defines a valid order, its price and the right defaults.
+These hold for every catalog. src/orders.stet defines a valid order, its price and the right defaults, and src/recipes.stet what's usable.
+
+**Recipes** (src/recipes.stet and src/promises.stet)
+- What's worked out as usable is just what the rule above gives, at any depth. A valid order needs all of its ingredients to be usable, so what follows covers recipes and batches.
+- If no ingredient was made from itself, then none is after one recipe is changed to one that passes the check for circles. That each PUT makes that check, one at a time, and that it refuses nothing else, is only tested.
 
 **The menu that guests read** (src/views.stet and src/promises.stet)
 - Every dish and set meal on it has a valid order, and every one that has a valid order is on it.
@@ -66,11 +83,13 @@ These hold for every catalog. src/orders.stet defines a valid order, its price a
 - A quote is given for just the valid orders, and at their price (src/guests.stet).
 
 **Restocking** (src/promises.stet)
-- It reveals no option, dish or set meal that's hidden by hand, and no option or dish that lacks another ingredient.
+- It reveals no option, dish or set meal that's hidden by hand, and no option or dish that needs an ingredient that's still gone or isn't usable.
+- It makes nothing usable that's still marked as gone, or that has an unmet need and no batch.
 - It never hides a dish or a set meal, or raises its starting price.
 
 **What staff read** (src/reasons.stet and src/changes.stet)
-- The report lists just the items that are off the menu, each with at least one reason. A reason is true: the item is hidden, it lacks just those ingredients, that choice has that many left and needs more, or the meal's courses are all optional and have nothing left.
+- The report lists just the items that are off the menu, each with at least one reason. A reason is true: the item is hidden, just those of its ingredients aren't usable, that choice has that many left and needs more, or the meal's courses are all optional and have nothing left.
+- `cannot_make` has just the ingredients that have an unmet need and no batch, each with just those needs. What each is `waiting_for` is only tested.
 - Between two catalogs, `taken_off`, `brought_back` and `prices` have just what differs on their menus.
 - A restock's preview has just the items that would come back and the starting prices that would change. It never brings back what's hidden by hand.
 
@@ -80,16 +99,16 @@ The proofs begin with a catalog that's been loaded, and end with the menu, price
 The first three are compared with a model that lists every possible order's price (src/model.tests), on drawn restaurants and drawn edits, and through the running server.
 - Saving and loading the catalog, the routes and their JSON, that a restock does what its preview said, and that sending back each body in `GET /catalog` changes nothing.
 - The order of each list, that nothing is listed twice, which spare wins a tie, and that the menu leaves out empty choices and unused groups.
-- That an item has every reason that applies, the rest of the report (names, `gone_ingredients`, `unavailable` and `deleted`), and the `defaults` in a list of changes.
+- That an item has every reason that applies, the rest of the report (names, `gone_ingredients`, `batches`, `waiting_for`, `unavailable` and `deleted`), and the `defaults` in a list of changes.
 - That `/orders` replies with the right two orders, and the reason that's given for a refused quote.
-- Which deleted dishes and departed options a PUT may name.
+- Which deleted dishes, departed options and parts a PUT may name, and what starts and ends a batch.
 - Who may see and change what. A generated test tries each of a restaurant's routes as another restaurant's staff, as a cook and as someone who has left.
 - That a guest can't tell an item that's off the menu from one that was deleted.
 - Reads and writes that arrive at the same time, and that generated requests get no 500.
 - That no request has Postgres read more than three times the rows that are stored, whether its statistics are missing, current or older than the restaurant (test/rows_read.py).
-- A new restaurant at every limit, with drawn prices and ingredients, in test/largest.py. There's no cache, so on a four-core machine a read then takes up to about a second, and a write that replies with changes takes 1 to 2 s. The test fails if a request takes over 5 s on three tries.
+- A new restaurant at every limit, with drawn prices and ingredients, in test/largest.py. There's no cache, so on a four-core machine a read then takes up to about a second, and a write that replies with changes takes 1 to 2 s. The test fails if a request takes over 5 s on three tries. test/largest_recipes.py gives that restaurant the largest recipes too, and test/deepest.py has a chain of 1,000.
 
-Those two scripts need Python 3 and psql.
+Those scripts need Python 3 and psql.
 
 ## What's checked at run time
-The database itself refuses a negative price, and the deletion of an ingredient or a group that's in use.
+The database itself refuses a negative price, a batch of something that's marked as gone, and the deletion of an ingredient or a group that's in use.
