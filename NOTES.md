@@ -1,7 +1,7 @@
 # Notes
 
 ## Open questions
-None.
+- What should a merge do when the kept ingredient is made from the duplicate, at any depth? Naming the kept one there would make it from itself, against rule 15. For now the merge gets 409 `circular` and changes nothing, so the owner has to edit that recipe first.
 
 ## Rules that must always hold
 1. Whatever a guest sees on the menu can be ordered, with enough available options for every required choice.
@@ -19,6 +19,9 @@ None.
 13. Nothing is shown or quoted that needs an ingredient that isn't usable, however deep the missing part lies, and nothing is taken off while a batch or another part would do. An ingredient is *usable* if it isn't marked as gone, and it has no recipe, or a batch, or a usable part in each of its needs.
 14. Restocking a part never makes usable what's marked as gone, or what still has an unmet need and no batch.
 15. No ingredient is ever made from itself, even when edits arrive together.
+16. After a merge, nothing names the duplicate, and whatever needed it needs the kept one.
+17. A merge changes nothing else that an owner has written or hidden, and no other ingredient's stock or batch.
+18. A merge happens whole or not at all.
 
 ## Other rules
 - A missing default is replaced by the cheapest available pick that isn't ticked yet, and a tie goes to the one listed first. The owner's default returns when it's available again. Too few defaults are made up to the choice's minimum in the same way.
@@ -33,6 +36,8 @@ None.
 - An owner's PUT keeps a batch, even if it changes the recipe, unless it leaves the ingredient with no recipe.
 - A recipe that leads back to its own ingredient, by any part and whatever is in stock, gets 409 `circular`. So does a new ingredient that names itself. If it also names a part that doesn't exist, it gets 400 `unknown` instead.
 - An ingredient that's a part of any recipe can't be deleted. Deleting any other forgets its own recipe and batch.
+- A merge puts the kept ingredient in the duplicate's place. An option, a dish or a need that named both names it once, at the earlier place, and a recipe keeps needs that become alike. The kept one gains nothing of the duplicate's: not its recipe, stock mark or batch.
+- A merge with a well-formed body gets 404 if the duplicate doesn't exist. Otherwise it gets 400 `unknown` if `into` doesn't, and 400 if they're the same. So a merge that's sent again gets 404.
 - `missing_ingredients` names an item's own ingredients that aren't usable, and `gone_ingredients` just those that are marked as gone.
 - `cannot_make` has each ingredient with no batch and a need that has no usable part, even if it's also marked as gone. Its `unmet` is those needs, as written. Its `waiting_for` has each gone part that's reached by following unmet needs down, also through gone parts, once and in order of creation.
 - A PUT never changes whether something is in stock or hidden. Deleting an item, or leaving an option out of its group, forgets that it was hidden.
