@@ -59,6 +59,7 @@ The host calls `POST /restaurants` and `GET /restaurants`, and is an owner of ea
 | Cook | `GET /catalog` | All that the owner has written, as the bodies of its PUTs. Each can be sent back as it is |
 | Owner | `PUT /{ingredients,groups,dishes,meals}/:id` | Creates or replaces one |
 | Owner | `DELETE /{ingredients,groups}/:id` | Gives 409 while something uses it |
+| Owner | `POST /ingredients/:id/merge` | Takes `{"into": "egg"}`. All that named this duplicate then names `into`, and the duplicate is deleted † |
 | Owner | `DELETE /{dishes,meals}/:id` | Deletes one † |
 | Owner | `PUT /{dishes,meals,groups/:group/options}/:id/hidden` | Takes `{"is_hidden": true}` or `false` † |
 | Owner | `GET /staff`, `POST /staff`, `DELETE /staff/:id` | Lists, adds and removes cooks and owners |

@@ -9,6 +9,7 @@ import server/row
 import server/verbs { Verbs }
 import ./access { Cook, Owner }
 import ./catalog { Catalog, Cents, Course, Dish, Group, Ingredient, Meal }
+import ./changes { Changes }
 import ./loading
 import ./names { Id }
 import ./recipes
@@ -17,6 +18,7 @@ pub fn add_routes(edit router: http.Router<Text>) {
   router.query("GET /restaurants/:restaurant/catalog", show_catalog)
   router.change("PUT /restaurants/:restaurant/ingredients/:id", put_ingredient)
   router.change("DELETE /restaurants/:restaurant/ingredients/:id", delete_ingredient)
+  router.change("POST /restaurants/:restaurant/ingredients/:id/merge", merge_ingredient)
   router.change("PUT /restaurants/:restaurant/groups/:id", put_group)
   router.change("DELETE /restaurants/:restaurant/groups/:id", delete_group)
   router.change("PUT /restaurants/:restaurant/dishes/:id", put_dish)
@@ -131,6 +133,51 @@ fn delete_ingredient(owner: Owner, edit tx: Tx, id: Id) {
   )
   check_unused(edit tx, "select count(*) from {owner.recipe_parts()} where part_id = {id}")
   tx.must_change("delete from {owner.ingredients()} where id = {id}")
+}
+
+data Merge is Json { into: Id }
+
+// The ingredient in the path is the duplicate. Its own recipe, stock mark and batch go with it.
+fn merge_ingredient(owner: Owner, edit tx: Tx, id: Id, merge: Merge) -> Changes {
+  before = loading.load(owner.reader(), edit tx)
+  if not before.ingredients.has(id) { fail error.not_found() }
+  check_known("into", [merge.into], before.ingredients.keys())
+  if merge.into == id { fail error.bad_request("It can't be merged into itself.") }
+
+  copy_uses(owner, edit tx, id, merge.into)
+  tx.execute("delete from {owner.option_ingredients()} where ingredient_id = {id}")
+  tx.execute("delete from {owner.dish_ingredients()} where ingredient_id = {id}")
+  tx.execute("delete from {owner.recipe_parts()} where part_id = {id}")
+  tx.must_change("delete from {owner.ingredients()} where id = {id}")
+  changes.between(before, loading.load(owner.reader(), edit tx))
+}
+
+// Names the kept one wherever the duplicate is named. If it's there already, the earlier place
+// wins.
+fn copy_uses(owner: Owner, edit tx: Tx, duplicate: Id, kept: Id) {
+  tx.execute("""
+    insert into {owner.option_ingredients()} (group_id, option_id, ingredient_id, position)
+    select group_id, option_id, {kept}, position
+    from {owner.option_ingredients()} where ingredient_id = {duplicate}
+    on conflict (group_id, option_id, ingredient_id) do update
+    set position = least(option_ingredient.position, excluded.position)
+    """)
+
+  tx.execute("""
+    insert into {owner.dish_ingredients()} (dish_id, ingredient_id, position)
+    select dish_id, {kept}, position
+    from {owner.dish_ingredients()} where ingredient_id = {duplicate}
+    on conflict (dish_id, ingredient_id) do update
+    set position = least(dish_ingredient.position, excluded.position)
+    """)
+
+  tx.execute("""
+    insert into {owner.recipe_parts()} (ingredient_id, need, part_id, position)
+    select ingredient_id, need, {kept}, position
+    from {owner.recipe_parts()} where part_id = {duplicate}
+    on conflict (ingredient_id, need, part_id) do update
+    set position = least(recipe_part.position, excluded.position)
+    """)
 }
 
 // ## Groups of options

@@ -7,8 +7,9 @@ import ./catalog { Choice }
 import ./database
 import ./diner
 import ./helpers {
-  cheese_or_bacon, open_burger_bar, open_chip_shop, open_diner, open_lunch_room, open_restaurant,
-  open_serving, recipe, server_keys, with_server,
+  Team, cheese_or_bacon, mark_batch, mark_stock, merge, open_breakfast_bar, open_burger_bar,
+  open_chip_shop, open_diner, open_lunch_room, open_restaurant, open_serving, recipe, server_keys,
+  set_hidden, with_server,
 }
 import ./main
 
@@ -295,8 +296,8 @@ fn is_circular(reply: Reply) -> Bool {
 test "a recipe can't lead back to its own ingredient, whatever is in stock" {
   with_server(() => {
     team = open_chip_shop()
-    expect helpers.mark_stock(team.cook, "aioli", each(true, false)).status() == 200
-    expect helpers.mark_batch(team.cook, "mayo", each(true, false)).status() == 200
+    expect mark_stock(team.cook, "aioli", each(true, false)).status() == 200
+    expect mark_batch(team.cook, "mayo", each(true, false)).status() == 200
     written = team.owner.get("{path}/catalog").body
     expect is_circular(put_recipe(team.owner, "egg", `[["garlic","aioli"]]`))
     expect is_circular(put_recipe(team.owner, "rapeseed", `[["egg"],["aioli"]]`))
@@ -326,5 +327,157 @@ test "of the PUTs that would together make a circle, just one is refused" {
 
     written = owner.get("{path}/catalog")
     expect circle.count(id => written.json_at("ingredients.{id}.made_from") == "[]") == 1
+  })
+}
+
+// ## Merging an ingredient that was entered twice
+
+const just_fried: Str = `[{"option":["toppings","fried"]}]`
+
+fn written_at(staff: TestClient, field: Str) -> Text { staff.get("{path}/catalog").json_at(field) }
+fn reported(staff: TestClient, field: Str) -> Text { staff.get("{path}/off-menu").json_at(field) }
+
+// The catalog, with what's gone, has a batch or is hidden.
+fn all_stored(staff: TestClient) -> Text {
+  staff.get("{path}/catalog").body + staff.get("{path}/off-menu").body
+}
+
+test "after a merge, all that named the duplicate goes with the kept one" {
+  with_server(() => {
+    Team { owner, cook } = open_breakfast_bar()
+    told = merge(owner, "eggs", "egg")
+    expect told.status() == 200
+    expect told.body == `{"taken_off":[],"brought_back":[],"prices":[],"defaults":[]}`
+
+    ingredients = json.decode<Map<Id, Ingredient>>(written_at(cook, "ingredients"))
+    expect ingredients.keys() == ["egg", "oil", "bread", "mayo"]
+    expect written_at(cook, "ingredients.egg") == recipe("Egg", "[]")
+    expect written_at(cook, "groups.toppings.options.fried.ingredients") == `["egg"]`
+    expect written_at(cook, "ingredients.mayo.made_from") == `[["egg"],["oil"]]`
+    expect mark_stock(cook, "eggs", false).status() == 404
+    expect mark_stock(cook, "egg", false).json_at("taken_off")
+      == `[{"option":["toppings","fried"]},{"dish":"omelette"},{"dish":"slaw"},{"meal":"lunch"}]`
+  })
+}
+
+test "a merge into something that's gone takes off what needed the duplicate" {
+  with_server(() => {
+    Team { owner, cook } = open_breakfast_bar()
+    expect mark_stock(cook, "egg", false).json_at("taken_off") == `[{"dish":"omelette"}]`
+    told = merge(owner, "eggs", "egg")
+    expect told.json_at("taken_off")
+      == `[{"option":["toppings","fried"]},{"dish":"slaw"},{"meal":"lunch"}]`
+    expect told.json_at("prices") == `[{"item":{"dish":"toast"},"was_cents":500,"now_cents":550}]`
+    expect told.json_at("defaults")
+      == `[{"item":{"dish":"toast"},"choice":"toppings","was":["fried"],"now":["beans"]}]`
+    expect reported(cook, "cannot_make")
+      == `[{"id":"mayo","unmet":[["egg"]],"waiting_for":["egg"]}]`
+  })
+}
+
+test "merging a duplicate that's gone brings things back, but not what's hidden" {
+  with_server(() => {
+    Team { owner, cook } = open_breakfast_bar()
+    expect mark_stock(cook, "eggs", false).status() == 200
+    expect set_hidden(owner, "dishes/slaw", true).status() == 200
+    told = merge(owner, "eggs", "egg")
+    expect told.json_at("brought_back") == just_fried
+    expect told.json_at("prices") == `[{"item":{"dish":"toast"},"was_cents":550,"now_cents":500}]`
+    expect told.json_at("defaults")
+      == `[{"item":{"dish":"toast"},"choice":"toppings","was":["beans"],"now":["fried"]}]`
+    expect reported(cook, "gone_ingredients") == "[]"
+    expect reported(cook, "off_menu.0")
+      == `{"item":{"dish":"slaw"},"name":"Slaw","reasons":[{"reason":"hidden_by_hand"}]}`
+  })
+}
+
+test "a batch outlasts a merge that changes its recipe" {
+  with_server(() => {
+    Team { owner, cook } = open_breakfast_bar()
+    expect mark_batch(cook, "mayo", true).status() == 200
+    expect mark_stock(cook, "egg", false).status() == 200
+    expect merge(owner, "eggs", "egg").json_at("taken_off") == just_fried
+    expect reported(cook, "batches") == `["mayo"]`
+  })
+}
+
+test "what named both names the kept one once, and a recipe keeps needs that become alike" {
+  with_server(() => {
+    owner = open_breakfast_bar().owner
+    quiche = `{"name":"Quiche","price_cents":800,"ingredients":["eggs","bread","egg"]}`
+    expect owner.put("{path}/dishes/quiche", quiche).status() == 204
+    expect put_recipe(owner, "custard", `[["egg","eggs"],["eggs"]]`).status() == 204
+    expect merge(owner, "eggs", "egg").status() == 200
+    expect written_at(owner, "dishes.quiche.ingredients") == `["egg","bread"]`
+    expect written_at(owner, "ingredients.custard.made_from") == `[["egg"],["egg"]]`
+  })
+}
+
+test "the kept one takes the earlier place in an option, a dish and a need" {
+  (named, merged) = each(
+    (`["oil","eggs","bread"]`, `["oil","egg","bread"]`),
+    (`["oil","eggs","bread","egg","mayo"]`, `["oil","egg","bread","mayo"]`),
+    (`["oil","egg","bread","eggs","mayo"]`, `["oil","egg","bread","mayo"]`),
+  )
+
+  with_server(() => {
+    owner = open_breakfast_bar().owner
+    item = `{"name":"Item","price_cents":1,"ingredients":` + named + "}"
+    group = `{"name":"Extras","options":{"item":` + item + "}}"
+    expect owner.put("{path}/groups/extras", group).status() == 204
+    expect owner.put("{path}/dishes/item", item).status() == 204
+    expect put_recipe(owner, "batter", "[{named}]").status() == 204
+    expect merge(owner, "eggs", "egg").status() == 200
+    expect written_at(owner, "groups.extras.options.item.ingredients") == merged
+    expect written_at(owner, "dishes.item.ingredients") == merged
+    expect written_at(owner, "ingredients.batter.made_from") == "[{merged}]"
+  })
+}
+
+test "the kept one gains neither the duplicate's recipe nor its batch" {
+  with_server(() => {
+    Team { owner, cook } = open_breakfast_bar()
+    expect put_recipe(owner, "mayonnaise", `[["egg"]]`).status() == 204
+    expect mark_batch(cook, "mayonnaise", true).status() == 200
+    roll = `{"name":"Roll","price_cents":300,"ingredients":["mayonnaise"]}`
+    expect owner.put("{path}/dishes/roll", roll).status() == 204
+    expect mark_stock(cook, "oil", false).status() == 200
+    expect merge(owner, "mayonnaise", "mayo").json_at("taken_off") == `[{"dish":"roll"}]`
+    expect reported(cook, "batches") == "[]"
+    expect written_at(cook, "ingredients.mayo") == recipe("Mayo", `[["eggs"],["oil"]]`)
+  })
+}
+
+test "a merge that's refused changes nothing" {
+  with_server(() => {
+    Team { owner, cook } = open_breakfast_bar()
+    stored = all_stored(owner)
+    expect merge(owner, "flour", "egg").status() == 404
+    expect merge(owner, "flour", "flour").status() == 404
+    expect is_unknown(merge(owner, "eggs", "flour"), "into.flour")
+    expect merge(owner, "egg", "egg").status() == 400
+    expect merge(cook, "eggs", "egg").status() == 403
+    expect all_stored(owner) == stored
+  })
+}
+
+test "a merge leaves another restaurant alone, though it has the same ids" {
+  with_server(() => {
+    (owner, rival) = (open_chip_shop().owner, open_diner("cafe").owner)
+    for id in ["egg", "garlic"] {
+      expect rival.put("/restaurants/cafe/ingredients/{id}", recipe(id, `[["bacon"]]`)).status()
+        == 204
+    }
+
+    theirs = rival.get("/restaurants/cafe/catalog").body
+    expect merge(rival, "garlic", "egg").status() == 404
+    expect is_unknown(merge(owner, "garlic", "bacon"), "into.bacon")
+    for id in ["bacon", "beef", "garlic"] {
+      expect put_recipe(owner, id, "[]").status() == 204
+      expect merge(owner, id, "egg").status() == 200
+    }
+
+    expect written_at(owner, "ingredients.aioli.made_from") == `[["mayo"],["egg"]]`
+    expect rival.get("/restaurants/cafe/catalog").body == theirs
   })
 }

@@ -86,6 +86,13 @@ pub fn mark_batch(cook: TestClient, ingredient: Str, has_batch: Bool) -> Reply {
   )
 }
 
+pub fn merge(owner: TestClient, duplicate: Str, kept: Str) -> Reply {
+  owner.post(
+    "/restaurants/diner/ingredients/{duplicate}/merge",
+    json.object().put("into", kept).finish(),
+  )
+}
+
 // `item` is a path such as "dishes/soup".
 pub fn set_hidden(owner: TestClient, item: Str, is_hidden: Bool) -> Reply {
   owner.put("/restaurants/diner/{item}/hidden", json.object().put("is_hidden", is_hidden).finish())
@@ -166,6 +173,41 @@ pub fn open_lunch_room() -> Team {
         {"name": "Lunch", "price_cents": 1200, "courses": {
           "starter": {"name": "Starter", "choice": {"min": 0, "max": 1}, "dishes": {"soup": {}}},
           "dessert": {"name": "Dessert", "choice": {"min": 0, "max": 1}, "dishes": {"cake": {}}}}}
+        `,
+    ),
+  ])
+}
+
+// It has both egg and eggs. The omelette needs the first, and fried and the mayo need the second.
+pub fn open_breakfast_bar() -> Team {
+  open_serving([
+    ("ingredients/egg", `{"name":"Egg"}`),
+    ("ingredients/eggs", `{"name":"Eggs"}`),
+    ("ingredients/oil", `{"name":"Oil"}`),
+    ("ingredients/bread", `{"name":"Bread"}`),
+    ("ingredients/mayo", recipe("Mayo", `[["eggs"],["oil"]]`)),
+    (
+      "groups/toppings",
+      `
+        {"name": "Toppings", "options": {
+          "fried": {"name": "Fried", "price_cents": 100, "ingredients": ["eggs"]},
+          "beans": {"name": "Beans", "price_cents": 150}}}
+        `,
+    ),
+    (
+      "dishes/toast",
+      `
+        {"name": "Toast", "price_cents": 400, "ingredients": ["bread"], "choices": {
+          "toppings": {"min": 1, "max": 1, "defaults": ["fried"]}}}
+        `,
+    ),
+    ("dishes/omelette", `{"name":"Omelette","price_cents":700,"ingredients":["egg"]}`),
+    ("dishes/slaw", `{"name":"Slaw","price_cents":300,"ingredients":["mayo"]}`),
+    (
+      "meals/lunch",
+      `
+        {"name": "Lunch", "price_cents": 1000, "courses": {
+          "main": {"name": "Main", "choice": {"min": 1, "max": 1}, "dishes": {"slaw": {}}}}}
         `,
     ),
   ])

@@ -254,6 +254,9 @@ fn set_up_restaurant(name: Str) -> Customer {
   expect team.cook.get("{base}/ingredients/ham/restock").status() == 200
   expect team.cook.put("{base}/ingredients/mayo/batch", `{"has_batch":true}`).status() == 200
 
+  expect team.owner.put("{base}/ingredients/eggs", `{"name":"Eggs"}`).status() == 204
+  expect team.owner.post("{base}/ingredients/eggs/merge", `{"into":"egg"}`).status() == 200
+
   for item in ["dishes/toast", "meals/brunch"] {
     order = team.owner.get("{base}/menu/{item}/orders").json_at("cheapest")
     expect team.owner.post("{base}/menu/{item}/quote", order).status() == 200
@@ -270,6 +273,7 @@ fn set_up_restaurant(name: Str) -> Customer {
     leavers: [(leaver, team.owner.new_request("DELETE", "{base}/staff/{leaver_id}", ""))],
     refused: [
       (team.cook, "/restaurants/:restaurant/staff/*"),
+      (team.cook, "/restaurants/:restaurant/ingredients/:id/merge"),
       (
         team.cook,
         "PUT DELETE /restaurants/:restaurant/* except /restaurants/:restaurant/ingredients/:id/stock /restaurants/:restaurant/ingredients/:id/batch",
@@ -313,6 +317,8 @@ fn set_up_briefly(name: Str) -> Customer {
   expect owner.put("{base}/ingredients/mayo/batch", `{"has_batch":true}`).status() == 200
   expect owner.put("{base}/ingredients/spare", `{"name":"Spare"}`).status() == 204
   expect owner.delete("{base}/ingredients/spare").status() == 204
+  expect owner.put("{base}/ingredients/eggs", `{"name":"Eggs"}`).status() == 204
+  expect owner.post("{base}/ingredients/eggs/merge", `{"into":"egg"}`).status() == 200
   expect owner.put("{base}/groups/spare", `{"name":"Spare","options":{}}`).status() == 204
   expect owner.delete("{base}/groups/spare").status() == 204
   Customer { people: [owner] }
