@@ -116,6 +116,10 @@ fn check_recipe(owner: Owner, edit tx: Tx, id: Id, ingredient: Ingredient) {
   loading.load_ingredients(owner.reader(), edit tx, edit edited)
   edited.ingredients[id] = ingredient
   check_known("made_from", ingredient.parts(), edited.ingredients.keys())
+  check_not_circular(edited, id)
+}
+
+fn check_not_circular(edited: Catalog, id: Id) {
   if recipes.is_made_from_itself(edited.ingredients, id) {
     fail error.conflict("It would be made from itself.", code: "circular")
   }
@@ -149,7 +153,11 @@ fn merge_ingredient(owner: Owner, edit tx: Tx, id: Id, merge: Merge) -> Changes 
   tx.execute("delete from {owner.dish_ingredients()} where ingredient_id = {id}")
   tx.execute("delete from {owner.recipe_parts()} where part_id = {id}")
   tx.must_change("delete from {owner.ingredients()} where id = {id}")
-  changes.between(before, loading.load(owner.reader(), edit tx))
+
+  // Any new circle goes through the kept one. A refusal rolls back all of the above.
+  after = loading.load(owner.reader(), edit tx)
+  check_not_circular(after, merge.into)
+  changes.between(before, after)
 }
 
 // Names the kept one wherever the duplicate is named. If it's there already, the earlier place

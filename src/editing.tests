@@ -481,3 +481,24 @@ test "a merge leaves another restaurant alone, though it has the same ids" {
     expect rival.get("/restaurants/cafe/catalog").body == theirs
   })
 }
+
+test "a merge can't leave the kept one made from itself, whatever is in stock" {
+  (duplicate, kept) = each(("egg", "mayo"), ("egg", "aioli"), ("rapeseed", "aioli"))
+  with_server(() => {
+    Team { owner, cook } = open_chip_shop()
+    expect mark_stock(cook, duplicate, each(true, false)).status() == 200
+    expect mark_batch(cook, kept, each(true, false)).status() == 200
+    stored = all_stored(owner)
+    expect is_circular(merge(owner, duplicate, kept))
+    expect all_stored(owner) == stored
+  })
+}
+
+test "a duplicate may be made from the kept one, since its recipe goes with it" {
+  with_server(() => {
+    owner = open_chip_shop().owner
+    expect merge(owner, "mayo", "egg").status() == 200
+    expect written_at(owner, "ingredients.egg.made_from") == "[]"
+    expect written_at(owner, "ingredients.aioli.made_from") == `[["egg"],["garlic"]]`
+  })
+}
