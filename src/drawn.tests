@@ -23,6 +23,7 @@ pub type Step =
   | hide_meal(Sitting, Bool)
   | delete_dish(Plate)
   | delete_meal(Sitting)
+  | merge(duplicate: Food, kept: Food)
   | write_ingredient(Food, seed: u64)
   | write_group(Shelf, seed: u64)
   | write_dish(Plate, seed: u64)
@@ -59,24 +60,35 @@ fn draw_ingredient(edit rng: Rng, parts: [Id]) -> Ingredient {
 }
 
 // The body of a :write_ingredient. It may be circular.
-pub fn ingredient(seed: u64) -> Ingredient {
+pub fn ingredient(catalog: Catalog, seed: u64) -> Ingredient {
   var rng = random.new(seed)
-  draw_ingredient(edit rng, diner.ingredients)
+  draw_ingredient(edit rng, catalog.ingredients.keys())
 }
 
 pub fn is_circular(catalog: Catalog, food: Food, written: Ingredient) -> Bool {
   written.made_from.any(need => need.any(part => model.leads_to(catalog, part, id(food.name))))
 }
 
-pub fn has_recipe(catalog: Catalog, key: Id) -> Bool { catalog.ingredients[key].made_from.size > 0 }
+// It doesn't once it has been merged into another, until it's written again.
+pub fn exists(catalog: Catalog, food: Food) -> Bool { catalog.ingredients.has(id(food.name)) }
 
-fn draw_group(edit rng: Rng) -> Group {
+pub fn has_recipe(catalog: Catalog, key: Id) -> Bool {
+  catalog.ingredients.get(key) is some(found) and found.made_from.size > 0
+}
+
+pub fn merge_status(catalog: Catalog, duplicate: Food, kept: Food) -> Int {
+  if not exists(catalog, duplicate) { return 404 }
+  if not exists(catalog, kept) or kept == duplicate { return 400 }
+  if model.leads_to(catalog, id(kept.name), id(duplicate.name)) { 409 } else { 200 }
+}
+
+fn draw_group(edit rng: Rng, catalog: Catalog) -> Group {
   var group = Group { name: "Group {rng.below(100)}", options: Map() }
   for key in some_of(edit rng, Extra.all.map(extra => id(extra.name)), 1, 7) {
     group.options[key] = Option {
       name: "Option {rng.below(100)}",
       price_cents: draw_price(edit rng),
-      ingredients: some_of(edit rng, diner.ingredients, 0, 2),
+      ingredients: some_of(edit rng, catalog.ingredients.keys(), 0, 2),
     }
   }
 
@@ -87,7 +99,7 @@ fn draw_dish(edit rng: Rng, catalog: Catalog) -> Dish {
   var dish = Dish {
     name: "Dish {rng.below(100)}",
     price_cents: draw_price(edit rng),
-    ingredients: some_of(edit rng, diner.ingredients, 0, 2),
+    ingredients: some_of(edit rng, catalog.ingredients.keys(), 0, 2),
   }
 
   for key in some_of(edit rng, catalog.groups.keys(), 0, 2) {
@@ -120,7 +132,10 @@ fn draw_meal(edit rng: Rng, catalog: Catalog) -> Meal {
 pub fn start(seed: u64?) -> Catalog {
   var rng = random.new(seed else return diner.catalog())
   var catalog = Catalog { ingredients: diner.catalog().ingredients }
-  for shelf in Shelf.all { catalog.groups[id(shelf.name)] = draw_group(edit rng) }
+  for shelf in Shelf.all {
+    catalog.groups[id(shelf.name)] = draw_group(edit rng, catalog)
+  }
+
   for plate in Plate.all {
     catalog.dishes[id(plate.name)] = draw_dish(edit rng, catalog)
   }
@@ -156,7 +171,7 @@ pub fn after(before: Catalog, step: Step) -> Catalog {
       _ = catalog.in_stock.swap_remove(id(food.name))
       _ = catalog.batches.swap_remove(id(food.name))
     }
-    :restock(food) => catalog.in_stock.add(id(food.name))
+    :restock(food) => if exists(before, food) { catalog.in_stock.add(id(food.name)) }
     :batch(food, true) => if has_recipe(before, id(food.name)) {
       catalog.batches.add(id(food.name))
       catalog.in_stock.add(id(food.name))
@@ -169,14 +184,18 @@ pub fn after(before: Catalog, step: Step) -> Catalog {
     :hide_meal(sitting, is_hidden) => catalog.hide(:meal(id(sitting.name)), is_hidden)
     :delete_dish(plate) => catalog.dishes.retain((key, _) => key != plate.name)
     :delete_meal(sitting) => catalog.meals.retain((key, _) => key != sitting.name)
+    :merge(duplicate, kept) => if merge_status(before, duplicate, kept) == 200 {
+      catalog = model.merged(before, id(duplicate.name), id(kept.name))
+    }
     :write_ingredient(food, seed) => {
-      written = ingredient(seed)
+      written = ingredient(before, seed)
+      if not exists(before, food) { catalog.in_stock.add(id(food.name)) }
       if not is_circular(before, food, written) { catalog.ingredients[id(food.name)] = written }
       if written.made_from.is_empty() { _ = catalog.batches.swap_remove(id(food.name)) }
     }
     :write_group(shelf, seed) => {
       var rng = random.new(seed)
-      catalog.groups[id(shelf.name)] = draw_group(edit rng)
+      catalog.groups[id(shelf.name)] = draw_group(edit rng, before)
     }
     :write_dish(plate, seed) => {
       var rng = random.new(seed)

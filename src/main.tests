@@ -6,7 +6,7 @@ import server/request_search
 import server/scenarios { anonymous, kill, start }
 import server/test_db
 import ./catalog { Catalog, Item }
-import ./drawn { Step, Steps, id }
+import ./drawn { Food, Step, Steps, id }
 import ./helpers { Team, mark_batch, mark_stock, server_keys, set_hidden, with_server }
 import ./model
 
@@ -45,6 +45,11 @@ fn open_with(catalog: Catalog) -> Team {
 fn take_step(team: Team, step: Step, before: Catalog, after: Catalog) {
   told = json.encode(model.changes(before, after))
   match step {
+    :run_out(food) | :restock(food) | :batch(food, _) if not drawn.exists(before, food) => {
+      expect mark_stock(team.cook, food.name, step is :restock(_)).status() == 404
+      expect mark_batch(team.cook, food.name, step is :batch(_, true)).status() == 404
+      expect team.cook.get("{path}/ingredients/{food}/restock").status() == 404
+    }
     :run_out(food) => expect mark_stock(team.cook, food.name, false).body == told
     :restock(food) => {
       expect team.cook.get("{path}/ingredients/{food}/restock").body == told
@@ -65,8 +70,13 @@ fn take_step(team: Team, step: Step, before: Catalog, after: Catalog) {
     :hide_meal(sitting, is_hidden) => hide(team, before, :meal(id(sitting.name)), is_hidden, told)
     :delete_dish(plate) => delete(team, before, :dish(id(plate.name)), told)
     :delete_meal(sitting) => delete(team, before, :meal(id(sitting.name)), told)
+    :merge(duplicate, kept) => {
+      reply = helpers.merge(team.owner, duplicate.name, kept.name)
+      expect reply.status() == drawn.merge_status(before, duplicate, kept)
+      if reply.status() == 200 { expect reply.body == told }
+    }
     :write_ingredient(food, seed) => {
-      written = drawn.ingredient(seed)
+      written = drawn.ingredient(before, seed)
       expect team.owner.put("{path}/ingredients/{food}", json.encode(written)).status()
         == if drawn.is_circular(before, food, written) { 409 } else { 204 }
     }
@@ -161,6 +171,27 @@ fn check_history(seed: u64?, steps: [Step]) {
 test "the server agrees with a list of every possible order" (seed: u64?, steps: Steps) {
   set_time_limit(5m)
   check_history(seed, steps)
+}
+
+type Merges = List<(Food, Food)> where it.size <= 8
+
+// With each merge there are fewer ingredients, so more of the lists name both.
+test "the server agrees with the model through one merge after another" (
+  seed: u64,
+  merges: Merges,
+) {
+  set_time_limit(5m)
+  check_history(seed, merges.map(((duplicate, kept)) => Step.merge(duplicate, kept)))
+}
+
+test "a duplicate that's written again is new: in stock, last, and needed by nothing" {
+  check_history(none, [
+    :run_out(:potato),
+    :merge(:potato, :leek),
+    :restock(:potato),
+    :write_ingredient(:potato, 1),
+    :run_out(:potato),
+  ])
 }
 
 // Drawn steps seldom come back to the same item, as these do.

@@ -28,6 +28,39 @@ pub fn leads_to(catalog: Catalog, id: Id, target: Id) -> Bool {
     )
 }
 
+// ## Merging
+
+fn renamed(ids: [Id], duplicate: Id, kept: Id) -> List<Id> {
+  var named = List<Id>()
+  for id in ids {
+    named.push_unique(if id == duplicate { kept } else { id })
+  }
+
+  named
+}
+
+pub fn merged(before: Catalog, duplicate: Id, kept: Id) -> Catalog {
+  var catalog = copy before
+  for _, edit group in catalog.groups {
+    for _, edit option in group.options {
+      option.ingredients = renamed(option.ingredients, duplicate, kept)
+    }
+  }
+
+  for _, edit dish in catalog.dishes {
+    dish.ingredients = renamed(dish.ingredients, duplicate, kept)
+  }
+
+  for _, edit ingredient in catalog.ingredients {
+    for edit need in ingredient.made_from { need = renamed(need, duplicate, kept) }
+  }
+
+  catalog.ingredients.retain((id, _) => id != duplicate)
+  catalog.in_stock.retain(id => id != duplicate)
+  catalog.batches.retain(id => id != duplicate)
+  catalog
+}
+
 // ## Prices
 
 // The price of each way to make a choice, given the prices that each candidate can have.
