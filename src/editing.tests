@@ -502,3 +502,66 @@ test "a duplicate may be made from the kept one, since its recipe goes with it" 
     expect written_at(owner, "ingredients.aioli.made_from") == `[["egg"],["garlic"]]`
   })
 }
+
+test "of two merges into each other, one is refused, and nothing loses its egg" {
+  with_server(() => {
+    owner = open_breakfast_bar().owner
+    pair: List<Text> = ["eggs", "egg"]
+    simulate(only: [], () => {
+      statuses = tasks.map_index(2, i => merge(owner, pair[i], pair[1 - i]).status())
+      expect statuses == [200, 400] or statuses == [400, 200]
+
+      kept = if statuses[0] == 200 { `["egg"]` } else { `["eggs"]` }
+      expect written_at(owner, "groups.toppings.options.fried.ingredients") == kept
+      expect written_at(owner, "dishes.omelette.ingredients") == kept
+      expect written_at(owner, "ingredients.mayo.made_from.0") == kept
+    })
+  })
+}
+
+test "a dish that's written during a merge is either refused or merged too" {
+  with_server(() => {
+    owner = open_breakfast_bar().owner
+    toast = `{"name":"Toast","price_cents":400,"ingredients":["bread","eggs"]}`
+    simulate(only: [], () => {
+      statuses = tasks.map_index(2, i => {
+        if i == 0 { return merge(owner, "eggs", "egg").status() }
+        owner.put("{path}/dishes/toast", toast).status()
+      })
+
+      needs = written_at(owner, "dishes.toast.ingredients")
+      expect (statuses == [200, 400] and needs == `["bread"]`)
+        or (statuses == [200, 204] and needs == `["bread","egg"]`)
+    })
+  })
+}
+
+test "of a merge and a PUT that would together make a circle, just one is refused" {
+  with_server(() => {
+    owner = open_breakfast_bar().owner
+    simulate(only: [], () => {
+      replies = tasks.map_index(2, i => {
+        if i == 0 { merge(owner, "eggs", "egg") } else { put_recipe(owner, "egg", `[["mayo"]]`) }
+      })
+
+      expect (replies[0].status() == 200 and is_circular(replies[1]))
+        or (is_circular(replies[0]) and replies[1].status() == 204)
+    })
+  })
+}
+
+test "whatever fails, a merge happens whole or not at all" {
+  set_time_limit(5m)
+  with_server(() => {
+    owner = open_breakfast_bar().owner
+    quiche = `{"name":"Quiche","price_cents":800,"ingredients":["eggs","bread"]}`
+    expect owner.put("{path}/dishes/quiche", quiche).status() == 204
+    (catalog, report) = (owner.get("{path}/catalog").body, owner.get("{path}/off-menu").body)
+    merged = catalog.replace(`"eggs":` + recipe("Eggs", "[]") + ",", "").replace(`"eggs"`, `"egg"`)
+
+    var was_told = false
+    simulate(() => was_told = merge(owner, "eggs", "egg").end is :status(200))
+    found = all_stored(owner)
+    expect found == merged + report or (found == catalog + report and not was_told)
+  })
+}
