@@ -30,3 +30,6 @@ with running_server():
     assert timed("GET", "/ingredients/i1/restock")["brought_back"] == [{"dish": "stew"}]
     circle = {"name": "i1", "made_from": [["i1000"]]}
     assert timed("PUT", "/ingredients/i1", circle, 409)["code"] == "circular"
+    assert timed("POST", "/ingredients/i1/merge", {"into": "i1000"}, 409)["code"] == "circular"
+    assert timed("POST", "/ingredients/i1000/merge", {"into": "i1"})["brought_back"] == []
+    assert timed("GET", "/catalog")["dishes"]["stew"]["ingredients"] == ["i1"]

@@ -1,7 +1,7 @@
 #!/usr/bin/env python3
 """Gives largest.py's restaurant the largest recipes, and times the routes that follow them."""
-from harness import running_server, sql
-from largest import CATALOG, INGREDIENTS, MEALS, NAME, SALT, draw, open_largest, timed
+from harness import call, running_server, sql
+from largest import BASE, CATALOG, INGREDIENTS, MEALS, NAME, SALT, draw, open_largest, timed
 
 
 def add_recipes():
@@ -41,7 +41,39 @@ def check_recipes():
     assert waiting == [INGREDIENTS[at + 1:] for at in range(995)]
 
 
+def check_merge():
+    """Nearly every option, dish and need names three duplicates, one for each try that `timed` may make."""
+    kept, *duplicates = INGREDIENTS[-4:]
+    sql("update ingredient set in_stock = true")
+    for table, column in [("option_ingredient", "ingredient_id"), ("dish_ingredient", "ingredient_id"),
+                          ("recipe_part", "part_id")]:
+        sql(f"""delete from {table} where {column} in {tuple(duplicates)};
+                update {table} set {column} = (array{duplicates})[position]
+                where restaurant_id = 'big' and position in (1, 2, 3)""")
+
+    expected = call("GET", f"{BASE}/catalog")
+    path, *others = [f"/ingredients/{key}/merge" for key in duplicates]
+    assert timed("POST", path, {"into": SALT}, 409)["code"] == "circular"
+    assert not any(timed("POST", path, {"into": kept}, retries=others).values())
+
+    found = call("GET", f"{BASE}/catalog")
+    merged = [duplicates[0]] + [key for key in duplicates[1:] if key not in found["ingredients"]]
+
+    def renamed(named):
+        return list(dict.fromkeys(kept if key in merged else key for key in named))
+
+    for key in merged:
+        del expected["ingredients"][key]
+    for body in expected["ingredients"].values():
+        body["made_from"] = [renamed(need) for need in body["made_from"]]
+    options = [option for group in expected["groups"].values() for option in group["options"].values()]
+    for body in options + list(expected["dishes"].values()):
+        body["ingredients"] = renamed(body["ingredients"])
+    assert found == expected
+
+
 with running_server():
     open_largest()
     add_recipes()
     check_recipes()
+    check_merge()

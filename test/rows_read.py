@@ -19,19 +19,20 @@ def ids(kind, count):
 INGREDIENTS, GROUPS, OPTIONS = ids("i", 300), ids("g", 20), ids("o", 50)
 DISHES, MEALS, COURSES = ids("d", 200), ids("m", 40), ids("c", 10)
 ONE = {"min": 1, "max": 1}
+TWINS = ["salt", "sel"]  # Every option, dish and recipe names both, so a merge has to visit them all.
 
 
 def ingredient(parts):
-    return {"name": "Ingredient", "made_from": [draw.sample(parts, 5) for _ in range(4)]}
+    return {"name": "Ingredient", "made_from": [draw.sample(parts, 5) for _ in range(4)] + [TWINS]}
 
 
 def group(options=OPTIONS):
     return {"name": "Group", "options": {
-        key: {"name": "Option", "ingredients": draw.sample(INGREDIENTS, 10)} for key in options}}
+        key: {"name": "Option", "ingredients": draw.sample(INGREDIENTS, 10) + TWINS} for key in options}}
 
 
 def dish():
-    return {"name": "Dish", "price_cents": 1, "ingredients": draw.sample(INGREDIENTS, 10),
+    return {"name": "Dish", "price_cents": 1, "ingredients": draw.sample(INGREDIENTS, 10) + TWINS,
             "choices": {key: ONE for key in draw.sample(GROUPS, 10)}}
 
 
@@ -45,7 +46,7 @@ def open_restaurant(name):
     with running_server():
         stop_autovacuum()
         call("POST", "/restaurants", {"id": name, "name": name}, 201)
-        for kind, keys, body in [("ingredients", INGREDIENTS, lambda: {"name": "Ingredient"}),
+        for kind, keys, body in [("ingredients", INGREDIENTS + TWINS, lambda: {"name": "Ingredient"}),
                                  ("groups", GROUPS, group), ("dishes", DISHES, dish), ("meals", MEALS, meal)]:
             for key in keys + ["spare"]:
                 call("PUT", f"/restaurants/{name}/{kind}/{key}", body(), 204)
@@ -74,6 +75,9 @@ REQUESTS = [
     ("PUT", "/groups/g0", group(ids("new", 50)), 204),  # This deletes all of its old options.
     ("PUT", "/dishes/d0", dish(), 204),
     ("PUT", "/meals/m0", meal(), 204),
+    ("POST", "/ingredients/salt/merge", {"into": "i5"}, 409),
+    ("POST", "/ingredients/sel/merge", {"into": "salt"}, 200),
+    ("POST", "/ingredients/salt/merge", {"into": "i1"}, 200),
     ("DELETE", "/ingredients/spare", None, 204),
     ("DELETE", "/groups/spare", None, 204),
     ("DELETE", "/dishes/spare", None, 200),
