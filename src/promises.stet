@@ -3,7 +3,7 @@ import ./catalog { Catalog, is_restock }
 import ./menu { Menu }
 import ./names { Id }
 import ./orders { MealPicks, Picks, dish_price, is_valid_dish, is_valid_meal, meal_price }
-import ./recipes { Ingredients, is_circle, is_usable, needs_of }
+import ./recipes { Ingredients, has_part, is_circle, is_usable, needs_of }
 
 part proofs/promises
 
@@ -96,6 +96,18 @@ pub proof fn an_accepted_recipe_makes_no_circle(before: Ingredients, after: Ingr
   require every other: Id { other == id or after.get(other) == before.get(other) }
 
   claim if recipes.is_made_from_itself(after, id) returns false {
+    every ids: List<Id> { not is_circle(after, ids) }
+  }
+}
+
+// A merge takes parts out of recipes, and puts in none but the kept one.
+pub proof fn an_accepted_merge_makes_no_circle(before: Ingredients, after: Ingredients, kept: Id) {
+  require every ids: List<Id> { not is_circle(before, ids) }
+  require every id: Id, part: Id {
+    if has_part(after, id, part) { part == kept or has_part(before, id, part) }
+  }
+
+  claim if recipes.is_made_from_itself(after, kept) returns false {
     every ids: List<Id> { not is_circle(after, ids) }
   }
 }
