@@ -44,6 +44,13 @@ An ingredient's `made_from` is a list of needs, and any one of a need's parts wi
 
 An ingredient is *usable* if it isn't marked as gone, and it has no recipe, or a batch, or a usable part in each of its needs. An option or a dish needs all of its ingredients to be usable.
 
+### An ingredient that was entered twice
+
+    api PUT /diner/ingredients/eggs '{"name": "Eggs"}'
+    api POST /diner/ingredients/eggs/merge '{"into": "egg"}'
+
+Every option, dish and recipe that named `eggs` now names `egg`. The duplicate is deleted, with its own recipe, stock mark and batch. If `egg` is made from `eggs`, at any depth, the merge gets 409 `circular` and changes nothing, so edit that recipe first.
+
 ## Routes
 The host calls `POST /restaurants` and `GET /restaurants`, and is an owner of each. An owner may do all that a cook may. These paths follow `/restaurants/:restaurant`.
 
@@ -74,6 +81,7 @@ These hold for every catalog. src/orders.stet defines a valid order, its price a
 **Recipes** (src/recipes.stet and src/promises.stet)
 - What's worked out as usable is just what the rule above gives, at any depth. A valid order needs all of its ingredients to be usable, so what follows covers recipes and batches.
 - If no ingredient was made from itself, then none is after one recipe is changed to one that passes the check for circles. That each PUT makes that check, one at a time, and that it refuses nothing else, is only tested.
+- Nor is any made from itself after a merge, if recipes gain no part but the kept ingredient, and that one passes the same check. That a merge does just that, and makes the check, is only tested.
 
 **The menu that guests read** (src/views.stet and src/promises.stet)
 - Every dish and set meal on it has a valid order, and every one that has a valid order is on it.
@@ -98,18 +106,19 @@ The proofs begin with a catalog that's been loaded, and end with the menu, price
 
 ## What's only tested
 The first three are compared with a model that lists every possible order's price (src/model.tests), on drawn restaurants and drawn edits, and through the running server.
-- Saving and loading the catalog, the routes and their JSON, that a restock does what its preview said, and that sending back each body in `GET /catalog` changes nothing.
+- Saving and loading the catalog, the routes and their JSON, what a merge changes, leaves alone and refuses, that a restock does what its preview said, and that sending back each body in `GET /catalog` changes nothing.
 - The order of each list, that nothing is listed twice, which spare wins a tie, and that the menu leaves out empty choices and unused groups.
 - That an item has every reason that applies, the rest of the report (names, `gone_ingredients`, `batches`, `waiting_for`, `unavailable` and `deleted`), and the `defaults` in a list of changes.
 - That `/orders` replies with the right two orders, and the reason that's given for a refused quote.
 - Which deleted dishes, departed options and parts a PUT may name, and what starts and ends a batch.
 - Who may see and change what. A generated test tries each of a restaurant's routes as another restaurant's staff, as a cook and as someone who has left.
 - That a guest can't tell an item that's off the menu from one that was deleted.
+- That a merge happens whole or not at all, when the server is killed or loses its database.
 - Reads and writes that arrive at the same time, and that generated requests get no 500.
 - That no request has Postgres read more than three times the rows that are stored, whether its statistics are missing, current or older than the restaurant (test/rows_read.py).
-- A new restaurant at every limit, with drawn prices and ingredients, in test/largest.py. There's no cache, so on a four-core machine a read then takes up to about a second, and a write that replies with changes takes 1 to 2 s. The test fails if a request takes over 5 s on three tries. test/largest_recipes.py gives that restaurant the largest recipes too, and test/deepest.py has a chain of 1,000.
+- A new restaurant at every limit, with drawn prices and ingredients, in test/largest.py. There's no cache, so on a four-core machine a read then takes up to about a second, and a write that replies with changes takes 1 to 2 s. The test fails if a request takes over 5 s on three tries. test/largest_recipes.py gives that restaurant the largest recipes too, and merges a duplicate that nearly everything names. test/deepest.py has a chain of 1,000.
 
 Those scripts need Python 3 and psql.
 
 ## What's checked at run time
-The database itself refuses a negative price, a batch of something that's marked as gone, and the deletion of an ingredient or a group that's in use.
+The database itself refuses a negative price, a batch of something that's marked as gone, and the deletion of an ingredient or a group that's in use. So a merge can't leave anything naming the duplicate.
