@@ -76,38 +76,39 @@ The host calls `POST /restaurants` and `GET /restaurants`, and is an owner of ea
 **When you remove an owner, replace the tokens that they gave out.** Only their own token ends, and they were shown that of each person they added. Remove each of those people, and add them again.
 
 ## What's proved
-These hold for every catalog. src/orders.stet defines a valid order, its price and the right defaults, and src/recipes.stet what's usable.
+These hold for every *catalog*, which is all that a restaurant has written, hidden and marked as gone. src/orders.stet defines a valid order, its price and the right defaults, and src/recipes.stet what's usable.
+
+The proofs cover what's worked out from a catalog once it's loaded, and they don't rule out a 500. Loading and saving are only tested, and so is what each write changes, such as a stock PUT or a merge.
 
 **Recipes** (src/recipes.stet and src/promises.stet)
-- What's worked out as usable is just what the rule above gives, at any depth. A valid order needs all of its ingredients to be usable, so what follows covers recipes and batches.
-- If no ingredient was made from itself, then none is after one recipe is changed to one that passes the check for circles. That each PUT makes that check, one at a time, and that it refuses nothing else, is only tested.
-- Nor is any made from itself after a merge, if recipes gain no part but the kept ingredient, and that one passes the same check. That a merge does just that, and makes the check, is only tested.
+- An ingredient counts as usable exactly when the rule above says so, however deep its recipe goes. A valid order needs all of its ingredients to be usable, so what follows covers recipes and batches.
+- The check for circles catches any new recipe or merge that would leave an ingredient made from itself. It's only tested that each of those writes runs the check, that they take turns, and that the check never refuses a good one.
 
 **The menu that guests read** (src/views.stet and src/promises.stet)
 - Every dish and set meal on it has a valid order, and every one that has a valid order is on it.
-- A set meal that has courses is neither on it nor quoted when none of its dishes can be ordered.
+- A set meal that has courses is neither on it nor quoted when none of its dishes can be ordered. A dish that's on the menu counts, even in a course whose `max` is 0.
 - Each starting price is exactly the price of that item's cheapest valid order.
 - It shows each choice and course that has anything left, with the owner's limits. A group lists just its available options, and a course just its dishes that can be ordered, at their own prices and supplements.
-- Its defaults make a valid order. Each of the owner's is kept just while it's available, and the missing ones are replaced by the cheapest spares. Beyond a choice's minimum, that goes on just while the spares together cost no more than the missing defaults. A spare dish counts at the least that it can add, and not with its own ticks.
+- Its defaults make a valid order. Each of the owner's defaults stays while it's available, and missing ones are replaced by the cheapest that are left.
+- Once a choice has its minimum, more replacements are added only while all of them together cost no more than the missing defaults. A replacement dish is counted with its cheapest options, and not with its default ones, so a set meal's default order can still get dearer.
 - A quote is given for just the valid orders, and at their price (src/guests.stet).
 
-**Restocking** (src/promises.stet)
+**Restocking one ingredient, with nothing else changed** (src/promises.stet)
 - It reveals no option, dish or set meal that's hidden by hand, and no option or dish that needs an ingredient that's still gone or isn't usable.
 - It makes nothing usable that's still marked as gone, or that has an unmet need and no batch.
 - It never hides a dish or a set meal, or raises its starting price.
 
 **What staff read** (src/reasons.stet and src/changes.stet)
-- The report lists just the items that are off the menu, each with at least one reason. A reason is true: the item is hidden, just those of its ingredients aren't usable, that choice has that many left and needs more, or the meal's courses are all optional and have nothing left.
-- `cannot_make` has just the ingredients that have an unmet need and no batch, each with just those needs. What each is `waiting_for` is only tested.
-- Between two catalogs, `taken_off`, `brought_back` and `prices` have just what differs on their menus.
+- `GET /off-menu` lists just the items that are off the menu, each with at least one reason. For staff, an available option counts as on the menu, even if no dish offers it.
+- Each reason is true. One about ingredients names just those of the item's own that aren't usable, and one about a choice or a course says how many it needs and how many are left. Its lists of what's `unavailable` and `deleted` are only tested.
+- `cannot_make` has just the ingredients that have no batch and a need with no usable part, each with just those needs. What each is `waiting_for` is only tested.
+- `taken_off` and `brought_back` have just the items that left or joined the menu. `prices` has just the starting prices that changed, among the items that stayed.
 - A restock's preview has just the items that would come back and the starting prices that would change. It never brings back what's hidden by hand.
-
-The proofs begin with a catalog that's been loaded, and end with the menu, price, report or changes that are worked out from it. They're about calls that return, so they don't rule out a 500.
 
 ## What's only tested
 The first three are compared with a model that lists every possible order's price (src/model.tests), on drawn restaurants and drawn edits, and through the running server.
 - Saving and loading the catalog, the routes and their JSON, what a merge changes, leaves alone and refuses, that a restock does what its preview said, and that sending back each body in `GET /catalog` changes nothing.
-- The order of each list, that nothing is listed twice, which spare wins a tie, and that the menu leaves out empty choices and unused groups.
+- The order of each list, that nothing is listed twice, which replacement wins a tie, and that the menu leaves out empty choices and unused groups.
 - That an item has every reason that applies, the rest of the report (names, `gone_ingredients`, `batches`, `waiting_for`, `unavailable` and `deleted`), and the `defaults` in a list of changes.
 - That `/orders` replies with the right two orders, and the reason that's given for a refused quote.
 - Which deleted dishes, departed options and parts a PUT may name, and what starts and ends a batch.
