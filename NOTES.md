@@ -1,7 +1,7 @@
 # Notes
 
 ## Open questions
-- What should a merge do when the kept ingredient is made from the duplicate, at any depth? Naming the kept one there would make it from itself, against rule 15. For now the merge gets 409 `circular` and changes nothing, so the owner has to edit that recipe first.
+None.
 
 ## Rules that must always hold
 1. Whatever a guest sees on the menu can be ordered, with enough available options for every required choice.
@@ -37,6 +37,8 @@
 - A recipe that leads back to its own ingredient, by any part and whatever is in stock, gets 409 `circular`. So does a new ingredient that names itself. If it also names a part that doesn't exist, it gets 400 `unknown` instead.
 - An ingredient that's a part of any recipe can't be deleted. Deleting any other forgets its own recipe and batch.
 - A merge puts the kept ingredient in the duplicate's place. An option, a dish or a need that named both names it once, at the earlier place, and a recipe keeps needs that become alike. The kept one gains nothing of the duplicate's: not its recipe, stock mark or batch.
+- A merge that would make the kept ingredient from itself, at any depth, gets 409 `circular` and changes nothing.
+- A PUT that leaves out `made_from` drops the recipe without asking, and so does a merge with the duplicate's.
 - A merge with a well-formed body gets 404 if the duplicate doesn't exist. Otherwise it gets 400 `unknown` if `into` doesn't, and 400 if they're the same. So a merge that's sent again gets 404.
 - `missing_ingredients` names an item's own ingredients that aren't usable, and `gone_ingredients` just those that are marked as gone.
 - `cannot_make` has each ingredient with no batch and a need that has no usable part, even if it's also marked as gone. Its `unmet` is those needs, as written. Its `waiting_for` has each gone part that's reached by following unmet needs down, also through gone parts, once and in order of creation.

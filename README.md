@@ -10,6 +10,8 @@ Build it with `stet build`. It needs Postgres 14 or later, and makes its own tab
 
 It listens on 127.0.0.1:8080, or on HOST and PORT. In production, run the program by itself, with DATABASE_URL naming the database and HOSTS listing the server's names.
 
+**Never run a build from before recipes.** It still starts on today's database, but it ignores recipes, and so sells what can't be made.
+
     R=127.0.0.1:8080/restaurants
     api() { curl -sS -X "$1" "$R$2" -H "Authorization: Bearer $ADMIN_TOKEN" ${3:+--json "$3"}; echo; }
 
