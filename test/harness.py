@@ -61,5 +61,5 @@ def stop_autovacuum():
     sql(";".join(f"alter table {table} set (autovacuum_enabled = false)" for table in tables()))
 
 
-def gather_statistics():
-    sql(f"analyze {', '.join(tables())}")
+def gather_statistics(*only):
+    sql(f"analyze {', '.join(only or tables())}")
