@@ -42,16 +42,24 @@ def meal():
         for key in COURSES}}
 
 
+def put(name, item, body):
+    call("PUT", f"/restaurants/{name}/{item}", body, 204)
+
+
+def fill(name):
+    for kind, keys, body in [("ingredients", INGREDIENTS + TWINS, lambda: {"name": "Ingredient"}),
+                             ("groups", GROUPS, group), ("dishes", DISHES, dish), ("meals", MEALS, meal)]:
+        for key in keys + ["spare"]:
+            put(name, f"{kind}/{key}", body())
+    for at, key in list(enumerate(INGREDIENTS + ["spare"]))[5:]:
+        put(name, f"ingredients/{key}", ingredient(INGREDIENTS[:at]))
+
+
 def open_restaurant(name):
     with running_server():
         stop_autovacuum()
         call("POST", "/restaurants", {"id": name, "name": name}, 201)
-        for kind, keys, body in [("ingredients", INGREDIENTS + TWINS, lambda: {"name": "Ingredient"}),
-                                 ("groups", GROUPS, group), ("dishes", DISHES, dish), ("meals", MEALS, meal)]:
-            for key in keys + ["spare"]:
-                call("PUT", f"/restaurants/{name}/{kind}/{key}", body(), 204)
-        for at, key in list(enumerate(INGREDIENTS + ["spare"]))[5:]:
-            call("PUT", f"/restaurants/{name}/ingredients/{key}", ingredient(INGREDIENTS[:at]), 204)
+        fill(name)
 
 
 REQUESTS = [
@@ -96,8 +104,12 @@ def rows_read():
                            + (select sum(idx_tup_read) from pg_stat_user_indexes)"""))
 
 
+def rows_stored():
+    return int(sql("select " + " + ".join(f"(select count(*) from {table})" for table in tables())))
+
+
 def wasteful_requests(name):
-    stored = int(sql("select " + " + ".join(f"(select count(*) from {table})" for table in tables())))
+    stored = rows_stored()
     wasteful, before = [], rows_read()
     for method, path, body, status in REQUESTS:
         with running_server():
@@ -110,11 +122,12 @@ def wasteful_requests(name):
     return wasteful
 
 
-open_restaurant("no-statistics")
-open_restaurant("in-the-statistics")
-found = wasteful_requests("no-statistics")
-gather_statistics()
-found += wasteful_requests("in-the-statistics")
-open_restaurant("newer-than-the-statistics")
-found += wasteful_requests("newer-than-the-statistics")
-assert not found, "\n" + "\n".join(found)
+if __name__ == "__main__":
+    open_restaurant("no-statistics")
+    open_restaurant("in-the-statistics")
+    found = wasteful_requests("no-statistics")
+    gather_statistics()
+    found += wasteful_requests("in-the-statistics")
+    open_restaurant("newer-than-the-statistics")
+    found += wasteful_requests("newer-than-the-statistics")
+    assert not found, "\n" + "\n".join(found)
