@@ -12,7 +12,7 @@ None.
 6. Staff are told why each item is off the menu, and a restock brings back just what its preview said.
 7. Nobody changes another restaurant's menu or sees its kitchen, and a cook changes nothing but stock. Batches count as stock, and guests see nothing of them or of recipes.
 8. A guest can't tell a dish or set meal that's off the menu, for whatever reason, from one that doesn't exist. An order for either is refused as `unavailable`.
-9. A request goes through the stored rows only a few times, however new the restaurant is.
+9. A request goes through the stored rows only a few times, however new the restaurant is, and however quickly it has grown.
 10. A replacement that the guest needn't take is ticked only if that choice's replacements together cost no more than its missing defaults.
 11. A set meal that has courses is never shown or quoted when none of its dishes can be ordered.
 12. Every body in GET /catalog can be sent straight back by its PUT, and that changes nothing.

@@ -118,7 +118,7 @@ The first three are compared with a model that lists every possible order's pric
 - That a guest can't tell an item that's off the menu from one that was deleted.
 - That a merge happens whole or not at all, when the server is killed or loses its database.
 - Reads and writes that arrive at the same time, and that generated requests get no 500.
-- That no request has Postgres read more than three times the rows that are stored, whether its statistics are missing, current or older than the restaurant (test/rows_read.py).
+- That no request has Postgres read more than three times the rows that are stored, whether its statistics are missing, current or older than the restaurant (test/rows_read.py), or from when it was tiny (test/rows_read_grown.py). test/after_import.py times the menu and a stock PUT straight after a large import.
 - A new restaurant at every limit, with drawn prices and ingredients, in test/largest.py. There's no cache, so on a four-core machine a read then takes up to about a second, and a write that replies with changes takes 1 to 2 s. The test fails if a request takes over 5 s on three tries. test/largest_recipes.py gives that restaurant the largest recipes too, and merges a duplicate that nearly everything names. test/deepest.py has a chain of 1,000.
 
 Those scripts need Python 3 and psql.

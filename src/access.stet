@@ -11,6 +11,7 @@ import server/http { SignedIn }
 import server/owned
 import server/tables
 import server/verbs
+import ./database
 import ./names { Id }
 
 // ## Signing in
@@ -94,6 +95,7 @@ pub Cook is verbs.Caller<Text> {
   checks = ["staff"]
 
   fn admit(take by: SignedIn<Text>, given: InRestaurant, edit tx: Tx) -> Cook {
+    database.prefer_indexes(edit tx)
     (restaurant, _) = People.admit_in(edit tx, by.owner(), given.restaurant)
     Cook { restaurant }
   }
@@ -106,6 +108,7 @@ pub Owner is verbs.Caller<Text> {
   checks = ["staff", "owner"]
 
   fn admit(take by: SignedIn<Text>, given: InRestaurant, edit tx: Tx) -> Owner {
+    database.prefer_indexes(edit tx)
     (restaurant, membership) = People.admit_in(edit tx, by.owner(), given.restaurant)
     if membership.role is not :owner { fail error.forbidden() }
     Owner { restaurant }
@@ -127,6 +130,7 @@ pub Guest is verbs.Caller<Text> {
   may_write = false
 
   fn admit(take _by: http.Anyone, given: InRestaurant, edit tx: Tx) -> Guest {
+    database.prefer_indexes(edit tx)
     restaurant = owned.any_tenant<Restaurant>(given.restaurant)
     restaurant_name =
       error.found(tx.one<Text>("select name from {Restaurants.readable(restaurant)}"))

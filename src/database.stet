@@ -1,5 +1,12 @@
 // The tables.
-import server/db
+import server/db { Tx }
+
+// A subquery or a foreign key's check runs once for each row. If Postgres remembers a table as
+// small, it reads all of it each time, however that has grown since. Admitting any of a
+// restaurant's callers turns that off, for just the transaction so that it works through a pooler.
+pub fn prefer_indexes(edit tx: Tx) {
+  _ = tx.one<Text>("select set_config('enable_seqscan', 'off', true)")
+}
 
 pub type Migrations {}
 
@@ -197,5 +204,30 @@ pub Migrations is db.Schema {
         add column has_batch boolean not null default false check (in_stock or not has_batch)
         """,
     ),
+    // The condition is true of every row, but it keeps the index from any statement that names no
+    // ingredient. That leaves only the primary key for finding an option's or a dish's rows. With
+    // stale statistics, Postgres could otherwise read the whole of this index for each.
+    db.step(
+      "index_option_ingredient_only_by_ingredient",
+      """
+        create index concurrently if not exists option_ingredient_only_by_ingredient
+        on option_ingredient (ingredient_id, restaurant_id) where ingredient_id is not null
+        """,
+    ),
+    db.step(
+      "unindex_option_ingredient_by_ingredient",
+      "drop index concurrently if exists option_ingredient_by_ingredient",
+    ).ignorable(),
+    db.step(
+      "index_dish_ingredient_only_by_ingredient",
+      """
+        create index concurrently if not exists dish_ingredient_only_by_ingredient
+        on dish_ingredient (ingredient_id, restaurant_id) where ingredient_id is not null
+        """,
+    ),
+    db.step(
+      "unindex_dish_ingredient_by_ingredient",
+      "drop index concurrently if exists dish_ingredient_by_ingredient",
+    ).ignorable(),
   ]
 }

@@ -22,7 +22,8 @@ def open_small(name, count):
         put(name, "ingredients/i12", {"name": "Ingredient", "made_from": [NEEDS[:5]] * count})
         for options in [OPTIONS[:5], OPTIONS[:count]]:  # An emptied table isn't planned for as a new one is.
             put(name, "groups/g0", small_group(options))
-        put(name, "dishes/d0", {"name": "Dish", "price_cents": 1, "ingredients": NEEDS, "choices": {"g0": ONE}})
+        for needs in [NEEDS, NEEDS if count else []]:
+            put(name, "dishes/d0", {"name": "Dish", "price_cents": 1, "ingredients": needs, "choices": {"g0": ONE}})
         put(name, "meals/m0", {"name": "Meal", "price_cents": 1, "courses": {
             key: {"name": "Course", "choice": ONE, "dishes": {"d0": {}}} for key in COURSES[:count]}})
         gather_statistics()
