@@ -72,6 +72,11 @@ pub fn write_catalog(owner: TestClient, restaurant: Str, catalog: Catalog) {
   }
 }
 
+// It has its quotes, so it can be sent in If-Match as it is.
+pub fn catalog_tag(staff: TestClient) -> Text {
+  staff.get("/restaurants/diner/catalog").header("etag")
+}
+
 pub fn mark_stock(cook: TestClient, ingredient: Str, in_stock: Bool) -> Reply {
   cook.put(
     "/restaurants/diner/ingredients/{ingredient}/stock",
