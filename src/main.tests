@@ -210,6 +210,56 @@ test "what's deleted or left out, and then written again, is no longer hidden" {
   ])
 }
 
+// ## Edits that say which catalog they're for
+
+// The method, path and body of a step that edits what GET /catalog shows.
+fn edit_of(step: Step, before: Catalog, after: Catalog) -> (Text, Text, Text)? {
+  match step {
+    :delete_dish(plate) => ("DELETE", "dishes/{plate}", "")
+    :delete_meal(sitting) => ("DELETE", "meals/{sitting}", "")
+    :merge(duplicate, kept) =>
+      ("POST", "ingredients/{duplicate}/merge", json.object().put("into", kept.name).finish())
+    :write_ingredient(food, seed) =>
+      ("PUT", "ingredients/{food}", json.encode(drawn.ingredient(before, seed)))
+    :write_group(shelf, _) => ("PUT", "groups/{shelf}", json.encode(after.groups[id(shelf.name)]))
+    :write_dish(plate, _) => ("PUT", "dishes/{plate}", json.encode(after.dishes[id(plate.name)]))
+    :write_meal(sitting, _) =>
+      ("PUT", "meals/{sitting}", json.encode(after.meals[id(sitting.name)]))
+    else => none
+  }
+}
+
+test "a tag stands for one catalog, and an edit that names only others changes nothing" (
+  seed: u64?,
+  steps: Steps,
+) {
+  set_time_limit(5m)
+  catalogs = drawn.history(seed, steps)
+  with_server(() => {
+    team = open_with(catalogs[0])
+    var seen: List<(Text, Text)> = [(`"made-up"`, "")]  // Each tag, with the body that had it.
+    for at, expected in catalogs {
+      read = team.cook.get("{path}/catalog")
+      tag = read.header("etag")
+      for (earlier, body) in seen { expect (earlier == tag) == (body == read.body) }
+      seen.push((tag, read.body))
+
+      step = steps.get(at) else break
+      old_tags = seen.map(pair => pair.0).filter(earlier => earlier != tag).join(", ")
+      if edit_of(step, expected, catalogs[at + 1]) is some((method, item, body)) {
+        refused = team.owner.with_header("if-match", old_tags).call(method, "{path}/{item}", body)
+        expect refused.status() == 412
+        check_reads(team, expected)
+      }
+
+      owner = team.owner.with_header("if-match", "{old_tags}, {tag}")
+      take_step(Team { owner, cook: team.cook }, step, expected, catalogs[at + 1])
+    }
+
+    check_reads(team, catalogs[steps.size])
+  })
+}
+
 // ## Who may do what
 
 const all_but_stock: List<Sql> = [

@@ -1,6 +1,10 @@
 import keys
-import server/scenarios { TestClient, anonymous }
-import ./helpers { Team, catalog_tag, mark_stock, open_serving, server_keys, with_server }
+import tasks
+import server/scenarios { Reply, TestClient, anonymous, kill, start }
+import ./helpers {
+  Team, catalog_tag, mark_batch, mark_stock, open_chip_shop, open_diner, open_serving, server_keys,
+  set_hidden, with_server,
+}
 
 with scenarios
 with keys.Keys, KeyChecks = server_keys()
@@ -44,5 +48,148 @@ test "a PUT that only means to create doesn't replace" {
     expect creator.put("{path}/dishes/pie", `{"name":"Pie","price_cents":600}`).status() == 204
     expect creator.put("{path}/dishes/pie", `{"name":"Pie","price_cents":650}`).status() == 412
     expect price_of(owner, "pie") == 600
+  })
+}
+
+test "the tag changes with the catalog, and with nothing else" {
+  with_server(() => {
+    Team { owner, cook } = open_chip_shop()
+    var tags: List<Text> = [catalog_tag(owner)]
+    expect mark_stock(cook, "egg", false).status() == 200
+    expect mark_batch(cook, "mayo", true).status() == 200
+    expect set_hidden(owner, "dishes/fries", true).status() == 200
+    slaw = owner.get("{path}/catalog").json_at("dishes.slaw")
+    expect owner.put("{path}/dishes/slaw", slaw).status() == 204
+    _ = open_diner("cafe")
+    kill()
+    start([])
+    expect catalog_tag(cook) == tags[0]
+
+    expect owner.put("{path}/dishes/slaw", slaw.replace("300", "350")).status() == 204
+    tags.push(catalog_tag(owner))
+    expect owner.delete("{path}/dishes/fries").status() == 200
+    tags.push(catalog_tag(owner))
+    expect helpers.merge(owner, "rapeseed", "sunflower").status() == 200
+    tags.push(catalog_tag(owner))
+    expect Set.of(tags).size == 4
+  })
+}
+
+test "If-Match needs the current tag exactly, or a star" {
+  with_server(() => {
+    owner = open_bakery().owner
+    tag = catalog_tag(owner)
+    for (header, status) in [
+      ("W/TAG", 412),
+      (tag.replace(`"`, ""), 412),
+      (`""`, 412),
+      (" ", 412),  // This arrives empty.
+      (`"a,*,b"`, 412),
+      ("TAG", 204),
+      (`"other",TAG , W/"third"`, 204),
+      ("*", 204),
+    ] {
+      sender = owner.with_header("if-match", header.replace("TAG", tag))
+      expect sender.put("{path}/dishes/cake", cake(400)).status() == status
+    }
+  })
+}
+
+test "an old tag doesn't change who's refused, and doesn't hold up stock or hiding" {
+  with_server(() => {
+    team = open_bakery()
+    (owner, cook, rival) = (
+      team.owner.with_header("if-match", `"old"`),
+      team.cook.with_header("if-match", `"old"`),
+      open_diner("cafe").owner.with_header("if-match", `"old"`),
+    )
+
+    expect cook.put("{path}/dishes/cake", cake(450)).status() == 403
+    expect rival.put("{path}/dishes/cake", cake(450)).status() == 404
+    expect anonymous()
+        .with_header("if-match", `"old"`)
+        .put("{path}/dishes/cake", cake(450))
+        .status()
+      == 401
+    expect mark_stock(cook, "nuts", false).status() == 200
+    expect set_hidden(owner, "dishes/cake", true).status() == 200
+  })
+}
+
+// ## Every kind of edit
+
+const described: List<(Text, Text)> = [
+  ("ingredients", `{"name":"NAME"}`),
+  ("groups", `{"name":"NAME","options":{}}`),
+  ("dishes", `{"name":"NAME","price_cents":1}`),
+  ("meals", `{"name":"NAME","price_cents":1,"courses":{}}`),
+]
+
+// It has an `a` and a `b` of each kind, and none of them uses another.
+fn open_pairs() -> TestClient {
+  open_serving(
+    described.flat_map(((kind, body)) => ["a", "b"].map(id => ("{kind}/{id}", body)))
+  ).owner
+}
+
+const edits: List<(Text, Text, Text)> = described.map(((kind, body)) => ("PUT", "{kind}/a", body))
+  + described.map(((kind, _)) => ("DELETE", "{kind}/a", ""))
+  + [("POST", "ingredients/a/merge", `{"into":"b"}`)]
+
+fn send_edit(owner: TestClient, at: Int, name: Str) -> Reply {
+  (method, item, body) = edits[at]
+  owner.call(method, "{path}/{item}", body.replace("NAME", name))
+}
+
+test "of two edits that arrive together with the current tag, just one is made" {
+  (first, second) = (each(0..edits.size), each(0..edits.size))
+  if second < first { return }
+  with_server(() => {
+    owner = open_pairs()
+    sender = owner.with_header("if-match", catalog_tag(owner))
+    simulate(only: [], () => {
+      statuses = tasks.map_index(2, i => send_edit(sender, [first, second][i], "Edit {i}").status())
+      loser = statuses.find(412) else panic("neither was refused: {statuses}")
+      expect statuses[1 - loser] is 200 | 204
+      expect not owner.get("{path}/catalog").contains("Edit {loser}")
+    })
+  })
+}
+
+test "of two new prices that arrive together with the current tag, one is refused" {
+  with_server(() => {
+    owner = open_bakery().owner
+    sender = owner.with_header("if-match", catalog_tag(owner))
+    simulate(only: [], () => {
+      statuses = tasks.map_index(2, i => sender.put("{path}/dishes/cake", cake(450 + i)).status())
+      expect (statuses, price_of(owner, "cake")) is ([204, 412], 450) | ([412, 204], 451)
+    })
+  })
+}
+
+test "of two PUTs that arrive together to create one thing, just one does" {
+  (kind, body) = each(described)
+  with_server(() => {
+    owner = open_pairs()
+    creator = owner.with_header("if-none-match", "*")
+    simulate(only: [], () => {
+      statuses = tasks.map_index(
+        2,
+        i => creator.put("{path}/{kind}/c", body.replace("NAME", "{i}")).status(),
+      )
+      name = owner.get("{path}/catalog").text_at("{kind}.c.name")
+      expect (statuses == [204, 412] and name == "0") or (statuses == [412, 204] and name == "1")
+    })
+  })
+}
+
+test "a PUT with both headers has to meet both" {
+  (kind, body) = each(described)
+  with_server(() => {
+    owner = open_pairs()
+    creator = owner.with_header("if-none-match", "*").with_header("if-match", catalog_tag(owner))
+    expect creator.put("{path}/{kind}/a", body).status() == 412
+    expect creator.put("{path}/{kind}/c", body).status() == 204
+    expect creator.put("{path}/{kind}/d", body).status() == 412
   })
 }
