@@ -1,7 +1,7 @@
 # Notes
 
 ## Open questions
-None.
+- Should a DELETE or a merge heed `If-Match`? The ticket gives 412 for the four PUTs, but its rule (19) is about any edit. So for now they do, and stock, batches, hiding and staff ignore it, since they don't change `GET /catalog`.
 
 ## Rules that must always hold
 1. Whatever a guest sees on the menu can be ordered, with enough available options for every required choice.
@@ -22,6 +22,7 @@ None.
 16. After a merge, nothing names the duplicate, and whatever needed it needs the kept one.
 17. A merge changes nothing else that an owner has written or hidden, and no other ingredient's stock or batch.
 18. A merge happens whole or not at all.
+19. An edit that names an out-of-date catalog changes nothing, even when edits arrive together. The catalog's tag changes just when the body of GET /catalog does.
 
 ## Other rules
 - A missing default is replaced by the cheapest available pick that isn't ticked yet, and a tie goes to the one listed first. The owner's default returns when it's available again. Too few defaults are made up to the choice's minimum in the same way.
@@ -42,6 +43,7 @@ None.
 - A merge with a well-formed body gets 404 if the duplicate doesn't exist. Otherwise it gets 400 `unknown` if `into` doesn't, and 400 if they're the same. So a merge that's sent again gets 404.
 - `missing_ingredients` names an item's own ingredients that aren't usable, and `gone_ingredients` just those that are marked as gone.
 - `cannot_make` has each ingredient with no batch and a need that has no usable part, even if it's also marked as gone. Its `unmet` is those needs, as written. Its `waiting_for` has each gone part that's reached by following unmet needs down, also through gone parts, once and in order of creation.
+- A 412 comes after the refusal of a caller or of a malformed body, and before any other. `If-Match: *` always passes, and a weak, unquoted or empty tag never does. `If-None-Match` is ignored unless it's `*`. An edit that's undone brings the earlier tag back.
 - A PUT never changes whether something is in stock or hidden. Deleting an item, or leaving an option out of its group, forgets that it was hidden.
 - A PUT may only name ingredients, groups, options and dishes that exist, or it gets 400. But it may keep a deleted dish that the stored meal lists in that same course, and a departed option that the stored dish has as a default of that same choice.
 - A set meal goes on listing a deleted dish until a PUT leaves it out, so that staff can see why a course is short. A new dish with the same id takes its place. A dish keeps a default that has left its group in the same way.

@@ -53,6 +53,11 @@ An ingredient is *usable* if it isn't marked as gone, and it has no recipe, or a
 
 Every option, dish and recipe that named `eggs` now names `egg`. The duplicate is deleted, with its own recipe, stock mark and batch. If `egg` is made from `eggs`, at any depth, the merge gets 409 `circular` and changes nothing, so edit that recipe first.
 
+### Editing from a copy
+`GET /catalog` has an `ETag`, which changes just when its body does, so stock, batches and hiding leave it alone. Send it back in `If-Match`, quotes and all, with a PUT or a DELETE of an ingredient, group, dish or meal, or with a merge. If anything in the catalog has changed since, that gets 412 `out_of_date` and changes nothing, so read it again.
+
+A PUT with `If-None-Match: *` only creates, and gets 412 `taken` if its id is in use. With neither header, the last PUT wins.
+
 ## Routes
 The host calls `POST /restaurants` and `GET /restaurants`, and is an owner of each. An owner may do all that a cook may. These paths follow `/restaurants/:restaurant`.
 
@@ -117,8 +122,9 @@ The first three are compared with a model that lists every possible order's pric
 - Who may see and change what. A generated test tries each of a restaurant's routes as another restaurant's staff, as a cook and as someone who has left.
 - That a guest can't tell an item that's off the menu from one that was deleted.
 - That a merge happens whole or not at all, when the server is killed or loses its database.
+- That the catalog's tag follows its body, and that an edit with an old tag changes nothing, on drawn edits and for each pair of edits that race.
 - Reads and writes that arrive at the same time, and that generated requests get no 500.
-- That no request has Postgres read more than three times the rows that are stored, whether its statistics are missing, current or older than the restaurant (test/rows_read.py), or from when it was tiny (test/rows_read_grown.py). test/after_import.py times the menu and a stock PUT straight after a large import.
+- That no request has Postgres read more than three times the rows that are stored, whether its statistics are missing, current or older than the restaurant (test/rows_read.py), or from when it was tiny (test/rows_read_grown.py). An `If-Match` adds what `GET /catalog` reads to that. test/after_import.py times the menu and a stock PUT straight after a large import.
 - A new restaurant at every limit, with drawn prices and ingredients, in test/largest.py. There's no cache, so on a four-core machine a read then takes up to about a second, and a write that replies with changes takes 1 to 2 s. The test fails if a request takes over 5 s on three tries. test/largest_recipes.py gives that restaurant the largest recipes too, and merges a duplicate that nearly everything names. test/deepest.py has a chain of 1,000.
 
 Those scripts need Python 3 and psql.

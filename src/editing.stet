@@ -13,6 +13,7 @@ import ./changes { Changes }
 import ./loading
 import ./names { Id }
 import ./recipes
+import ./versions { check_if_match, check_if_none_match }
 
 pub fn add_routes(edit router: http.Router<Text>) {
   router.query("GET /restaurants/:restaurant/catalog", show_catalog)
@@ -25,22 +26,9 @@ pub fn add_routes(edit router: http.Router<Text>) {
   router.change("PUT /restaurants/:restaurant/meals/:id", put_meal)
 }
 
-// Each value is the body of the PUT that would write it.
-data Descriptions is Json {
-  ingredients: Map<Id, Ingredient>,
-  groups: Map<Id, Group>,
-  dishes: Map<Id, Dish>,
-  meals: Map<Id, Meal>,
-}
-
-fn show_catalog(cook: Cook, edit tx: Tx) -> Descriptions {
-  stored = loading.load(cook.reader(), edit tx)
-  Descriptions {
-    ingredients: stored.ingredients,
-    groups: stored.groups,
-    dishes: stored.dishes,
-    meals: stored.meals,
-  }
+fn show_catalog(cook: Cook, edit tx: Tx) -> http.Response {
+  version = versions.current(cook.reader(), edit tx)
+  http.json(200, version.body).header("etag", version.tag)
 }
 
 // ## Checks
@@ -83,7 +71,19 @@ fn check_unused(edit tx: Tx, uses: sql.Statement<Int>) {
 data RecipePart is Row { ingredient_id: Id, need: Int, part_id: Id, position: Int }
 
 // A new one is in stock. One that's left with no recipe loses its batch.
-fn put_ingredient(owner: Owner, edit tx: Tx, id: Id, ingredient: Ingredient) {
+fn put_ingredient(
+  owner: Owner,
+  edit tx: Tx,
+  request: http.Request,
+  id: Id,
+  ingredient: Ingredient,
+) {
+  check_if_match(owner, edit tx, request)
+  check_if_none_match(
+    edit tx,
+    request,
+    "select count(*) from {owner.ingredients()} where id = {id}",
+  )
   check_room(
     edit tx,
     "select count(*) from {owner.ingredients()} where id <> {id}",
@@ -126,7 +126,8 @@ fn check_not_circular(edited: Catalog, id: Id) {
 }
 
 // Dropping it from recipes would reveal what can't be made without it, so it has to be unused.
-fn delete_ingredient(owner: Owner, edit tx: Tx, id: Id) {
+fn delete_ingredient(owner: Owner, edit tx: Tx, request: http.Request, id: Id) {
+  check_if_match(owner, edit tx, request)
   check_unused(
     edit tx,
     "select count(*) from {owner.option_ingredients()} where ingredient_id = {id}",
@@ -142,7 +143,14 @@ fn delete_ingredient(owner: Owner, edit tx: Tx, id: Id) {
 data Merge is Json { into: Id }
 
 // The ingredient in the path is the duplicate. Its own recipe, stock mark and batch go with it.
-fn merge_ingredient(owner: Owner, edit tx: Tx, id: Id, merge: Merge) -> Changes {
+fn merge_ingredient(
+  owner: Owner,
+  edit tx: Tx,
+  request: http.Request,
+  id: Id,
+  merge: Merge,
+) -> Changes {
+  check_if_match(owner, edit tx, request)
   before = loading.load(owner.reader(), edit tx)
   if not before.ingredients.has(id) { fail error.not_found() }
   check_known("into", [merge.into], before.ingredients.keys())
@@ -192,7 +200,9 @@ fn copy_uses(owner: Owner, edit tx: Tx, duplicate: Id, kept: Id) {
 
 data OptionIngredient is Row { group_id: Id, option_id: Id, ingredient_id: Id, position: Int }
 
-fn put_group(owner: Owner, edit tx: Tx, id: Id, group: Group) {
+fn put_group(owner: Owner, edit tx: Tx, request: http.Request, id: Id, group: Group) {
+  check_if_match(owner, edit tx, request)
+  check_if_none_match(edit tx, request, "select count(*) from {owner.groups()} where id = {id}")
   check_room(edit tx, "select count(*) from {owner.groups()} where id <> {id}", max_groups)
   check_ingredients(owner, edit tx, group.options.values().flat_map(option => option.ingredients))
 
@@ -224,7 +234,8 @@ fn put_group(owner: Owner, edit tx: Tx, id: Id, group: Group) {
   _ = tx.insert_all(owner.option_ingredients(), uses)
 }
 
-fn delete_group(owner: Owner, edit tx: Tx, id: Id) {
+fn delete_group(owner: Owner, edit tx: Tx, request: http.Request, id: Id) {
+  check_if_match(owner, edit tx, request)
   check_unused(edit tx, "select count(*) from {owner.dish_choices()} where group_id = {id}")
   tx.must_change("delete from {owner.groups()} where id = {id}")
 }
@@ -233,7 +244,9 @@ fn delete_group(owner: Owner, edit tx: Tx, id: Id) {
 
 data DishIngredient is Row { dish_id: Id, ingredient_id: Id, position: Int }
 
-fn put_dish(owner: Owner, edit tx: Tx, id: Id, dish: Dish) {
+fn put_dish(owner: Owner, edit tx: Tx, request: http.Request, id: Id, dish: Dish) {
+  check_if_match(owner, edit tx, request)
+  check_if_none_match(edit tx, request, "select count(*) from {owner.dishes()} where id = {id}")
   check_room(edit tx, "select count(*) from {owner.dishes()} where id <> {id}", max_dishes)
   check_ingredients(owner, edit tx, dish.ingredients)
   groups = dish.choices.keys()
@@ -283,7 +296,9 @@ data CourseDish is Row {
   supplement_cents: Cents,
 }
 
-fn put_meal(owner: Owner, edit tx: Tx, id: Id, meal: Meal) {
+fn put_meal(owner: Owner, edit tx: Tx, request: http.Request, id: Id, meal: Meal) {
+  check_if_match(owner, edit tx, request)
+  check_if_none_match(edit tx, request, "select count(*) from {owner.meals()} where id = {id}")
   check_room(edit tx, "select count(*) from {owner.meals()} where id <> {id}", max_meals)
   dishes = tx.all<Id>("select id from {owner.dishes()}")
   for key, course in meal.courses {

@@ -11,6 +11,7 @@ import ./changes { Changes }
 import ./loading
 import ./names { Id }
 import ./reasons { Report }
+import ./versions { check_if_match }
 
 pub fn add_routes(edit router: http.Router<Text>) {
   router.query("GET /restaurants/:restaurant/off-menu", show_reasons)
@@ -85,10 +86,12 @@ fn hide_meal(owner: Owner, edit tx: Tx, id: Id, hiding: Hiding) -> Changes {
   )
 }
 
-fn delete_dish(owner: Owner, edit tx: Tx, id: Id) -> Changes {
+fn delete_dish(owner: Owner, edit tx: Tx, request: http.Request, id: Id) -> Changes {
+  check_if_match(owner, edit tx, request)
   apply(owner.reader(), edit tx, "delete from {owner.dishes()} where id = {id}")
 }
 
-fn delete_meal(owner: Owner, edit tx: Tx, id: Id) -> Changes {
+fn delete_meal(owner: Owner, edit tx: Tx, request: http.Request, id: Id) -> Changes {
+  check_if_match(owner, edit tx, request)
   apply(owner.reader(), edit tx, "delete from {owner.meals()} where id = {id}")
 }

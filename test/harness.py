@@ -4,17 +4,21 @@ import contextlib, json, os, subprocess, time, urllib.error, urllib.request
 TOKEN = "a token for this script only"
 
 
-def call(method, path, body=None, expect=200):
+def send(method, path, body=None, headers={}):
     request = urllib.request.Request(
         os.environ["URL"] + path,
         data=None if body is None else json.dumps(body, separators=(",", ":")).encode(),
         method=method,
-        headers={"authorization": f"Bearer {TOKEN}", "content-type": "application/json"},
+        headers={"authorization": f"Bearer {TOKEN}", "content-type": "application/json", **headers},
     )
     try:
-        reply = urllib.request.urlopen(request, timeout=120)
+        return urllib.request.urlopen(request, timeout=120)
     except urllib.error.HTTPError as refusal:
-        reply = refusal
+        return refusal
+
+
+def call(method, path, body=None, expect=200, headers={}):
+    reply = send(method, path, body, headers)
     text = reply.read()
     assert reply.status == expect, (method, path, reply.status, text[:300])
     return json.loads(text) if text.startswith((b"{", b"[")) else None

@@ -2,18 +2,19 @@
 """Fills a new restaurant to every limit in the built server, and calls and times each route on it."""
 import random, time
 from concurrent.futures import ThreadPoolExecutor
-from harness import call, gather_statistics, running_server, stop_autovacuum
+from harness import call, gather_statistics, running_server, send, stop_autovacuum
 
 BASE = "/restaurants/big"
 MOST_SECONDS = 5  # The slowest request takes under 2 s, and the rest allows for a slower machine.
 
 
-def timed(method, path, body=None, expect=200, retries=None):
+def timed(method, path, body=None, expect=200, retries=None, with_tag=False):
     """Returns the first reply. A slow request gets two more tries, in case the machine was busy."""
     replies = []
     for each in [path] + (retries or [path, path]):
+        headers = {"if-match": send("HEAD", f"{BASE}/catalog").headers["etag"]} if with_tag else {}
         started = time.monotonic()
-        replies.append(call(method, BASE + each, body, expect))
+        replies.append(call(method, BASE + each, body, expect, headers))
         seconds = time.monotonic() - started
         print(f"{seconds:5.2f} s  {method} {each.replace('x', '')}", flush=True)
         if seconds < MOST_SECONDS:
@@ -135,6 +136,9 @@ def check():
 
     assert timed("GET", "/catalog") == CATALOG
     assert len(timed("GET", "/staff")) == 200
+    for kind, bodies in CATALOG.items():
+        key, body = next(iter(bodies.items()))
+        timed("PUT", f"/{kind}/{key}", body, 204, with_tag=True)
 
     everything = 100 * 50 + 500 + 100
     assert len(timed("PUT", f"/ingredients/{SALT}/stock", {"in_stock": False})["taken_off"]) == everything
@@ -154,7 +158,7 @@ def check():
     assert timed("PUT", f"/dishes/{ticked[0]}/hidden", hide)["defaults"]
     for kind, name, keys in [("dishes", "dish", ticked[1:4]), ("meals", "meal", MEALS[1:4])]:
         path, *others = [f"/{kind}/{key}" for key in keys]
-        assert timed("DELETE", path, retries=others)["taken_off"] == [{name: keys[0]}]
+        assert timed("DELETE", path, retries=others, with_tag=True)["taken_off"] == [{name: keys[0]}]
 
 
 def check_optional():

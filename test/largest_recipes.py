@@ -54,7 +54,7 @@ def check_merge():
     expected = call("GET", f"{BASE}/catalog")
     path, *others = [f"/ingredients/{key}/merge" for key in duplicates]
     assert timed("POST", path, {"into": SALT}, 409)["code"] == "circular"
-    assert not any(timed("POST", path, {"into": kept}, retries=others).values())
+    assert not any(timed("POST", path, {"into": kept}, retries=others, with_tag=True).values())
 
     found = call("GET", f"{BASE}/catalog")
     merged = [duplicates[0]] + [key for key in duplicates[1:] if key not in found["ingredients"]]
