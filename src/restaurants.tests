@@ -1,6 +1,10 @@
+import json
 import keys
-import server/scenarios { anonymous }
+import server/scenarios { TestClient, anonymous }
+import server/test_db
+import ./database
 import ./helpers { hire, host, open_restaurant, server_keys, with_server, with_token }
+import ./main
 
 with scenarios
 with Keys, keys.KeyChecks = server_keys()
@@ -61,5 +65,63 @@ test "the host can't be removed, and can replace a restaurant's last owner" {
     expect diner.owner.delete("{path}/host").status() == 404
     expect diner.owner.delete("{path}/{diner.owner.get(path).text_at("1.id")}").status() == 204
     expect hire(host(), "diner", "new owner", "owner").get(path).int_at("size") == 2
+  })
+}
+
+// ## Who added whom
+
+const staff: Str = "/restaurants/diner/staff"
+
+data Hired { id: Text, client: TestClient }
+
+fn add(by: TestClient, name: Str, role: Role) -> Hired {
+  added = by.post(staff, json.encode(NewPerson { name: Name.of(name) else panic("a name"), role }))
+  Hired { id: added.text_at("id"), client: with_token(name, added.text_at("token")) }
+}
+
+// The JSON of each person's `added_by`, by their id.
+fn adders() -> Map<Text, Text> {
+  listed = host().get(staff)
+  Map.of_pairs(
+    List.filled_by(
+      listed.int_at("size"),
+      at => (listed.text_at("{at}.id"), listed.json_at("{at}.added_by")),
+    )
+  )
+}
+
+test "the staff list says who added each person, even once that owner has left" {
+  with_server(() => {
+    expect host().post("/restaurants", `{"id":"diner","name":"Diner"}`).status() == 201
+    ann = add(host(), "Ann", :owner)
+    (spare, sam) = (add(ann.client, "Spare", :owner), add(ann.client, "Sam", :cook))
+    kim = add(spare.client, "Kim", :cook)
+    others = [
+      (spare.id, json.quote(ann.id)),
+      (sam.id, json.quote(ann.id)),
+      (kim.id, json.quote(spare.id)),
+    ]
+
+    expect adders() == Map.of_pairs(others[..] + [(ann.id, `"host"`)])
+
+    expect host().delete("{staff}/{ann.id}").status() == 204
+    expect adders() == Map.of_pairs(others)
+    for person in [spare, sam, kim] {
+      expect person.client.get("/restaurants/diner/catalog").status() == 200
+    }
+  })
+}
+
+test "nobody is said to have added someone who was saved before that was recorded" {
+  inserts: List<Sql> = [
+    "insert into restaurant values ('diner', 'Diner')",
+    """
+      insert into staff (restaurant_id, id, name, role)
+      values ('diner', 'host', 'Host', 'owner'), ('diner', 'old', 'Old', 'owner')
+      """,
+  ]
+
+  test_db.run(main.main, database.Migrations.steps[..15], inserts: inserts, () => {
+    expect host().get(staff).body == `[{"id":"old","name":"Old","role":"owner","added_by":null}]`
   })
 }
