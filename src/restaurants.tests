@@ -125,3 +125,39 @@ test "nobody is said to have added someone who was saved before that was recorde
     expect host().get(staff).body == `[{"id":"old","name":"Old","role":"owner","added_by":null}]`
   })
 }
+
+// Each number picks someone, counting round if there are fewer.
+type StaffStep = add(by: u8, Role) | remove(by: u8, whom: u8)
+type StaffSteps = List<StaffStep> where it.size <= 12
+
+test "each token that works is listed under the owner who was shown it" (steps: StaffSteps) {
+  set_time_limit(2m)
+  with_server(() => {
+    expect host().post("/restaurants", `{"id":"diner","name":"Diner"}`).status() == 201
+    var owners: List<Hired> = [Hired { id: "host", client: host() }], hired = List<Hired>()
+    var shown_to = Map<Text, Text>()
+    for step in steps {
+      match step {
+        :add(by, role) => {
+          adder = owners[Int(by) % owners.size]
+          person = add(adder.client, "Namesake", role)
+          shown_to[person.id] = json.quote(adder.id)
+          hired.push(person)
+          if role is :owner { owners.push(person) }
+        }
+        :remove(by, whom) => if shown_to.size > 0 {
+          leaver = shown_to.keys()[Int(whom) % shown_to.size]
+          expect owners[Int(by) % owners.size].client.delete("{staff}/{leaver}").status() == 204
+          _ = shown_to.swap_remove(leaver)
+          owners.retain(owner => owner.id != leaver)
+        }
+      }
+
+      expect adders() == shown_to
+      for person in hired {
+        expect person.client.get("/restaurants/diner/off-menu").status()
+          == if shown_to.has(person.id) { 200 } else { 401 }
+      }
+    }
+  })
+}
