@@ -56,6 +56,6 @@
 - A recipe has at most 10 needs, and a need has 1 to 5 parts, none twice. Two needs may share a part, and recipes may go to any depth.
 - A request's body is at most 2 MB. The largest possible order fits, unless its JSON is indented.
 - Guests' requests aren't limited, and menus aren't cached.
-- Removing an owner ends only their own token.
+- Removing an owner ends only their own token, and changes nobody's `added_by`. That's only in GET /staff, and not in the reply to POST /staff.
 - Sending POST /staff twice adds two people, even with an idempotency key.
 - A lost token is replaced by removing the person and adding them again. The host can't be removed. A restaurant can't be renamed or deleted.

@@ -80,7 +80,9 @@ The host calls `POST /restaurants` and `GET /restaurants`, and is an owner of ea
 
 † Replies with what's `taken_off` and `brought_back`, and the `prices` and `defaults` that change.
 
-**When you remove an owner, replace the tokens that they gave out.** Only their own token ends, and they were shown that of each person they added. Remove each of those people, and add them again.
+**When you remove an owner, replace the tokens that they gave out.** Only their own token ends, and they were shown that of each person they added. In `GET /staff`, each person's `added_by` is the id of the owner who added them, even once that owner is removed, or `"host"`. Remove each person whom the leaver added, and add them again. Do the same for those whom any of *them* added, and so on down.
+
+If an `added_by` is `null`, that person was added before this was recorded. If it's an id that's no longer listed, the leaver may have added and then removed that owner. Replace those tokens too, unless you know who gave them out.
 
 ## What's proved
 These hold for every *catalog*, which is all that a restaurant has written, hidden and marked as gone. src/orders.stet defines a valid order, its price and the right defaults, and src/recipes.stet what's usable.
@@ -120,6 +122,7 @@ The first three are compared with a model that lists every possible order's pric
 - That `/orders` replies with the right two orders, and the reason that's given for a refused quote.
 - Which deleted dishes, departed options and parts a PUT may name, and what starts and ends a batch.
 - Who may see and change what. A generated test tries each of a restaurant's routes as another restaurant's staff, as a cook and as someone who has left.
+- That `GET /staff` says who added each person, as drawn owners add and remove each other.
 - That a guest can't tell an item that's off the menu from one that was deleted.
 - That a merge happens whole or not at all, when the server is killed or loses its database.
 - That the catalog's tag follows its body, and that an edit with an old tag changes nothing, on drawn edits and for each pair of edits that race.

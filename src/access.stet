@@ -102,7 +102,7 @@ pub Cook is verbs.Caller<Text> {
 }
 
 // An owner of the restaurant in the path. Its cooks get 403, and anyone else gets 404.
-pub check Owner { restaurant: Tenant }
+pub check Owner { restaurant: Tenant, pub id: Text }
 
 pub Owner is verbs.Caller<Text> {
   checks = ["staff", "owner"]
@@ -111,7 +111,7 @@ pub Owner is verbs.Caller<Text> {
     database.prefer_indexes(edit tx)
     (restaurant, membership) = People.admit_in(edit tx, by.owner(), given.restaurant)
     if membership.role is not :owner { fail error.forbidden() }
-    Owner { restaurant }
+    Owner { restaurant, id: by.id }
   }
 }
 

@@ -229,5 +229,7 @@ pub Migrations is db.Schema {
       "unindex_dish_ingredient_by_ingredient",
       "drop index concurrently if exists dish_ingredient_by_ingredient",
     ).ignorable(),
+    // It has no foreign key, since it goes on naming an owner who has been removed.
+    db.step("add_staff_added_by", "alter table staff add column added_by text"),
   ]
 }

@@ -274,7 +274,7 @@ const all_but_stock: List<Sql> = [
   "select * from meal",
   "select * from course",
   "select * from course_dish",
-  "select restaurant_id, id, name, role, token_hash::text from staff",
+  "select restaurant_id, id, name, role, token_hash::text, added_by from staff",
   "select * from restaurant",
 ]
 

@@ -34,7 +34,7 @@ fn list_restaurants(host: Host, paging: owned.Wanted<100>) -> Page<Restaurant> {
 const max_staff = 200
 
 data NewPerson is Json { name: Name, role: Role }
-data Person is Json, Row { id: Text, name: Text, role: Role }
+data Person is Json { id: Text, name: Text, role: Role }
 
 // The token is only shown in this reply.
 fn add_person(owner: Owner, edit tx: Tx, new: NewPerson) -> http.Response {
@@ -45,15 +45,19 @@ fn add_person(owner: Owner, edit tx: Tx, new: NewPerson) -> http.Response {
   person = Person { id: "{uuid.v4(Random.bytes(16))}", name: new.name, role: new.role }
   token = auth.new_token()
   tx.execute("""
-    insert into {owner.staff()} (id, name, role, token_hash)
-    values ({person.id}, {person.name}, {person.role}, {token.hash})
+    insert into {owner.staff()} (id, name, role, token_hash, added_by)
+    values ({person.id}, {person.name}, {person.role}, {token.hash}, {owner.id})
     """)
 
   http.json(201, json.encode(person)).with_token("token", token)
 }
 
-fn list_staff(owner: Owner, edit tx: Tx) -> List<Person> {
-  tx.all<Person>("select id, name, role from {owner.staff()} order by name, id")
+// `added_by` is none for someone who was added before it was recorded.
+data ListedPerson is Row { id: Text, name: Text, role: Role, added_by: Text? }
+ListedPerson is Json { writes_null = true }
+
+fn list_staff(owner: Owner, edit tx: Tx) -> List<ListedPerson> {
+  tx.all<ListedPerson>("select id, name, role, added_by from {owner.staff()} order by name, id")
 }
 
 fn remove_person(owner: Owner, edit tx: Tx, person: Id) {
