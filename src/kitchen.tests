@@ -277,6 +277,51 @@ test "a meal with no courses is on sale, and one whose only course is empty isn'
   })
 }
 
+const soup_course: Str = `"soup":{"name":"Soup","choice":{"min":0,"max":1},"dishes":{"soup":{}}}`
+const no_steak: Str = `"main":{"name":"Main","choice":{"min":0,"max":0},"dishes":{"steak":{}}}`
+
+fn lunch_of(courses: Str) -> Text {
+  `{"name":"Lunch","price_cents":1000,"courses":{` + courses + "}}"
+}
+
+fn open_steak_house(courses: Str) -> Team {
+  open_serving([
+    ("ingredients/leek", `{"name":"Leek"}`),
+    ("dishes/soup", `{"name":"Soup","price_cents":500,"ingredients":["leek"]}`),
+    ("dishes/steak", `{"name":"Steak","price_cents":1800}`),
+    ("meals/lunch", lunch_of(courses)),
+  ])
+}
+
+test "a dish that nobody may pick doesn't keep a meal on sale" {
+  with_server(() => {
+    cook = open_steak_house("{soup_course},{no_steak}").cook
+    both = `[{"dish":"soup"},{"meal":"lunch"}]`
+    expect mark_stock(cook, "leek", false).json_at("taken_off") == both
+    expect anonymous().get("{path}/menu").text_at("dishes.0.id") == "steak"
+    expect reported(cook, "off_menu.1.reasons")
+      == `[{"reason":"no_dishes_left","unavailable":["soup"],"deleted":[]}]`
+    expect anonymous().get("{path}/menu/meals/lunch/orders").status() == 404
+    refused = order_nothing("lunch")
+    expect refused.status() == 422 and refused.text_at("code") == "unavailable"
+    expect preview_of(cook, "leek").json_at("brought_back") == both
+  })
+}
+
+test "a meal whose only course allows no picks is off until it allows one" {
+  with_server(() => {
+    Team { owner, cook } = open_steak_house(no_steak)
+    expect anonymous().get("{path}/menu").json_at("meals") == "[]"
+    expect reported(cook, "off_menu.0.reasons")
+      == `[{"reason":"no_dishes_left","unavailable":[],"deleted":[]}]`
+
+    one_steak = lunch_of(no_steak.replace(`"max":0`, `"max":1`))
+    expect owner.put("{path}/meals/lunch", one_steak).status() == 204
+    expect anonymous().get("{path}/menu").text_at("meals.0.id") == "lunch"
+    expect order_nothing("lunch").int_at("total_cents") == 1000
+  })
+}
+
 // ## What the kitchen makes itself
 
 const the_three: Str = `[{"option":["dips","white"]},{"dish":"slaw"},{"meal":"lunch"}]`
