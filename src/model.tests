@@ -97,11 +97,11 @@ fn dish_prices(catalog: Catalog, id: Id, base: Int) -> Set<Int> {
   totals
 }
 
-// The meal has courses, all optional, and none of them lists a dish that can be ordered.
+// The meal has courses, all optional, and no dish can be picked in any of them.
 fn is_emptied(catalog: Catalog, meal: Id) -> Bool {
   courses = catalog.meals[meal].courses.values()
-  courses.size > 0
-    and courses.all(course => course.choice.min == 0 and dishes_left(catalog, course).is_empty())
+  most_dishes = courses.sum(course => min(dishes_left(catalog, course).size, course.choice.max))
+  courses.size > 0 and courses.all(course => course.choice.min == 0) and most_dishes == 0
 }
 
 // It's empty if the item can't be ordered.
@@ -331,7 +331,7 @@ fn absence(catalog: Catalog, item: Item) -> Absence {
   if item is :meal(id) and is_emptied(catalog, id) {
     var empty = EmptyMeal { unavailable: [], deleted: [] }
     for _, course in catalog.meals[id].courses {
-      for dish, _ in course.dishes {
+      for dish in not_among(course.dishes.keys(), dishes_left(catalog, course)) {
         edit named = if catalog.dishes.has(dish) { empty.unavailable } else { empty.deleted }
         if not named.has(dish) { named.push(dish) }
       }

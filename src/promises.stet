@@ -57,6 +57,34 @@ pub proof fn no_meal_is_listed_or_quoted_with_nothing_in_it(
   claim not (orders.quote_meal(catalog, id, picks) returns _)
 }
 
+spec fn can_have_a_dish(catalog: Catalog, id: Id) -> Bool {
+  any order: MealPicks {
+    is_valid_meal(catalog, id, order) and any _, dishes in order { dishes.size > 0 }
+  }
+}
+
+pub proof fn a_meal_is_only_listed_or_quoted_if_a_guest_could_get_a_dish(
+  catalog: Catalog,
+  id: Id,
+  picks: MealPicks,
+) {
+  require catalog.meals.has(id), catalog.meals[id].courses.size > 0
+
+  claim if Menu(catalog) returns shown
+      and shown.meals.get(id) is some(meal)
+      and shown.meal_order(meal, :cheapest) returns order {
+    is_valid_meal(catalog, id, order) and can_have_a_dish(catalog, id)
+  }
+
+  claim if orders.quote_meal(catalog, id, picks) returns _ { can_have_a_dish(catalog, id) }
+
+  prove every order: MealPicks {
+    if is_valid_meal(catalog, id, order) { can_have_a_dish(catalog, id) }
+  } by {
+    some_order_has_a_dish(catalog, id, order)
+  }
+}
+
 // The claims about reasons and changes use `has` and `listing`, as their code does. So this says
 // what those two mean.
 pub proof fn lookups_agree_with_the_menu(catalog: Catalog, group: Id, id: Id) {

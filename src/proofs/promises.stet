@@ -78,3 +78,55 @@ proof fn parts_are_usable(catalog: Catalog, found: Set<Id>, id: Id) {
   require recipes.are_usable(catalog, found)
   claim lacks_no_part(catalog, id) == recipes.can_supply(catalog, found, id)
 }
+
+// If the order has no dish, then no course is required, so one dish alone makes a valid order too.
+proof fn some_order_has_a_dish(catalog: Catalog, id: Id, order: MealPicks) {
+  require is_valid_meal(catalog, id, order), catalog.meals[id].courses.size > 0
+  claim can_have_a_dish(catalog, id)
+
+  if any _, dishes in order { dishes.size > 0 } { return }
+  meal = catalog.meals[id]
+  prove every key, course in meal.courses { course.choice.min == 0 } by {
+    prove orders.is_valid_course(catalog, course, orders.served(order, key))
+  }
+
+  prove every key: Id, dish: Id, picks: Picks {
+    if meal.courses.get(key) is some(course)
+        and course.choice.max > 0
+        and course.dishes.has(dish)
+        and is_valid_dish(catalog, dish, picks) {
+      can_have_a_dish(catalog, id)
+    }
+  } by {
+    one_dish_is_an_order(catalog, id, key, dish, picks)
+  }
+}
+
+fn order_of(key: Id, dish: Id, take picks: Picks) -> MealPicks {
+  claim never panics
+  claim terminates
+  claim every other: Id { result.has(other) == (other == key) }
+  claim result.get(key) is some(dishes)
+    and dishes.size == 1
+    and every id, its in dishes { id == dish and identical(its, old picks) }
+
+  var dishes = orders.CoursePicks(), order = MealPicks()
+  dishes[dish] = picks
+  order[key] = dishes
+  order
+}
+
+proof fn one_dish_is_an_order(catalog: Catalog, id: Id, key: Id, dish: Id, picks: Picks) {
+  require catalog.meals.has(id), not catalog.hidden.has(:meal(id))
+  require every _, course in catalog.meals[id].courses { course.choice.min == 0 }
+  require catalog.meals[id].courses.get(key) is some(course)
+    and course.choice.max > 0
+    and course.dishes.has(dish)
+  require is_valid_dish(catalog, dish, picks)
+  claim can_have_a_dish(catalog, id)
+
+  order = order_of(key, dish, picks)
+  prove orders.is_served(catalog, catalog.meals[id].courses[key], dish)
+  prove is_valid_meal(catalog, id, order)
+  prove order[key].size > 0
+}
