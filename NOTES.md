@@ -14,7 +14,7 @@
 8. A guest can't tell a dish or set meal that's off the menu, for whatever reason, from one that doesn't exist. An order for either is refused as `unavailable`.
 9. A request goes through the stored rows only a few times, however new the restaurant is, and however quickly it has grown.
 10. A replacement that the guest needn't take is ticked only if that choice's replacements together cost no more than its missing defaults.
-11. A set meal that has courses is never shown or quoted when none of its dishes can be ordered.
+11. A set meal that has courses is shown or quoted only if some valid order of it has a dish.
 12. Every body in GET /catalog can be sent straight back by its PUT, and that changes nothing.
 13. Nothing is shown or quoted that needs an ingredient that isn't usable, however deep the missing part lies, and nothing is taken off while a batch or another part would do. An ingredient is *usable* if it isn't marked as gone, and it has no recipe, or a batch, or a usable part in each of its needs.
 14. Restocking a part never makes usable what's marked as gone, or what still has an unmet need and no batch.
@@ -47,7 +47,7 @@
 - A PUT never changes whether something is in stock or hidden. Deleting an item, or leaving an option out of its group, forgets that it was hidden.
 - A PUT may only name ingredients, groups, options and dishes that exist, or it gets 400. But it may keep a deleted dish that the stored meal lists in that same course, and a departed option that the stored dish has as a default of that same choice.
 - A set meal goes on listing a deleted dish until a PUT leaves it out, so that staff can see why a course is short. A new dish with the same id takes its place. A dish keeps a default that has left its group in the same way.
-- A set meal whose courses are all optional takes an empty order while one of its dishes is left. With none left, staff get `no_dishes_left`, after any `hidden_by_hand`. It names each dish once, as `unavailable` or `deleted`, in the order first listed. A meal with a required course gets `too_few_dishes` instead, and one with no courses stays on sale.
+- A set meal whose courses are all optional takes an empty order while one of its dishes is left in a course whose `max` isn't 0. With none left, staff get `no_dishes_left`, after any `hidden_by_hand`. It names each dish that's `unavailable` or `deleted` once, whatever its course's `max`, in the order first listed. A meal with a required course gets `too_few_dishes` instead, and one with no courses stays on sale.
 - A choice may need more picks than its group has. The dish is saved, and stays off the menu.
 - The menu leaves out an optional choice that has nothing left, and a group that no dish on it uses. A suggested order still names such a choice, with no picks. Staff's reports count an option as on the menu whenever it's available.
 - Things are listed in the order in which they were created, and options, choices and courses in the order in which they were written.

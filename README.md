@@ -95,7 +95,7 @@ The proofs cover what's worked out from a catalog once it's loaded, and they don
 
 **The menu that guests read** (src/views.stet and src/promises.stet)
 - Every dish and set meal on it has a valid order, and every one that has a valid order is on it.
-- A set meal that has courses is neither on it nor quoted when none of its dishes can be ordered. A dish that's on the menu counts, even in a course whose `max` is 0.
+- A set meal that has courses is on it, or quoted, only if some valid order of it has a dish. So a dish in a course whose `max` is 0 doesn't keep it on sale.
 - Each starting price is exactly the price of that item's cheapest valid order.
 - It shows each choice and course that has anything left, with the owner's limits. A group lists just its available options, and a course just its dishes that can be ordered, at their own prices and supplements.
 - Its defaults make a valid order. Each of the owner's defaults stays while it's available, and missing ones are replaced by the cheapest that are left.

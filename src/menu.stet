@@ -414,10 +414,11 @@ fn list_meal(catalog: Catalog, dishes: Map<Id, Listing>, id: Id) -> ListedMeal? 
   ListedMeal { listing: filled, courses }
 }
 
-// Whether the meal has courses, and none of them lists any of these dishes.
+// Whether the meal has courses, and none of them lets a guest pick any of these dishes.
 pub fn has_run_out(meal: Meal, dishes: Map<Id, Listing>) -> Bool {
-  not meal.courses.is_empty()
-    and meal.courses.all((_, course) => course.dishes.all((id, _) => not dishes.has(id)))
+  not meal.courses.is_empty() and meal.courses.all((_, course) => {
+    course.choice.max == 0 or course.dishes.all((id, _) => not dishes.has(id))
+  })
 }
 
 // Each course's choice, and what it has on offer.

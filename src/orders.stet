@@ -72,10 +72,10 @@ pub spec fn is_valid_meal(catalog: Catalog, id: Id, picks: MealPicks) -> Bool {
     and every key, course in meal.courses { is_valid_course(catalog, course, served(picks, key)) }
 }
 
-// It has courses, and none of them has a dish that can be ordered.
+// It has courses, and none of them both allows a pick and has a dish that can be ordered.
 pub spec fn is_sold_out(catalog: Catalog, meal: Meal) -> Bool {
   meal.courses.size > 0 and every _, course in meal.courses {
-    every dish: Id { not is_served(catalog, course, dish) }
+    course.choice.max == 0 or every dish: Id { not is_served(catalog, course, dish) }
   }
 }
 

@@ -72,10 +72,11 @@ pub spec fn is_true(catalog: Catalog, shown: Menu, item: Item, reason: Reason) -
   }
 }
 
-// It has courses, and each is optional and has nothing left.
+// It has courses, and each is optional and has nothing left that a guest may pick.
 pub spec fn is_emptied(shown: Menu, meal: Meal) -> Bool {
   meal.courses.size > 0 and every _, course in meal.courses {
-    course.choice.min == 0 and every dish, _ in course.dishes { not shown.dishes.has(dish) }
+    course.choice.min == 0
+      and (course.choice.max == 0 or every dish, _ in course.dishes { not shown.dishes.has(dish) })
   }
 }
 
@@ -239,7 +240,8 @@ fn no_dishes(catalog: Catalog, shown: Menu, meal: Meal) -> List<Reason> {
   has_required_course = meal.courses.any((_, course) => course.choice.min > 0)
   if has_required_course or not menu.has_run_out(meal, shown.dishes) { return [] }
 
-  off = Set.of(meal.courses.values().flat_map(course => course.dishes.keys())).keys()
+  listed = Set.of(meal.courses.values().flat_map(course => course.dishes.keys())).keys()
+  off = listed.filter(dish => not shown.dishes.has(dish))
   unavailable = off.filter(dish => catalog.dishes.has(dish))
   deleted = off.filter(dish => not catalog.dishes.has(dish))
   [:no_dishes_left(EmptyMeal { unavailable, deleted })]
