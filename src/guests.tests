@@ -1,5 +1,5 @@
 import keys
-import server/scenarios { anonymous }
+import server/scenarios { Reply, TestClient, anonymous }
 import ./helpers { Team, mark_stock, open_diner, server_keys, set_hidden, with_server }
 
 with scenarios
@@ -54,7 +54,7 @@ test "a refused order says what's wrong with it" {
 // Each way for the burger to be off the menu.
 type Cause = hidden | out_of_buns | out_of_sides
 
-fn take_burger_off(team: Team, cause: Cause) -> scenarios.Reply {
+fn take_burger_off(team: Team, cause: Cause) -> Reply {
   match cause {
     :hidden => set_hidden(team.owner, "dishes/burger", true)
     :out_of_buns => mark_stock(team.cook, "bun", false)
@@ -99,5 +99,69 @@ test "a guest can't tell that a set meal still exists when a course has run shor
     expect while_off.status() == 422
     expect team.owner.delete("/restaurants/diner/meals/supper").status() == 200
     expect anonymous().post("{path}/meals/supper/quote", order).body == while_off.body
+  })
+}
+
+// ## Pages on other sites
+
+fn on_another_site(client: TestClient) -> TestClient {
+  client.with_header("origin", "https://diner.example")
+}
+
+fn preflight(method: Str, route: Str, headers: Str = "content-type") -> Reply {
+  on_another_site(anonymous())
+    .with_header("access-control-request-method", method)
+    .with_header("access-control-request-headers", headers)
+    .call("OPTIONS", route, "")
+}
+
+test "a page on any site can read the menu, get a quote, and read a refusal" {
+  with_server(() => {
+    _ = open_diner()
+    page = on_another_site(anonymous())
+    soup = `{"picks":{"main":{"soup":{}}}}`
+    for (reply, status) in [
+      (page.get(path), 200),
+      (page.get("{path}/dishes/soup/orders"), 200),
+      (page.get("{path}/meals/supper/orders"), 200),
+      (page.post("{path}/dishes/soup/quote", `{}`), 200),
+      (page.post("{path}/meals/supper/quote", soup), 200),
+      (page.get("{path}/dishes/pie/orders"), 404),
+      (page.get("{path}/dishes/Not-An-Id/orders"), 404),
+      (page.get("/restaurants/nowhere/menu"), 404),
+      (page.post("{path}/meals/supper/quote", `{}`), 422),
+      (page.post("{path}/meals/supper/quote", "not JSON"), 400),
+      (page.post("{path}/meals/supper/quote", " ".repeat(3_000_000)), 413),
+    ] {
+      expect reply.status() == status
+      expect reply.header("access-control-allow-origin") == "*"
+    }
+
+    for item in ["dishes/soup", "meals/supper"] {
+      allowed = preflight("POST", "{path}/{item}/quote")
+      expect allowed.status() == 204 and allowed.header("access-control-allow-origin") == "*"
+      expect allowed.header("access-control-allow-methods").contains("POST")
+      expect allowed.header("access-control-allow-headers").contains("content-type")
+    }
+  })
+}
+
+test "the staff's routes are closed to other sites" {
+  with_server(() => {
+    page = on_another_site(open_diner().owner)
+    base = "/restaurants/diner"
+    for reply in [
+      page.get("{base}/catalog"),
+      page.get("{base}/off-menu"),
+      page.get("{base}/staff"),
+      page.get("/restaurants"),
+      page.get("/healthz"),
+      mark_stock(page, "bun", false),
+      preflight("PUT", "{base}/ingredients/bun/stock"),
+      preflight("PUT", "{base}/dishes/soup", "authorization"),
+      preflight("GET", "{base}/catalog", "authorization"),
+    ] {
+      expect not reply.contains("access-control-allow")
+    }
   })
 }
