@@ -78,6 +78,8 @@ The host calls `POST /restaurants` and `GET /restaurants`, and is an owner of ea
 | Owner | `PUT /{dishes,meals,groups/:group/options}/:id/hidden` | Takes `{"is_hidden": true}` or `false` † |
 | Owner | `GET /staff`, `POST /staff`, `DELETE /staff/:id` | Lists, adds and removes cooks and owners |
 
+A web page on any origin may call the routes that are for anyone, and read their refusals. The others are closed to other origins.
+
 † Replies with what's `taken_off` and `brought_back`, and the `prices` and `defaults` that change.
 
 **When you remove an owner, replace the tokens that they gave out.** Only their own token ends, and they were shown that of each person they added. In `GET /staff`, each person's `added_by` is the id of the owner who added them, even once that owner is removed, or `"host"`. Remove each person whom the leaver added, and add them again. Do the same for those whom any of *them* added, and so on down.
@@ -123,6 +125,7 @@ The first three are compared with a model that lists every possible order's pric
 - Which deleted dishes, departed options and parts a PUT may name, and what starts and ends a batch.
 - Who may see and change what. A generated test tries each of a restaurant's routes as another restaurant's staff, as a cook and as someone who has left.
 - That `GET /staff` says who added each person, as drawn owners add and remove each other.
+- That other sites' pages can call the guests' routes, and can't call a sample of the others.
 - That a guest can't tell an item that's off the menu from one that was deleted.
 - That a merge happens whole or not at all, when the server is killed or loses its database.
 - That the catalog's tag follows its body, and that an edit with an old tag changes nothing, on drawn edits and for each pair of edits that race.

@@ -9,5 +9,5 @@ limits src/main.stet
   only src/access may use server/tables, owned.any_tenant
   nobody may use db.unchecked
 
-  // One file says what's shown to someone who hasn't signed in.
-  only src/guests may use src/access.Guest.reader
+  // One file says what's shown to someone who hasn't signed in, or to another site's page.
+  only src/guests may use src/access.Guest.reader, http.Router.any_origin

@@ -13,12 +13,15 @@ import ./names { Id }
 import ./orders { MealPicks, Picks, Refusal }
 import ./views { MenuView, view_menu }
 
+// A restaurant's own website calls these from its guests' browsers.
 pub fn add_routes(edit router: http.Router<Text>) {
-  router.query("GET /restaurants/:restaurant/menu", show_menu)
-  router.query("GET /restaurants/:restaurant/menu/dishes/:id/orders", show_dish_orders)
-  router.query("GET /restaurants/:restaurant/menu/meals/:id/orders", show_meal_orders)
-  router.query("POST /restaurants/:restaurant/menu/dishes/:id/quote", quote_dish)
-  router.query("POST /restaurants/:restaurant/menu/meals/:id/quote", quote_meal)
+  router.any_origin(open => {
+    open.query("GET /restaurants/:restaurant/menu", show_menu)
+    open.query("GET /restaurants/:restaurant/menu/dishes/:id/orders", show_dish_orders)
+    open.query("GET /restaurants/:restaurant/menu/meals/:id/orders", show_meal_orders)
+    open.query("POST /restaurants/:restaurant/menu/dishes/:id/quote", quote_dish)
+    open.query("POST /restaurants/:restaurant/menu/meals/:id/quote", quote_meal)
+  })
 }
 
 // ## The menu
