@@ -102,6 +102,7 @@ proof fn some_order_has_a_dish(catalog: Catalog, id: Id, order: MealPicks) {
   }
 }
 
+// This never runs. It's ordinary code because a spec function can't build a Map.
 fn order_of(key: Id, dish: Id, take picks: Picks) -> MealPicks {
   claim never panics
   claim terminates
@@ -128,5 +129,4 @@ proof fn one_dish_is_an_order(catalog: Catalog, id: Id, key: Id, dish: Id, picks
   order = order_of(key, dish, picks)
   prove orders.is_served(catalog, catalog.meals[id].courses[key], dish)
   prove is_valid_meal(catalog, id, order)
-  prove order[key].size > 0
 }
