@@ -1,4 +1,5 @@
 # Reviews
+The bug and the cases in both of these reviews have since been fixed, or settled as rules in NOTES.md.
 
 ## 2027-01-09, at ee980f4
 **No bug found.** All of this was sent to the running server, on Postgres.
