@@ -1,8 +1,5 @@
 # Notes
 
-## Open questions
-- Should a DELETE or a merge heed `If-Match`? The ticket gives 412 for the four PUTs, but its rule (19) is about any edit. So for now they do, and stock, batches, hiding and staff ignore it, since they don't change `GET /catalog`.
-
 ## Rules that must always hold
 1. Whatever a guest sees on the menu can be ordered, with enough available options for every required choice.
 2. Nothing that can be ordered is missing from the menu.
@@ -43,6 +40,7 @@
 - A merge with a well-formed body gets 404 if the duplicate doesn't exist. Otherwise it gets 400 `unknown` if `into` doesn't, and 400 if they're the same. So a merge that's sent again gets 404.
 - `missing_ingredients` names an item's own ingredients that aren't usable, and `gone_ingredients` just those that are marked as gone.
 - `cannot_make` has each ingredient with no batch and a need that has no usable part, even if it's also marked as gone. Its `unmet` is those needs, as written. Its `waiting_for` has each gone part that's reached by following unmet needs down, also through gone parts, once and in order of creation.
+- The four PUTs, their DELETEs and a merge heed `If-Match`. Stock, batches, hiding and staff ignore it.
 - A 412 comes after the refusal of a caller or of a malformed body, and before any other. `If-Match: *` always passes, and a weak, unquoted or empty tag never does. `If-None-Match` is ignored unless it's `*`. An edit that's undone brings the earlier tag back.
 - A PUT never changes whether something is in stock or hidden. Deleting an item, or leaving an option out of its group, forgets that it was hidden.
 - A PUT may only name ingredients, groups, options and dishes that exist, or it gets 400. But it may keep a deleted dish that the stored meal lists in that same course, and a departed option that the stored dish has as a default of that same choice.
