@@ -139,6 +139,66 @@ test "only a restaurant's own owner writes its dishes, though another has the sa
   })
 }
 
+// ## The limits on a body
+
+table Limit   | most: Int {
+  price       | 100_000_000
+  name_length | 100
+  ingredients | 30
+  choices     | 10
+  picks       | 20
+  options     | 50
+  courses     | 10
+  dishes      | 50
+}
+
+fn numbered(count: Int) -> List<Text> { List.filled_by(count, at => "n{at}") }
+
+// An object with the same value under each of `count` ids.
+fn repeated(count: Int, value: Str) -> Text {
+  "\{" + numbered(count).map(id => "{json.quote(id)}:{value}").join(",") + "}"
+}
+
+// Where to PUT something that has `count` of what's limited, and its body.
+fn sized(limit: Limit, count: Int) -> (Text, Text) {
+  optional = `{"min":0,"max":1}`
+  match limit {
+    :price => ("dishes/big", `{"name":"Dish","price_cents":` + "{count}}")
+    :name_length => ("ingredients/big", `{"name":"` + "é".repeat(count) + `"}`)
+    :ingredients => (
+      "dishes/big",
+      `{"name":"Dish","price_cents":1,"ingredients":` + json.encode(numbered(count)) + "}",
+    )
+    :choices => ("dishes/big", dish_with(repeated(count, optional)))
+    :picks => ("dishes/big", dish_with(repeated(1, `{"min":0,"max":` + "{count}}")))
+    :options => ("groups/big", `{"name":"G","options":` + repeated(count, `{"name":"O"}`) + "}")
+    :courses => {
+      courses = repeated(count, `{"name":"Main","dishes":{},"choice":` + optional + "}")
+      ("meals/big", `{"name":"Meal","price_cents":1,"courses":` + courses + "}")
+    }
+    :dishes => ("meals/big", meal_with(optional, repeated(count, `{}`)))
+  }
+}
+
+test "a body at a limit is saved, and one that's just over it changes nothing" {
+  with_server(() => {
+    // All that the larger bodies name exists, so only their size can refuse them.
+    owner = open_serving(
+      numbered(31).map(id => ("ingredients/{id}", `{"name":"Ingredient"}`))
+        + numbered(11).map(id => ("groups/{id}", `{"name":"Group","options":{}}`))
+        + numbered(51).map(id => ("dishes/{id}", `{"name":"Dish","price_cents":1}`))
+    ).owner
+
+    for limit in Limit.all {
+      (item, largest) = sized(limit, limit.most)
+      expect owner.put("{path}/{item}", largest).status() == 204
+      stored = all_stored(owner)
+      expect owner.put("{path}/{item}", sized(limit, limit.most + 1).1).status() == 400
+      expect all_stored(owner) == stored
+    }
+  })
+}
+
 // ## Sending back a body that names something that's gone
 
 fn is_unknown(reply: Reply, field: Str) -> Bool {

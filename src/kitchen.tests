@@ -229,6 +229,44 @@ test "a spare dish and its required options add no more to the bill than the mis
   })
 }
 
+test "a spare dish counts with its cheapest options, so its own default can raise the bill" {
+  with_server(() => {
+    team = open_serving([
+      ("ingredients/leek", `{"name":"Leek"}`),
+      (
+        "groups/sides",
+        `
+          {"name": "Sides", "options": {
+            "fries": {"name": "Fries"}, "lobster": {"name": "Lobster", "price_cents": 900}}}
+          `,
+      ),
+      ("dishes/soup", `{"name":"Soup","price_cents":500,"ingredients":["leek"]}`),
+      (
+        "dishes/steak",
+        `
+          {"name": "Steak", "price_cents": 1800, "choices": {
+            "sides": {"min": 1, "max": 1, "defaults": ["lobster"]}}}
+          `,
+      ),
+      (
+        "meals/lunch",
+        `
+          {"name": "Lunch", "price_cents": 1000, "courses": {
+            "main": {"name": "Main", "choice": {"min": 0, "max": 1, "defaults": ["soup"]},
+              "dishes": {"soup": {}, "steak": {}}}}}
+          `,
+      ),
+    ])
+
+    expect default_cents("meals/lunch") == 1000
+    expect mark_stock(team.cook, "leek", false).status() == 200
+    expect anonymous().get("{path}/menu/meals/lunch/orders").json_at("defaults.picks")
+      == `{"main":{"steak":{"sides":["lobster"]}}}`
+    expect default_cents("meals/lunch") == 1900
+    expect anonymous().get("{path}/menu").int_at("meals.0.from_cents") == 1000
+  })
+}
+
 // ## A set meal with nothing left
 
 fn order_nothing(meal: Str) -> scenarios.Reply {
@@ -319,6 +357,25 @@ test "a meal whose only course allows no picks is off until it allows one" {
     expect owner.put("{path}/meals/lunch", one_steak).status() == 204
     expect anonymous().get("{path}/menu").text_at("meals.0.id") == "lunch"
     expect order_nothing("lunch").int_at("total_cents") == 1000
+  })
+}
+
+test "an empty meal's reason names a missing dish even in a course that allows no picks" {
+  with_server(() => {
+    steak_or_pie = no_steak.replace(`"steak":{}`, `"steak":{},"pie":{}`)
+    Team { owner, cook } = open_serving([
+      ("ingredients/beef", `{"name":"Beef"}`),
+      ("dishes/steak", `{"name":"Steak","price_cents":1800,"ingredients":["beef"]}`),
+      ("dishes/pie", `{"name":"Pie","price_cents":900}`),
+      ("dishes/soup", `{"name":"Soup","price_cents":500}`),
+      ("meals/lunch", lunch_of("{steak_or_pie},{soup_course}")),
+    ])
+
+    expect mark_stock(cook, "beef", false).json_at("taken_off") == `[{"dish":"steak"}]`
+    expect owner.delete("{path}/dishes/soup").json_at("taken_off")
+      == `[{"dish":"soup"},{"meal":"lunch"}]`
+    expect reported(cook, "off_menu.1.reasons")
+      == `[{"reason":"no_dishes_left","unavailable":["steak"],"deleted":["soup"]}]`
   })
 }
 

@@ -68,6 +68,29 @@ test "the host can't be removed, and can replace a restaurant's last owner" {
   })
 }
 
+test "adding someone twice adds two people, even with the same idempotency key" {
+  with_server(() => {
+    owner = open_restaurant("diner").owner.with_header("idempotency-key", "add-ann")
+    var ids = List<Text>(), tokens = List<Text>()
+    for _ in 0..2 {
+      added = owner.post(staff, `{"name":"Ann","role":"cook"}`)
+      expect added.status() == 201
+      fields = json.decode<Map<Text, Text>>(added.body)
+      expect fields.keys().sorted() == ["id", "name", "role", "token"]
+      ids.push(fields["id"])
+      tokens.push(fields["token"])
+    }
+
+    for token in tokens {
+      expect with_token("Ann", token).get("/restaurants/diner/off-menu").status() == 200
+    }
+
+    listed = json.decode<List<ListedPerson>>(owner.get(staff).body)
+    anns = listed.filter(person => person.name == "Ann").map(person => person.id)
+    expect anns.sorted() == ids.sorted() and ids[0] != ids[1]
+  })
+}
+
 // ## Who added whom
 
 const staff: Str = "/restaurants/diner/staff"

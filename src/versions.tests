@@ -193,3 +193,45 @@ test "a PUT with both headers has to meet both" {
     expect creator.put("{path}/{kind}/d", body).status() == 412
   })
 }
+
+// ## The order of refusals
+
+fn is_refused_as(reply: Reply, code: Str) -> Bool {
+  reply.status() == 412 and reply.text_at("code") == code
+}
+
+fn open_with_nut_cake() -> TestClient {
+  owner = open_bakery().owner
+  expect owner.put("{path}/dishes/cake", cake(400, `["nuts"]`)).status() == 204
+  owner
+}
+
+test "an old tag is refused after a malformed body, and before anything else" {
+  with_server(() => {
+    sender = open_with_nut_cake().with_header("if-match", `"old"`)
+    expect sender.put("{path}/dishes/cake", cake(-1)).status() == 400
+    for reply in [
+      sender.put("{path}/dishes/cake", cake(400, `["flour"]`)),
+      sender.delete("{path}/ingredients/nuts"),
+      sender.delete("{path}/dishes/pie"),
+      helpers.merge(sender, "nuts", "nuts"),
+    ] {
+      expect is_refused_as(reply, "out_of_date")
+    }
+  })
+}
+
+test "a taken id is refused after an old tag, and only for a PUT with a star" {
+  with_server(() => {
+    owner = open_with_nut_cake()
+    creator = owner.with_header("if-none-match", "*")
+    with_flour = cake(400, `["flour"]`)
+    expect is_refused_as(creator.put("{path}/dishes/cake", with_flour), "taken")
+    with_both = creator.with_header("if-match", `"old"`)
+    expect is_refused_as(with_both.put("{path}/dishes/cake", with_flour), "out_of_date")
+
+    with_tag = owner.with_header("if-none-match", catalog_tag(owner))
+    expect with_tag.put("{path}/dishes/cake", cake(450, `["nuts"]`)).status() == 204
+    expect creator.delete("{path}/dishes/cake").status() == 200
+  })
+}
