@@ -1,18 +1,19 @@
-// Owners write the catalog. A PUT creates a thing or replaces its description, and never changes
-// whether it's in stock or hidden by hand.
+// The routes by which owners edit the catalog. Each handler lists what refuses it, in order, and
+// saving.stet writes the rows. A PUT creates a thing or replaces its description.
 import error
 import json { Json }
-import sql { Row }
+import sql
 import server/db { Tx }
 import server/http
 import server/row
 import server/verbs { Verbs }
 import ./access { Cook, Owner }
-import ./catalog { Catalog, Cents, Course, Dish, Group, Ingredient, Meal }
+import ./catalog { Catalog, Dish, Group, Ingredient, Meal }
 import ./changes { Changes }
 import ./loading
 import ./names { Id }
 import ./recipes
+import ./saving
 import ./versions { check_if_match, check_if_none_match }
 
 pub fn add_routes(edit router: http.Router<Text>) {
@@ -38,9 +39,19 @@ const max_groups = 100
 const max_dishes = 500
 const max_meals = 100
 
-// `others` counts the things of the same kind, apart from the one that's being written.
-fn check_room(edit tx: Tx, others: sql.Statement<Int>, most: Int) {
-  if row.required(tx.one<Int>(others)) >= most {
+// What every PUT checks before it looks into its body. `kind` is the table that it writes to, which
+// may have at most `most` rows.
+fn check_put<T: sql.Named>(
+  owner: Owner,
+  edit tx: Tx,
+  request: http.Request,
+  id: Id,
+  kind: sql.Writable<T>,
+  most: Int,
+) {
+  check_if_match(owner, edit tx, request)
+  check_if_none_match(edit tx, request, "select count(*) from {kind} where id = {id}")
+  if row.required(tx.one<Int>("select count(*) from {kind} where id <> {id}")) >= most {
     fail error.conflict("A restaurant can have at most {most} of these.", code: "too_many")
   }
 }
@@ -68,9 +79,6 @@ fn check_unused(edit tx: Tx, uses: sql.Statement<Int>) {
 
 // ## Ingredients
 
-data RecipePart is Row { ingredient_id: Id, need: Int, part_id: Id, position: Int }
-
-// A new one is in stock. One that's left with no recipe loses its batch.
 fn put_ingredient(
   owner: Owner,
   edit tx: Tx,
@@ -78,34 +86,9 @@ fn put_ingredient(
   id: Id,
   ingredient: Ingredient,
 ) {
-  check_if_match(owner, edit tx, request)
-  check_if_none_match(
-    edit tx,
-    request,
-    "select count(*) from {owner.ingredients()} where id = {id}",
-  )
-  check_room(
-    edit tx,
-    "select count(*) from {owner.ingredients()} where id <> {id}",
-    max_ingredients,
-  )
+  check_put(owner, edit tx, request, id, owner.ingredients(), max_ingredients)
   check_recipe(owner, edit tx, id, ingredient)
-
-  tx.execute("""
-    insert into {owner.ingredients()} (id, name) values ({id}, {ingredient.name})
-    on conflict (id) do update
-    set name = excluded.name, has_batch = ingredient.has_batch and {not ingredient.made_from.is_empty()}
-    """)
-
-  var parts = List<RecipePart>()
-  for need, part_ids in ingredient.made_from {
-    for position, part_id in part_ids {
-      parts.push(RecipePart { ingredient_id: id, need, part_id, position })
-    }
-  }
-
-  tx.execute("delete from {owner.recipe_parts()} where ingredient_id = {id}")
-  _ = tx.insert_all(owner.recipe_parts(), parts)
+  saving.save_ingredient(owner, edit tx, id, ingredient)
 }
 
 // No other recipe can change before the commit, since admitting the owner locked the restaurant.
@@ -198,40 +181,10 @@ fn copy_uses(owner: Owner, edit tx: Tx, duplicate: Id, kept: Id) {
 
 // ## Groups of options
 
-data OptionIngredient is Row { group_id: Id, option_id: Id, ingredient_id: Id, position: Int }
-
 fn put_group(owner: Owner, edit tx: Tx, request: http.Request, id: Id, group: Group) {
-  check_if_match(owner, edit tx, request)
-  check_if_none_match(edit tx, request, "select count(*) from {owner.groups()} where id = {id}")
-  check_room(edit tx, "select count(*) from {owner.groups()} where id <> {id}", max_groups)
+  check_put(owner, edit tx, request, id, owner.groups(), max_groups)
   check_ingredients(owner, edit tx, group.options.values().flat_map(option => option.ingredients))
-
-  tx.execute("""
-    insert into {owner.groups()} (id, name) values ({id}, {group.name})
-    on conflict (id) do update set name = excluded.name
-    """)
-
-  // The options that stay are updated in place, so that a hidden one is still hidden.
-  tx.execute(
-    "delete from {owner.options()} where group_id = {id} and id <> all({group.options.keys()})"
-  )
-  var uses = List<OptionIngredient>()
-  for position, option_id in group.options.keys() {
-    option = group.options[option_id]
-    tx.execute("""
-      insert into {owner.options()} (group_id, id, position, name, price_cents)
-      values ({id}, {option_id}, {position}, {option.name}, {option.price_cents})
-      on conflict (group_id, id) do update
-      set position = excluded.position, name = excluded.name, price_cents = excluded.price_cents
-      """)
-
-    for at, ingredient_id in option.ingredients {
-      uses.push(OptionIngredient { group_id: id, option_id, ingredient_id, position: at })
-    }
-  }
-
-  tx.execute("delete from {owner.option_ingredients()} where group_id = {id}")
-  _ = tx.insert_all(owner.option_ingredients(), uses)
+  saving.save_group(owner, edit tx, id, group)
 }
 
 fn delete_group(owner: Owner, edit tx: Tx, request: http.Request, id: Id) {
@@ -242,15 +195,15 @@ fn delete_group(owner: Owner, edit tx: Tx, request: http.Request, id: Id) {
 
 // ## Dishes
 
-data DishIngredient is Row { dish_id: Id, ingredient_id: Id, position: Int }
-
 fn put_dish(owner: Owner, edit tx: Tx, request: http.Request, id: Id, dish: Dish) {
-  check_if_match(owner, edit tx, request)
-  check_if_none_match(edit tx, request, "select count(*) from {owner.dishes()} where id = {id}")
-  check_room(edit tx, "select count(*) from {owner.dishes()} where id <> {id}", max_dishes)
+  check_put(owner, edit tx, request, id, owner.dishes(), max_dishes)
   check_ingredients(owner, edit tx, dish.ingredients)
-  groups = dish.choices.keys()
-  check_known("choices", groups, tx.all<Id>("select id from {owner.groups()}"))
+  check_choices(owner, edit tx, id, dish)
+  saving.save_dish(owner, edit tx, id, dish)
+}
+
+fn check_choices(owner: Owner, edit tx: Tx, id: Id, dish: Dish) {
+  check_known("choices", dish.choices.keys(), tx.all<Id>("select id from {owner.groups()}"))
   for group, choice in dish.choices {
     // A default that this choice already has may stay, even if it has left its group.
     known = tx.all<Id>("""
@@ -261,45 +214,17 @@ fn put_dish(owner: Owner, edit tx: Tx, request: http.Request, id: Id, dish: Dish
 
     check_known("choices.{group}.defaults", choice.defaults, known)
   }
-
-  tx.execute("""
-    insert into {owner.dishes()} (id, name, price_cents) values ({id}, {dish.name}, {dish.price_cents})
-    on conflict (id) do update set name = excluded.name, price_cents = excluded.price_cents
-    """)
-
-  uses = List.filled_by(dish.ingredients.size, at => DishIngredient {
-    dish_id: id,
-    ingredient_id: dish.ingredients[at],
-    position: at,
-  })
-
-  tx.execute("delete from {owner.dish_ingredients()} where dish_id = {id}")
-  _ = tx.insert_all(owner.dish_ingredients(), uses)
-
-  tx.execute("delete from {owner.dish_choices()} where dish_id = {id}")
-  for position, group in groups {
-    choice = dish.choices[group]
-    tx.execute("""
-      insert into {owner.dish_choices()} (dish_id, group_id, position, min_picks, max_picks, defaults)
-      values ({id}, {group}, {position}, {choice.min}, {choice.max}, {choice.defaults}::text[])
-      """)
-  }
 }
 
 // ## Set meals
 
-data CourseDish is Row {
-  meal_id: Id,
-  course_id: Id,
-  dish_id: Id,
-  position: Int,
-  supplement_cents: Cents,
+fn put_meal(owner: Owner, edit tx: Tx, request: http.Request, id: Id, meal: Meal) {
+  check_put(owner, edit tx, request, id, owner.meals(), max_meals)
+  check_courses(owner, edit tx, id, meal)
+  saving.save_meal(owner, edit tx, id, meal)
 }
 
-fn put_meal(owner: Owner, edit tx: Tx, request: http.Request, id: Id, meal: Meal) {
-  check_if_match(owner, edit tx, request)
-  check_if_none_match(edit tx, request, "select count(*) from {owner.meals()} where id = {id}")
-  check_room(edit tx, "select count(*) from {owner.meals()} where id <> {id}", max_meals)
+fn check_courses(owner: Owner, edit tx: Tx, id: Id, meal: Meal) {
   dishes = tx.all<Id>("select id from {owner.dishes()}")
   for key, course in meal.courses {
     // A dish that this course already lists may stay, even if it has been deleted.
@@ -311,32 +236,4 @@ fn put_meal(owner: Owner, edit tx: Tx, request: http.Request, id: Id, meal: Meal
     check_known("courses.{key}.dishes", added, dishes)
     check_known("courses.{key}.choice.defaults", course.choice.defaults, course.dishes.keys())
   }
-
-  tx.execute("""
-    insert into {owner.meals()} (id, name, price_cents) values ({id}, {meal.name}, {meal.price_cents})
-    on conflict (id) do update set name = excluded.name, price_cents = excluded.price_cents
-    """)
-
-  tx.execute("delete from {owner.courses()} where meal_id = {id}")
-  var servings = List<CourseDish>()
-  for position, key in meal.courses.keys() {
-    Course { name, choice, dishes: offered } = meal.courses[key]
-    tx.execute("""
-      insert into {owner.courses()} (meal_id, id, position, name, min_picks, max_picks, defaults)
-      values ({id}, {key}, {position}, {name}, {choice.min}, {choice.max}, {choice.defaults}::text[])
-      """)
-
-    for at, dish_id in offered.keys() {
-      supplement_cents = offered[dish_id].supplement_cents
-      servings.push(CourseDish {
-        meal_id: id,
-        course_id: key,
-        dish_id,
-        position: at,
-        supplement_cents,
-      })
-    }
-  }
-
-  _ = tx.insert_all(owner.course_dishes(), servings)
 }
