@@ -14,6 +14,7 @@ import ./loading
 import ./names { Id }
 import ./recipes
 import ./saving
+import ./uses
 import ./versions { check_if_match, check_if_none_match }
 
 pub fn add_routes(edit router: http.Router<Text>) {
@@ -71,8 +72,8 @@ fn check_ingredients(owner: Owner, edit tx: Tx, named: [Id]) {
   check_known("ingredients", named, known)
 }
 
-fn check_unused(edit tx: Tx, uses: sql.Statement<Int>) {
-  if row.required(tx.one<Int>(uses)) > 0 {
+fn check_unused(edit tx: Tx, count: sql.Statement<Int>) {
+  if row.required(tx.one<Int>(count)) > 0 {
     fail error.conflict("Something still uses it.", code: "in_use")
   }
 }
@@ -111,15 +112,7 @@ fn check_not_circular(edited: Catalog, id: Id) {
 // Dropping it from recipes would reveal what can't be made without it, so it has to be unused.
 fn delete_ingredient(owner: Owner, edit tx: Tx, request: http.Request, id: Id) {
   check_if_match(owner, edit tx, request)
-  check_unused(
-    edit tx,
-    "select count(*) from {owner.option_ingredients()} where ingredient_id = {id}",
-  )
-  check_unused(
-    edit tx,
-    "select count(*) from {owner.dish_ingredients()} where ingredient_id = {id}",
-  )
-  check_unused(edit tx, "select count(*) from {owner.recipe_parts()} where part_id = {id}")
+  for place in uses.Place.all { check_unused(edit tx, place.uses_of(owner, id).count) }
   tx.must_change("delete from {owner.ingredients()} where id = {id}")
 }
 
@@ -139,44 +132,13 @@ fn merge_ingredient(
   check_known("into", [merge.into], before.ingredients.keys())
   if merge.into == id { fail error.bad_request("It can't be merged into itself.") }
 
-  copy_uses(owner, edit tx, id, merge.into)
-  tx.execute("delete from {owner.option_ingredients()} where ingredient_id = {id}")
-  tx.execute("delete from {owner.dish_ingredients()} where ingredient_id = {id}")
-  tx.execute("delete from {owner.recipe_parts()} where part_id = {id}")
+  uses.replace(owner, edit tx, id, merge.into)
   tx.must_change("delete from {owner.ingredients()} where id = {id}")
 
   // Any new circle goes through the kept one. A refusal rolls back all of the above.
   after = loading.load(owner.reader(), edit tx)
   check_not_circular(after, merge.into)
   changes.between(before, after)
-}
-
-// Names the kept one wherever the duplicate is named. If it's there already, the earlier place
-// wins.
-fn copy_uses(owner: Owner, edit tx: Tx, duplicate: Id, kept: Id) {
-  tx.execute("""
-    insert into {owner.option_ingredients()} (group_id, option_id, ingredient_id, position)
-    select group_id, option_id, {kept}, position
-    from {owner.option_ingredients()} where ingredient_id = {duplicate}
-    on conflict (group_id, option_id, ingredient_id) do update
-    set position = least(option_ingredient.position, excluded.position)
-    """)
-
-  tx.execute("""
-    insert into {owner.dish_ingredients()} (dish_id, ingredient_id, position)
-    select dish_id, {kept}, position
-    from {owner.dish_ingredients()} where ingredient_id = {duplicate}
-    on conflict (dish_id, ingredient_id) do update
-    set position = least(dish_ingredient.position, excluded.position)
-    """)
-
-  tx.execute("""
-    insert into {owner.recipe_parts()} (ingredient_id, need, part_id, position)
-    select ingredient_id, need, {kept}, position
-    from {owner.recipe_parts()} where part_id = {duplicate}
-    on conflict (ingredient_id, need, part_id) do update
-    set position = least(recipe_part.position, excluded.position)
-    """)
 }
 
 // ## Groups of options
