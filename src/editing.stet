@@ -25,7 +25,9 @@ pub fn add_routes(edit router: http.Router<Text>) {
   router.change("PUT /restaurants/:restaurant/groups/:id", put_group)
   router.change("DELETE /restaurants/:restaurant/groups/:id", delete_group)
   router.change("PUT /restaurants/:restaurant/dishes/:id", put_dish)
+  router.change("DELETE /restaurants/:restaurant/dishes/:id", delete_dish)
   router.change("PUT /restaurants/:restaurant/meals/:id", put_meal)
+  router.change("DELETE /restaurants/:restaurant/meals/:id", delete_meal)
 }
 
 fn show_catalog(cook: Cook, edit tx: Tx) -> http.Response {
@@ -178,6 +180,11 @@ fn check_choices(owner: Owner, edit tx: Tx, id: Id, dish: Dish) {
   }
 }
 
+fn delete_dish(owner: Owner, edit tx: Tx, request: http.Request, id: Id) -> Changes {
+  check_if_match(owner, edit tx, request)
+  saving.apply(owner.reader(), edit tx, "delete from {owner.dishes()} where id = {id}")
+}
+
 // ## Set meals
 
 fn put_meal(owner: Owner, edit tx: Tx, request: http.Request, id: Id, meal: Meal) {
@@ -198,4 +205,9 @@ fn check_courses(owner: Owner, edit tx: Tx, id: Id, meal: Meal) {
     check_known("courses.{key}.dishes", added, dishes)
     check_known("courses.{key}.choice.defaults", course.choice.defaults, course.dishes.keys())
   }
+}
+
+fn delete_meal(owner: Owner, edit tx: Tx, request: http.Request, id: Id) -> Changes {
+  check_if_match(owner, edit tx, request)
+  saving.apply(owner.reader(), edit tx, "delete from {owner.meals()} where id = {id}")
 }

@@ -1,17 +1,16 @@
-// Staff take things off the menu and bring them back. Each write replies with what it did to the
-// menu.
+// Staff take things off the menu and bring them back, by stock, batches and hiding. None of that
+// changes GET /catalog, so If-Match is ignored. Each write replies with what it did to the menu.
 import error
 import json { Json }
-import sql
 import server/db { Tx }
 import server/http
 import server/verbs { Verbs }
-import ./access { Cook, Owner, Reader }
+import ./access { Cook, Owner }
 import ./changes { Changes }
 import ./loading
 import ./names { Id }
 import ./reasons { Report }
-import ./versions { check_if_match }
+import ./saving
 
 pub fn add_routes(edit router: http.Router<Text>) {
   router.query("GET /restaurants/:restaurant/off-menu", show_reasons)
@@ -21,25 +20,16 @@ pub fn add_routes(edit router: http.Router<Text>) {
   router.change("PUT /restaurants/:restaurant/groups/:group/options/:id/hidden", hide_option)
   router.change("PUT /restaurants/:restaurant/dishes/:id/hidden", hide_dish)
   router.change("PUT /restaurants/:restaurant/meals/:id/hidden", hide_meal)
-  router.change("DELETE /restaurants/:restaurant/dishes/:id", delete_dish)
-  router.change("DELETE /restaurants/:restaurant/meals/:id", delete_meal)
 }
 
 fn show_reasons(cook: Cook, edit tx: Tx) -> Report {
   reasons.report(loading.load(cook.reader(), edit tx))
 }
 
-// Fails with 404 if the statement matches no row.
-fn apply(reader: Reader, edit tx: Tx, statement: sql.Statement) -> Changes {
-  before = loading.load(reader, edit tx)
-  tx.must_change(statement)
-  changes.between(before, loading.load(reader, edit tx))
-}
-
 data Stock is Json { in_stock: Bool }
 
 fn set_stock(cook: Cook, edit tx: Tx, id: Id, stock: Stock) -> Changes {
-  apply(cook.reader(), edit tx, cook.set_stock(id, stock.in_stock))
+  saving.apply(cook.reader(), edit tx, cook.set_stock(id, stock.in_stock))
 }
 
 data Batch is Json { has_batch: Bool }
@@ -52,7 +42,7 @@ fn set_batch(cook: Cook, edit tx: Tx, id: Id, batch: Batch) -> Changes {
     """))
 
   if not has_recipe { fail error.conflict("It has no recipe.", code: "no_recipe") }
-  apply(reader, edit tx, cook.set_batch(id, batch.has_batch))
+  saving.apply(reader, edit tx, cook.set_batch(id, batch.has_batch))
 }
 
 fn preview_restock(cook: Cook, edit tx: Tx, id: Id) -> Changes {
@@ -64,14 +54,14 @@ fn preview_restock(cook: Cook, edit tx: Tx, id: Id) -> Changes {
 data Hiding is Json { is_hidden: Bool }
 
 fn hide_option(owner: Owner, edit tx: Tx, group: Id, id: Id, hiding: Hiding) -> Changes {
-  apply(owner.reader(), edit tx, """
+  saving.apply(owner.reader(), edit tx, """
     update {owner.options()} set is_hidden = {hiding.is_hidden}
     where group_id = {group} and id = {id}
     """)
 }
 
 fn hide_dish(owner: Owner, edit tx: Tx, id: Id, hiding: Hiding) -> Changes {
-  apply(
+  saving.apply(
     owner.reader(),
     edit tx,
     "update {owner.dishes()} set is_hidden = {hiding.is_hidden} where id = {id}",
@@ -79,19 +69,9 @@ fn hide_dish(owner: Owner, edit tx: Tx, id: Id, hiding: Hiding) -> Changes {
 }
 
 fn hide_meal(owner: Owner, edit tx: Tx, id: Id, hiding: Hiding) -> Changes {
-  apply(
+  saving.apply(
     owner.reader(),
     edit tx,
     "update {owner.meals()} set is_hidden = {hiding.is_hidden} where id = {id}",
   )
-}
-
-fn delete_dish(owner: Owner, edit tx: Tx, request: http.Request, id: Id) -> Changes {
-  check_if_match(owner, edit tx, request)
-  apply(owner.reader(), edit tx, "delete from {owner.dishes()} where id = {id}")
-}
-
-fn delete_meal(owner: Owner, edit tx: Tx, request: http.Request, id: Id) -> Changes {
-  check_if_match(owner, edit tx, request)
-  apply(owner.reader(), edit tx, "delete from {owner.meals()} where id = {id}")
 }

@@ -1,10 +1,22 @@
-// Writes a restaurant's catalog to its tables. Nothing here checks a body, which editing.stet has
-// done, or changes whether something is in stock or hidden by hand.
+// Writes a restaurant's catalog to its tables. The handlers have already checked what they pass.
 import sql { Row }
 import server/db { Tx }
-import ./access { Owner }
+import ./access { Owner, Reader }
 import ./catalog { Cents, Course, Dish, Group, Ingredient, Meal }
+import ./changes { Changes }
+import ./loading
 import ./names { Id }
+
+// Runs the statement, and returns what that did to the menu. Fails with 404 if it matches no row.
+pub fn apply(reader: Reader, edit tx: Tx, statement: sql.Statement) -> Changes {
+  before = loading.load(reader, edit tx)
+  tx.must_change(statement)
+  changes.between(before, loading.load(reader, edit tx))
+}
+
+// ## What a PUT writes
+
+// None of these changes whether something is in stock or hidden by hand.
 
 data RecipePart is Row { ingredient_id: Id, need: Int, part_id: Id, position: Int }
 
