@@ -7,11 +7,13 @@ import ./catalog { Choice }
 import ./database
 import ./diner
 import ./helpers {
-  Team, cheese_or_bacon, mark_batch, mark_stock, merge, open_breakfast_bar, open_burger_bar,
-  open_chip_shop, open_diner, open_lunch_room, open_restaurant, open_serving, recipe, server_keys,
+  Team, mark_batch, mark_stock, merge, open_restaurant, open_serving, recipe, server_keys,
   set_hidden, with_server,
 }
 import ./main
+import ./samples {
+  cheese_or_bacon, open_breakfast_bar, open_burger_bar, open_chip_shop, open_diner, open_lunch_room,
+}
 
 with scenarios
 with keys.Keys, KeyChecks = server_keys()

@@ -1,6 +1,7 @@
 import keys
 import server/scenarios { Reply, TestClient, anonymous }
-import ./helpers { Team, mark_stock, open_diner, server_keys, set_hidden, with_server }
+import ./helpers { Team, mark_stock, server_keys, set_hidden, with_server }
+import ./samples { open_diner }
 
 with scenarios
 with keys.Keys, KeyChecks = server_keys()

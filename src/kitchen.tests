@@ -6,10 +6,11 @@ import ./catalog { Choice, PickCount }
 import ./diner
 import ./drawn { Step }
 import ./helpers {
-  Team, cheese_or_bacon, open_burger_bar, open_chip_shop, open_lunch_room, open_serving, open_diner,
-  server_keys, set_hidden, mark_batch, mark_stock, recipe, with_server, write_catalog,
+  Team, mark_batch, mark_stock, open_serving, recipe, server_keys, set_hidden, with_server,
+  write_catalog,
 }
 import ./model
+import ./samples { cheese_or_bacon, open_burger_bar, open_chip_shop, open_diner, open_lunch_room }
 
 with scenarios
 with keys.Keys, KeyChecks = server_keys()

@@ -2,9 +2,9 @@ import keys
 import tasks
 import server/scenarios { Reply, TestClient, anonymous, kill, start }
 import ./helpers {
-  Team, catalog_tag, mark_batch, mark_stock, open_chip_shop, open_diner, open_serving, server_keys,
-  set_hidden, with_server,
+  Team, catalog_tag, mark_batch, mark_stock, open_serving, server_keys, set_hidden, with_server,
 }
+import ./samples { open_chip_shop, open_diner }
 
 with scenarios
 with keys.Keys, KeyChecks = server_keys()
