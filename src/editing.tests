@@ -7,8 +7,8 @@ import ./catalog { Choice }
 import ./database
 import ./diner
 import ./helpers {
-  Team, mark_batch, mark_stock, merge, open_restaurant, open_serving, recipe, server_keys,
-  set_hidden, with_server,
+  Team, diner_path, mark_batch, mark_stock, merge, open_restaurant, open_serving, recipe, reported,
+  server_keys, set_hidden, with_server,
 }
 import ./main
 import ./samples {
@@ -18,11 +18,9 @@ import ./samples {
 with scenarios
 with keys.Keys, KeyChecks = server_keys()
 
-const path: Str = "/restaurants/diner"
-
 test "the catalog reads back as it was written, in the same order" {
   with_server(() => {
-    read = open_diner().cook.get("{path}/catalog")
+    read = open_diner().cook.get("{diner_path}/catalog")
     expect read.json_at("ingredients") == json.encode(diner.catalog().ingredients)
     expect read.json_at("groups") == json.encode(diner.catalog().groups)
     expect read.json_at("dishes") == json.encode(diner.catalog().dishes)
@@ -40,8 +38,8 @@ test "a group's options are replaced, and can be put in another order" {
         "fries": {"name": "Fries"}}}
       `)
 
-    expect owner.put("{path}/groups/sides", json.encode(group)).status() == 204
-    expect owner.get("{path}/catalog").json_at("groups.sides") == json.encode(group)
+    expect owner.put("{diner_path}/groups/sides", json.encode(group)).status() == 204
+    expect owner.get("{diner_path}/catalog").json_at("groups.sides") == json.encode(group)
   })
 }
 
@@ -50,31 +48,32 @@ test "an option needs ingredients that its own restaurant has, and a price that 
     _ = open_diner("cafe")
     owner = open_restaurant("diner").owner
     refused = owner.put(
-      "{path}/groups/g",
+      "{diner_path}/groups/g",
       `{"name":"G","options":{"o":{"name":"O","ingredients":["beef"]}}}`,
     )
     expect refused.status() == 400 and refused.text_at("field") == "ingredients.beef"
     expect owner.put(
-      "{path}/groups/g",
+      "{diner_path}/groups/g",
       `{"name":"G","options":{"o":{"name":"O","price_cents":-1}}}`,
     ).status() == 400
-    expect owner.put("{path}/groups/g", `{"name":"G","options":{"O!":{"name":"O"}}}`).status()
+    expect owner.put("{diner_path}/groups/g", `{"name":"G","options":{"O!":{"name":"O"}}}`).status()
       == 400
     expect owner.put(
-      "{path}/groups/g",
+      "{diner_path}/groups/g",
       `{"name":"G","options":{"o":{"name":"O"},"o":{"name":"P"}}}`,
     ).status() == 400
-    expect owner.get("{path}/catalog").json_at("groups") == "\{}"
+    expect owner.get("{diner_path}/catalog").json_at("groups") == "\{}"
   })
 }
 
 test "an ingredient can't be deleted while an option uses it" {
   with_server(() => {
     owner = open_diner().owner
-    expect owner.delete("{path}/ingredients/cheddar").text_at("code") == "in_use"
-    expect owner.put("{path}/groups/toppings", `{"name":"Toppings","options":{}}`).status() == 204
-    expect owner.delete("{path}/ingredients/cheddar").status() == 204
-    expect owner.delete("{path}/ingredients/cheddar").status() == 404
+    expect owner.delete("{diner_path}/ingredients/cheddar").text_at("code") == "in_use"
+    expect owner.put("{diner_path}/groups/toppings", `{"name":"Toppings","options":{}}`).status()
+      == 204
+    expect owner.delete("{diner_path}/ingredients/cheddar").status() == 204
+    expect owner.delete("{diner_path}/ingredients/cheddar").status() == 404
   })
 }
 
@@ -90,22 +89,23 @@ test "a dish's choices have to make sense" {
       (`{"sides":{"min":1,"max":1,"defaults":["fries","slaw"]}}`, "choices.sides"),
       (`{"sides":{"min":2,"max":2,"defaults":["fries","fries"]}}`, "choices.sides.defaults"),
     ] {
-      refused = owner.put("{path}/dishes/burger", dish_with(choices))
+      refused = owner.put("{diner_path}/dishes/burger", dish_with(choices))
       expect refused.status() == 400 and refused.text_at("field") == field
     }
 
-    expect owner.get("{path}/catalog").json_at("dishes") == json.encode(diner.catalog().dishes)
+    expect owner.get("{diner_path}/catalog").json_at("dishes")
+      == json.encode(diner.catalog().dishes)
   })
 }
 
 test "an ingredient or a group can't be deleted while a dish uses it" {
   with_server(() => {
     owner = open_diner().owner
-    expect owner.delete("{path}/ingredients/bun").text_at("code") == "in_use"
-    expect owner.delete("{path}/groups/toppings").text_at("code") == "in_use"
-    expect owner.put("{path}/dishes/burger", dish_with("\{}")).status() == 204
-    expect owner.delete("{path}/ingredients/bun").status() == 204
-    expect owner.delete("{path}/groups/toppings").status() == 204
+    expect owner.delete("{diner_path}/ingredients/bun").text_at("code") == "in_use"
+    expect owner.delete("{diner_path}/groups/toppings").text_at("code") == "in_use"
+    expect owner.put("{diner_path}/dishes/burger", dish_with("\{}")).status() == 204
+    expect owner.delete("{diner_path}/ingredients/bun").status() == 204
+    expect owner.delete("{diner_path}/groups/toppings").status() == 204
   })
 }
 
@@ -118,15 +118,16 @@ test "a course offers dishes that exist, and its defaults are among them" {
   with_server(() => {
     owner = open_diner().owner
     unknown = meal_with(`{"min":1,"max":1}`, `{"pie":{}}`)
-    expect owner.put("{path}/meals/lunch", unknown).text_at("field") == "courses.main.dishes.pie"
+    expect owner.put("{diner_path}/meals/lunch", unknown).text_at("field")
+      == "courses.main.dishes.pie"
 
     choice = `{"min":1,"max":1,"defaults":["soup"]}`
-    expect owner.put("{path}/meals/lunch", meal_with(choice, `{"steak":{}}`)).text_at("field")
+    expect owner.put("{diner_path}/meals/lunch", meal_with(choice, `{"steak":{}}`)).text_at("field")
       == "courses.main.choice.defaults.soup"
 
     meal = meal_with(choice, `{"soup":{"supplement_cents":5}}`)
-    expect owner.put("{path}/meals/lunch", meal).status() == 204
-    expect owner.get("{path}/catalog").json_at("meals.lunch") == meal
+    expect owner.put("{diner_path}/meals/lunch", meal).status() == 204
+    expect owner.get("{diner_path}/catalog").json_at("meals.lunch") == meal
   })
 }
 
@@ -134,10 +135,11 @@ test "only a restaurant's own owner writes its dishes, though another has the sa
   with_server(() => {
     (team, rival) = (open_diner(), open_diner("cafe").owner)
     plain = dish_with("\{}")
-    expect rival.put("{path}/dishes/burger", plain).status() == 404
-    expect team.cook.put("{path}/dishes/burger", plain).status() == 403
+    expect rival.put("{diner_path}/dishes/burger", plain).status() == 404
+    expect team.cook.put("{diner_path}/dishes/burger", plain).status() == 403
     expect rival.put("/restaurants/cafe/dishes/burger", plain).status() == 204
-    expect team.cook.get("{path}/catalog").json_at("dishes") == json.encode(diner.catalog().dishes)
+    expect team.cook.get("{diner_path}/catalog").json_at("dishes")
+      == json.encode(diner.catalog().dishes)
   })
 }
 
@@ -193,9 +195,9 @@ test "a body at a limit is saved, and one that's just over it changes nothing" {
 
     for limit in Limit.all {
       (item, largest) = sized(limit, limit.most)
-      expect owner.put("{path}/{item}", largest).status() == 204
+      expect owner.put("{diner_path}/{item}", largest).status() == 204
       stored = all_stored(owner)
-      expect owner.put("{path}/{item}", sized(limit, limit.most + 1).1).status() == 400
+      expect owner.put("{diner_path}/{item}", sized(limit, limit.most + 1).1).status() == 400
       expect all_stored(owner) == stored
     }
   })
@@ -212,17 +214,18 @@ const cake: Str = `"cake":{"supplement_cents":0}`
 test "a meal that's sent back keeps a deleted dish, but only where it's still listed" {
   with_server(() => {
     owner = open_lunch_room().owner
-    expect owner.delete("{path}/dishes/cake").status() == 200
-    lunch = owner.get("{path}/catalog").json_at("meals.lunch").replace("1200", "1300")
-    expect owner.put("{path}/meals/lunch", lunch).status() == 204
-    expect anonymous().get("{path}/menu").int_at("meals.0.from_cents") == 1300
-    expect lunch.contains(cake) and owner.get("{path}/catalog").json_at("meals.lunch") == lunch
+    expect owner.delete("{diner_path}/dishes/cake").status() == 200
+    lunch = owner.get("{diner_path}/catalog").json_at("meals.lunch").replace("1200", "1300")
+    expect owner.put("{diner_path}/meals/lunch", lunch).status() == 204
+    expect anonymous().get("{diner_path}/menu").int_at("meals.0.from_cents") == 1300
+    expect lunch.contains(cake)
+      and owner.get("{diner_path}/catalog").json_at("meals.lunch") == lunch
 
-    moved = owner.put("{path}/meals/lunch", lunch.replace("soup", "cake"))
+    moved = owner.put("{diner_path}/meals/lunch", lunch.replace("soup", "cake"))
     expect is_unknown(moved, "courses.starter.dishes.cake")
-    expect is_unknown(owner.put("{path}/meals/tea", lunch), "courses.dessert.dishes.cake")
-    expect owner.put("{path}/meals/lunch", lunch.replace(cake, "")).status() == 204
-    expect is_unknown(owner.put("{path}/meals/lunch", lunch), "courses.dessert.dishes.cake")
+    expect is_unknown(owner.put("{diner_path}/meals/tea", lunch), "courses.dessert.dishes.cake")
+    expect owner.put("{diner_path}/meals/lunch", lunch.replace(cake, "")).status() == 204
+    expect is_unknown(owner.put("{diner_path}/meals/lunch", lunch), "courses.dessert.dishes.cake")
   })
 }
 
@@ -230,56 +233,63 @@ test "a dish that's sent back keeps a default that has left its group, but only 
   with_server(() => {
     owner = open_burger_bar(cheese_or_bacon, Choice { min: 0, max: 2, defaults: ["cheese"] }).owner
     just_bacon = `{"name":"Toppings","options":{"bacon":{"name":"Bacon","price_cents":250}}}`
-    expect owner.put("{path}/groups/toppings", just_bacon).status() == 204
-    expect anonymous().get("{path}/menu").json_at("dishes.0.choices.0.defaults") == "[]"
-    burger = owner.get("{path}/catalog").json_at("dishes.burger").replace("900", "950")
-    expect owner.put("{path}/dishes/burger", burger).status() == 204
+    expect owner.put("{diner_path}/groups/toppings", just_bacon).status() == 204
+    expect anonymous().get("{diner_path}/menu").json_at("dishes.0.choices.0.defaults") == "[]"
+    burger = owner.get("{diner_path}/catalog").json_at("dishes.burger").replace("900", "950")
+    expect owner.put("{diner_path}/dishes/burger", burger).status() == 204
 
-    expect is_unknown(owner.put("{path}/dishes/melt", burger), "choices.toppings.defaults.cheese")
-    expect owner.put("{path}/groups/extras", just_bacon).status() == 204
-    moved = owner.put("{path}/dishes/burger", burger.replace("toppings", "extras"))
+    expect is_unknown(
+      owner.put("{diner_path}/dishes/melt", burger),
+      "choices.toppings.defaults.cheese",
+    )
+    expect owner.put("{diner_path}/groups/extras", just_bacon).status() == 204
+    moved = owner.put("{diner_path}/dishes/burger", burger.replace("toppings", "extras"))
     expect is_unknown(moved, "choices.extras.defaults.cheese")
 
-    expect owner.put("{path}/groups/toppings", cheese_or_bacon).status() == 204
-    expect anonymous().get("{path}/menu").json_at("dishes.0.choices.0.defaults") == `["cheese"]`
+    expect owner.put("{diner_path}/groups/toppings", cheese_or_bacon).status() == 204
+    expect anonymous().get("{diner_path}/menu").json_at("dishes.0.choices.0.defaults")
+      == `["cheese"]`
 
-    expect owner.put("{path}/groups/toppings", just_bacon).status() == 204
-    expect owner.put("{path}/dishes/burger", burger.replace(`"cheese"`, "")).status() == 204
-    expect is_unknown(owner.put("{path}/dishes/burger", burger), "choices.toppings.defaults.cheese")
+    expect owner.put("{diner_path}/groups/toppings", just_bacon).status() == 204
+    expect owner.put("{diner_path}/dishes/burger", burger.replace(`"cheese"`, "")).status() == 204
+    expect is_unknown(
+      owner.put("{diner_path}/dishes/burger", burger),
+      "choices.toppings.defaults.cheese",
+    )
   })
 }
 
 test "a meal that's sent back while another PUT drops its deleted dish doesn't restore it" {
   with_server(() => {
     owner = open_lunch_room().owner
-    expect owner.delete("{path}/dishes/cake").status() == 200
-    lunch = owner.get("{path}/catalog").json_at("meals.lunch")
+    expect owner.delete("{diner_path}/dishes/cake").status() == 200
+    lunch = owner.get("{diner_path}/catalog").json_at("meals.lunch")
     bodies: List<Text> = [lunch, lunch.replace(cake, "")]
     simulate(only: [], () => {
-      statuses = tasks.map_index(2, i => owner.put("{path}/meals/lunch", bodies[i]).status())
+      statuses = tasks.map_index(2, i => owner.put("{diner_path}/meals/lunch", bodies[i]).status())
       expect statuses == [204, 204] or statuses == [400, 204]
     })
 
-    expect owner.get("{path}/catalog").json_at("meals.lunch") == bodies[1]
+    expect owner.get("{diner_path}/catalog").json_at("meals.lunch") == bodies[1]
   })
 }
 
 // ## Recipes
 
 fn put_recipe(owner: TestClient, id: Str, needs: Str) -> Reply {
-  owner.put("{path}/ingredients/{id}", recipe(id, needs))
+  owner.put("{diner_path}/ingredients/{id}", recipe(id, needs))
 }
 
 test "a recipe reads back as it was written, and the next PUT replaces it" {
   with_server(() => {
     owner = open_chip_shop().owner
-    expect owner.get("{path}/catalog").json_at("ingredients.egg") == recipe("Egg", "[]")
+    expect owner.get("{diner_path}/catalog").json_at("ingredients.egg") == recipe("Egg", "[]")
 
     most = ["sunflower", "egg", "rapeseed", "mayo", "garlic"]
     largest = json.encode(List.filled_by(10, at => most[at % 5..] + most[..at % 5]))
     for needs in [largest, `[["rapeseed","egg"],["egg"],["egg"]]`, "[]"] {
       expect put_recipe(owner, "aioli", needs).status() == 204
-      expect owner.get("{path}/catalog").json_at("ingredients.aioli.made_from") == needs
+      expect owner.get("{diner_path}/catalog").json_at("ingredients.aioli.made_from") == needs
     }
   })
 }
@@ -291,7 +301,7 @@ test "a recipe has to fit the limits, and its parts have to be its own restauran
         .status()
       == 204
     owner = open_chip_shop().owner
-    written = owner.get("{path}/catalog").body
+    written = owner.get("{diner_path}/catalog").body
     expect is_unknown(put_recipe(owner, "dough", `[["flour"]]`), "made_from.flour")
     expect is_unknown(put_recipe(owner, "mayo", `[["egg"],["garlic","flour"]]`), "made_from.flour")
 
@@ -300,21 +310,21 @@ test "a recipe has to fit the limits, and its parts have to be its own restauran
       expect put_recipe(owner, "dough", needs).status() == 400
     }
 
-    expect owner.get("{path}/catalog").body == written
+    expect owner.get("{diner_path}/catalog").body == written
   })
 }
 
 test "an ingredient can't be deleted while it's a part, and takes its own recipe with it" {
   with_server(() => {
     owner = open_chip_shop().owner
-    refused = owner.delete("{path}/ingredients/rapeseed")
+    refused = owner.delete("{diner_path}/ingredients/rapeseed")
     expect refused.status() == 409 and refused.text_at("code") == "in_use"
 
-    expect owner.put("{path}/ingredients/mayo", `{"name":"Mayonnaise"}`).status() == 204
+    expect owner.put("{diner_path}/ingredients/mayo", `{"name":"Mayonnaise"}`).status() == 204
     expect put_recipe(owner, "dough", `[["rapeseed"]]`).status() == 204
-    expect owner.delete("{path}/ingredients/rapeseed").status() == 409
-    expect owner.delete("{path}/ingredients/dough").status() == 204
-    expect owner.delete("{path}/ingredients/rapeseed").status() == 204
+    expect owner.delete("{diner_path}/ingredients/rapeseed").status() == 409
+    expect owner.delete("{diner_path}/ingredients/dough").status() == 204
+    expect owner.delete("{diner_path}/ingredients/rapeseed").status() == 204
   })
 }
 
@@ -323,7 +333,10 @@ test "a part isn't deleted from under a recipe that's being written" {
     owner = open_serving([("ingredients/flour", `{"name":"Flour"}`)]).owner
     simulate(only: [], () => {
       statuses = tasks.map_index(2, i => {
-        if i == 0 { return owner.delete("{path}/ingredients/flour").status() }
+        if i == 0 {
+          return owner.delete("{diner_path}/ingredients/flour").status()
+        }
+
         put_recipe(owner, "dough", `[["flour"]]`).status()
       })
 
@@ -344,10 +357,10 @@ test "an ingredient that was saved before there were recipes has none" {
 
   test_db.run(main.main, database.Migrations.steps[..13], inserts: inserts, () => {
     owner = helpers.host()
-    expect owner.get("{path}/catalog").json_at("ingredients.mayo") == recipe("Mayo", "[]")
-    expect owner.get("{path}/off-menu").json_at("gone_ingredients") == `["egg"]`
+    expect owner.get("{diner_path}/catalog").json_at("ingredients.mayo") == recipe("Mayo", "[]")
+    expect owner.get("{diner_path}/off-menu").json_at("gone_ingredients") == `["egg"]`
     expect put_recipe(owner, "mayo", `[["egg"]]`).status() == 204
-    expect owner.get("{path}/off-menu").json_at("batches") == "[]"
+    expect owner.get("{diner_path}/off-menu").json_at("batches") == "[]"
   })
 }
 
@@ -360,13 +373,13 @@ test "a recipe can't lead back to its own ingredient, whatever is in stock" {
     team = open_chip_shop()
     expect mark_stock(team.cook, "aioli", each(true, false)).status() == 200
     expect mark_batch(team.cook, "mayo", each(true, false)).status() == 200
-    written = team.owner.get("{path}/catalog").body
+    written = team.owner.get("{diner_path}/catalog").body
     expect is_circular(put_recipe(team.owner, "egg", `[["garlic","aioli"]]`))
     expect is_circular(put_recipe(team.owner, "rapeseed", `[["egg"],["aioli"]]`))
     expect is_circular(put_recipe(team.owner, "mayo", `[["egg","mayo"]]`))
     expect is_circular(put_recipe(team.owner, "dough", `[["dough"]]`))
     expect is_unknown(put_recipe(team.owner, "dough", `[["dough","flour"]]`), "made_from.flour")
-    expect team.owner.get("{path}/catalog").body == written
+    expect team.owner.get("{diner_path}/catalog").body == written
 
     // A recipe that has been replaced no longer counts.
     expect put_recipe(team.owner, "aioli", `[["garlic"]]`).status() == 204
@@ -387,7 +400,7 @@ test "of the PUTs that would together make a circle, just one is refused" {
       expect replies.count(reply => reply.status() == 204) == circle.size - 1
     })
 
-    written = owner.get("{path}/catalog")
+    written = owner.get("{diner_path}/catalog")
     expect circle.count(id => written.json_at("ingredients.{id}.made_from") == "[]") == 1
   })
 }
@@ -396,12 +409,13 @@ test "of the PUTs that would together make a circle, just one is refused" {
 
 const just_fried: Str = `[{"option":["toppings","fried"]}]`
 
-fn written_at(staff: TestClient, field: Str) -> Text { staff.get("{path}/catalog").json_at(field) }
-fn reported(staff: TestClient, field: Str) -> Text { staff.get("{path}/off-menu").json_at(field) }
+fn written_at(staff: TestClient, field: Str) -> Text {
+  staff.get("{diner_path}/catalog").json_at(field)
+}
 
 // The catalog, with what's gone, has a batch or is hidden.
 fn all_stored(staff: TestClient) -> Text {
-  staff.get("{path}/catalog").body + staff.get("{path}/off-menu").body
+  staff.get("{diner_path}/catalog").body + staff.get("{diner_path}/off-menu").body
 }
 
 test "after a merge, all that named the duplicate goes with the kept one" {
@@ -467,7 +481,7 @@ test "what named both names the kept one once, and a recipe keeps needs that bec
   with_server(() => {
     owner = open_breakfast_bar().owner
     quiche = `{"name":"Quiche","price_cents":800,"ingredients":["eggs","bread","egg"]}`
-    expect owner.put("{path}/dishes/quiche", quiche).status() == 204
+    expect owner.put("{diner_path}/dishes/quiche", quiche).status() == 204
     expect put_recipe(owner, "custard", `[["egg","eggs"],["eggs"]]`).status() == 204
     expect merge(owner, "eggs", "egg").status() == 200
     expect written_at(owner, "dishes.quiche.ingredients") == `["egg","bread"]`
@@ -486,8 +500,8 @@ test "the kept one takes the earlier place in an option, a dish and a need" {
     owner = open_breakfast_bar().owner
     item = `{"name":"Item","price_cents":1,"ingredients":` + named + "}"
     group = `{"name":"Extras","options":{"item":` + item + "}}"
-    expect owner.put("{path}/groups/extras", group).status() == 204
-    expect owner.put("{path}/dishes/item", item).status() == 204
+    expect owner.put("{diner_path}/groups/extras", group).status() == 204
+    expect owner.put("{diner_path}/dishes/item", item).status() == 204
     expect put_recipe(owner, "batter", "[{named}]").status() == 204
     expect merge(owner, "eggs", "egg").status() == 200
     expect written_at(owner, "groups.extras.options.item.ingredients") == merged
@@ -502,7 +516,7 @@ test "the kept one gains neither the duplicate's recipe nor its batch" {
     expect put_recipe(owner, "mayonnaise", `[["egg"]]`).status() == 204
     expect mark_batch(cook, "mayonnaise", true).status() == 200
     roll = `{"name":"Roll","price_cents":300,"ingredients":["mayonnaise"]}`
-    expect owner.put("{path}/dishes/roll", roll).status() == 204
+    expect owner.put("{diner_path}/dishes/roll", roll).status() == 204
     expect mark_stock(cook, "oil", false).status() == 200
     expect merge(owner, "mayonnaise", "mayo").json_at("taken_off") == `[{"dish":"roll"}]`
     expect reported(cook, "batches") == "[]"
@@ -588,7 +602,7 @@ test "a dish that's written during a merge is either refused or merged too" {
     simulate(only: [], () => {
       statuses = tasks.map_index(2, i => {
         if i == 0 { return merge(owner, "eggs", "egg").status() }
-        owner.put("{path}/dishes/toast", toast).status()
+        owner.put("{diner_path}/dishes/toast", toast).status()
       })
 
       needs = written_at(owner, "dishes.toast.ingredients")
@@ -617,8 +631,9 @@ test "whatever fails, a merge happens whole or not at all" {
   with_server(() => {
     owner = open_breakfast_bar().owner
     quiche = `{"name":"Quiche","price_cents":800,"ingredients":["eggs","bread"]}`
-    expect owner.put("{path}/dishes/quiche", quiche).status() == 204
-    (catalog, report) = (owner.get("{path}/catalog").body, owner.get("{path}/off-menu").body)
+    expect owner.put("{diner_path}/dishes/quiche", quiche).status() == 204
+    (catalog, report) =
+      (owner.get("{diner_path}/catalog").body, owner.get("{diner_path}/off-menu").body)
     merged = catalog.replace(`"eggs":` + recipe("Eggs", "[]") + ",", "").replace(`"eggs"`, `"egg"`)
 
     var was_told = false

@@ -1,17 +1,17 @@
 import keys
 import server/scenarios { Reply, TestClient, anonymous }
-import ./helpers { Team, mark_stock, server_keys, set_hidden, with_server }
+import ./helpers { Team, diner_path, mark_stock, server_keys, set_hidden, with_server }
 import ./samples { open_diner }
 
 with scenarios
 with keys.Keys, KeyChecks = server_keys()
 
-const path: Str = "/restaurants/diner/menu"
+const menu_path = "{diner_path}/menu"
 
 test "anyone can read a menu" {
   with_server(() => {
     _ = open_diner()
-    read = anonymous().get(path)
+    read = anonymous().get(menu_path)
     expect read.json_at("dishes.0")
       == `{"id":"burger","name":"Burger","from_cents":1000,"price_cents":900,"choices":[`
         + `{"group":"sides","min":1,"max":1,"defaults":["fries"]},`
@@ -29,26 +29,26 @@ test "the suggested orders can be quoted, and the cheapest costs the starting pr
   with_server(() => {
     _ = open_diner()
     for (item, cheapest, defaults) in [("dishes/steak", 2050, 2275), ("meals/lunch", 1720, 1975)] {
-      suggested = anonymous().get("{path}/{item}/orders")
+      suggested = anonymous().get("{menu_path}/{item}/orders")
       for (preset, cents) in [("cheapest", cheapest), ("defaults", defaults)] {
-        quote = anonymous().post("{path}/{item}/quote", suggested.json_at(preset))
+        quote = anonymous().post("{menu_path}/{item}/quote", suggested.json_at(preset))
         expect quote.int_at("total_cents") == cents
       }
     }
 
-    expect anonymous().get("{path}/dishes/pie/orders").status() == 404
+    expect anonymous().get("{menu_path}/dishes/pie/orders").status() == 404
   })
 }
 
 test "a refused order says what's wrong with it" {
   with_server(() => {
     _ = open_diner()
-    refused = anonymous().post("{path}/dishes/steak/quote", `{"picks":{"sides":["slaw"]}}`)
+    refused = anonymous().post("{menu_path}/dishes/steak/quote", `{"picks":{"sides":["slaw"]}}`)
     expect refused.status() == 422
     expect refused.text_at("code") == "too_few" and refused.text_at("field") == "sides"
 
     twice = `{"picks":{"main":{"soup":{},"soup":{}}}}`
-    expect anonymous().post("{path}/meals/supper/quote", twice).status() == 400
+    expect anonymous().post("{menu_path}/meals/supper/quote", twice).status() == 400
   })
 }
 
@@ -60,7 +60,7 @@ fn take_burger_off(team: Team, cause: Cause) -> Reply {
     :hidden => set_hidden(team.owner, "dishes/burger", true)
     :out_of_buns => mark_stock(team.cook, "bun", false)
     :out_of_sides => team.owner.put(
-      "/restaurants/diner/dishes/burger",
+      "{diner_path}/dishes/burger",
       `{"name":"Burger","price_cents":900,"choices":{"sides":{"min":4,"max":4}}}`,
     )
   }
@@ -69,13 +69,15 @@ fn take_burger_off(team: Team, cause: Cause) -> Reply {
 // All that a guest can find out about the burger.
 fn ask_about_burger() -> List<Text> {
   guest = anonymous()
-  var replies = [path, "{path}/dishes/burger/orders", "{path}/meals/lunch/orders"].map(
-    route => guest.get(route)
-  )
+  var replies = [
+    menu_path[..],
+    "{menu_path}/dishes/burger/orders",
+    "{menu_path}/meals/lunch/orders",
+  ].map(route => guest.get(route))
   for picks in [`{}`, `{"sides":["fries"]}`, `{"sauces":[]}`] {
-    replies.push(guest.post("{path}/dishes/burger/quote", `{"picks":` + picks + "}"))
+    replies.push(guest.post("{menu_path}/dishes/burger/quote", `{"picks":` + picks + "}"))
     order = `{"picks":{"main":{"burger":` + picks + "}}}"
-    replies.push(guest.post("{path}/meals/lunch/quote", order))
+    replies.push(guest.post("{menu_path}/meals/lunch/quote", order))
   }
 
   replies.map(reply => "{reply.status()} {reply.body}")
@@ -86,7 +88,7 @@ test "a guest can't tell why a dish is off the menu, or that it still exists" {
     team = open_diner()
     expect take_burger_off(team, each(Cause.all)).status() is 200 | 204
     while_off = ask_about_burger()
-    expect team.owner.delete("/restaurants/diner/dishes/burger").status() == 200
+    expect team.owner.delete("{diner_path}/dishes/burger").status() == 200
     expect ask_about_burger() == while_off
   })
 }
@@ -96,10 +98,10 @@ test "a guest can't tell that a set meal still exists when a course has run shor
     team = open_diner()
     expect mark_stock(team.cook, "leek", false).status() == 200
     order = each(`{}`, `{"picks":{"main":{"soup":{}}}}`, `{"picks":{"dessert":{}}}`)
-    while_off = anonymous().post("{path}/meals/supper/quote", order)
+    while_off = anonymous().post("{menu_path}/meals/supper/quote", order)
     expect while_off.status() == 422
-    expect team.owner.delete("/restaurants/diner/meals/supper").status() == 200
-    expect anonymous().post("{path}/meals/supper/quote", order).body == while_off.body
+    expect team.owner.delete("{diner_path}/meals/supper").status() == 200
+    expect anonymous().post("{menu_path}/meals/supper/quote", order).body == while_off.body
   })
 }
 
@@ -122,24 +124,24 @@ test "a page on any site can read the menu, get a quote, and read a refusal" {
     page = on_another_site(anonymous())
     soup = `{"picks":{"main":{"soup":{}}}}`
     for (reply, status) in [
-      (page.get(path), 200),
-      (page.get("{path}/dishes/soup/orders"), 200),
-      (page.get("{path}/meals/supper/orders"), 200),
-      (page.post("{path}/dishes/soup/quote", `{}`), 200),
-      (page.post("{path}/meals/supper/quote", soup), 200),
-      (page.get("{path}/dishes/pie/orders"), 404),
-      (page.get("{path}/dishes/Not-An-Id/orders"), 404),
+      (page.get(menu_path), 200),
+      (page.get("{menu_path}/dishes/soup/orders"), 200),
+      (page.get("{menu_path}/meals/supper/orders"), 200),
+      (page.post("{menu_path}/dishes/soup/quote", `{}`), 200),
+      (page.post("{menu_path}/meals/supper/quote", soup), 200),
+      (page.get("{menu_path}/dishes/pie/orders"), 404),
+      (page.get("{menu_path}/dishes/Not-An-Id/orders"), 404),
       (page.get("/restaurants/nowhere/menu"), 404),
-      (page.post("{path}/meals/supper/quote", `{}`), 422),
-      (page.post("{path}/meals/supper/quote", "not JSON"), 400),
-      (page.post("{path}/meals/supper/quote", " ".repeat(3_000_000)), 413),
+      (page.post("{menu_path}/meals/supper/quote", `{}`), 422),
+      (page.post("{menu_path}/meals/supper/quote", "not JSON"), 400),
+      (page.post("{menu_path}/meals/supper/quote", " ".repeat(3_000_000)), 413),
     ] {
       expect reply.status() == status
       expect reply.header("access-control-allow-origin") == "*"
     }
 
     for item in ["dishes/soup", "meals/supper"] {
-      allowed = preflight("POST", "{path}/{item}/quote")
+      allowed = preflight("POST", "{menu_path}/{item}/quote")
       expect allowed.status() == 204 and allowed.header("access-control-allow-origin") == "*"
       expect allowed.header("access-control-allow-methods").contains("POST")
       expect allowed.header("access-control-allow-headers").contains("content-type")
@@ -150,17 +152,16 @@ test "a page on any site can read the menu, get a quote, and read a refusal" {
 test "the staff's routes are closed to other sites" {
   with_server(() => {
     page = on_another_site(open_diner().owner)
-    base = "/restaurants/diner"
     for reply in [
-      page.get("{base}/catalog"),
-      page.get("{base}/off-menu"),
-      page.get("{base}/staff"),
+      page.get("{diner_path}/catalog"),
+      page.get("{diner_path}/off-menu"),
+      page.get("{diner_path}/staff"),
       page.get("/restaurants"),
       page.get("/healthz"),
       mark_stock(page, "bun", false),
-      preflight("PUT", "{base}/ingredients/bun/stock"),
-      preflight("PUT", "{base}/dishes/soup", "authorization"),
-      preflight("GET", "{base}/catalog", "authorization"),
+      preflight("PUT", "{diner_path}/ingredients/bun/stock"),
+      preflight("PUT", "{diner_path}/dishes/soup", "authorization"),
+      preflight("GET", "{diner_path}/catalog", "authorization"),
     ] {
       expect not reply.contains("access-control-allow")
     }

@@ -64,42 +64,46 @@ pub fn write_catalog(owner: TestClient, restaurant: Str, catalog: Catalog) {
   }
 }
 
-// It has its quotes, so it can be sent in If-Match as it is.
-pub fn catalog_tag(staff: TestClient) -> Text {
-  staff.get("/restaurants/diner/catalog").header("etag")
+// ## Requests to the restaurant "diner", which is the one that most scenes open
+
+pub const diner_path: Str = "/restaurants/diner"
+
+// The JSON of one field of the staff's report.
+pub fn reported(staff: TestClient, field: Str) -> Text {
+  staff.get("{diner_path}/off-menu").json_at(field)
 }
+
+// It has its quotes, so it can be sent in If-Match as it is.
+pub fn catalog_tag(staff: TestClient) -> Text { staff.get("{diner_path}/catalog").header("etag") }
 
 pub fn mark_stock(cook: TestClient, ingredient: Str, in_stock: Bool) -> Reply {
   cook.put(
-    "/restaurants/diner/ingredients/{ingredient}/stock",
+    "{diner_path}/ingredients/{ingredient}/stock",
     json.object().put("in_stock", in_stock).finish(),
   )
 }
 
 pub fn mark_batch(cook: TestClient, ingredient: Str, has_batch: Bool) -> Reply {
   cook.put(
-    "/restaurants/diner/ingredients/{ingredient}/batch",
+    "{diner_path}/ingredients/{ingredient}/batch",
     json.object().put("has_batch", has_batch).finish(),
   )
 }
 
 pub fn merge(owner: TestClient, duplicate: Str, kept: Str) -> Reply {
-  owner.post(
-    "/restaurants/diner/ingredients/{duplicate}/merge",
-    json.object().put("into", kept).finish(),
-  )
+  owner.post("{diner_path}/ingredients/{duplicate}/merge", json.object().put("into", kept).finish())
 }
 
 // `item` is a path such as "dishes/soup".
 pub fn set_hidden(owner: TestClient, item: Str, is_hidden: Bool) -> Reply {
-  owner.put("/restaurants/diner/{item}/hidden", json.object().put("is_hidden", is_hidden).finish())
+  owner.put("{diner_path}/{item}/hidden", json.object().put("is_hidden", is_hidden).finish())
 }
 
 // Opens a restaurant, and writes each body to its path, such as "dishes/soup".
 pub fn open_serving(items: [(Text, Text)]) -> Team {
   team = open_restaurant("diner")
   for (item, body) in items {
-    expect team.owner.put("/restaurants/diner/{item}", body).status() == 204
+    expect team.owner.put("{diner_path}/{item}", body).status() == 204
   }
 
   team

@@ -6,8 +6,8 @@ import ./catalog { Choice, PickCount }
 import ./diner
 import ./drawn { Step }
 import ./helpers {
-  Team, mark_batch, mark_stock, open_serving, recipe, server_keys, set_hidden, with_server,
-  write_catalog,
+  Team, diner_path, mark_batch, mark_stock, open_serving, recipe, reported, server_keys, set_hidden,
+  with_server, write_catalog,
 }
 import ./model
 import ./samples { cheese_or_bacon, open_burger_bar, open_chip_shop, open_diner, open_lunch_room }
@@ -15,9 +15,7 @@ import ./samples { cheese_or_bacon, open_burger_bar, open_chip_shop, open_diner,
 with scenarios
 with keys.Keys, KeyChecks = server_keys()
 
-const path: Str = "/restaurants/diner"
-
-fn guests_menu() -> Text { anonymous().get("{path}/menu").body }
+fn guests_menu() -> Text { anonymous().get("{diner_path}/menu").body }
 
 test "a restock does what its preview said, and leaves the menu as it first was" {
   with_server(() => {
@@ -29,7 +27,7 @@ test "a restock does what its preview said, and leaves the menu as it first was"
       == `[{"dish":"soup"},{"meal":"supper"}]`
 
     _ = mark_stock(cook, "potato", false)
-    preview = cook.get("{path}/ingredients/potato/restock")
+    preview = cook.get("{diner_path}/ingredients/potato/restock")
     expect preview.json_at("prices.0")
       == `{"item":{"dish":"burger"},"was_cents":1050,"now_cents":1000}`
     expect not guests_menu().contains("fries")
@@ -61,14 +59,14 @@ test "what's hidden by hand stays hidden through a restock, an edit and a restar
 test "deleting a dish changes the meals that offer it" {
   with_server(() => {
     owner = open_diner().owner
-    deleted = owner.delete("{path}/dishes/burger")
+    deleted = owner.delete("{diner_path}/dishes/burger")
     expect deleted.json_at("taken_off") == `[{"dish":"burger"}]`
     expect deleted.json_at("prices")
       == `[{"item":{"meal":"lunch"},"was_cents":1720,"now_cents":1750}]`
-    expect owner.delete("{path}/dishes/steak").json_at("taken_off")
+    expect owner.delete("{diner_path}/dishes/steak").json_at("taken_off")
       == `[{"dish":"steak"},{"meal":"lunch"}]`
-    expect owner.delete("{path}/meals/supper").json_at("taken_off") == `[{"meal":"supper"}]`
-    expect owner.delete("{path}/dishes/steak").status() == 404
+    expect owner.delete("{diner_path}/meals/supper").json_at("taken_off") == `[{"meal":"supper"}]`
+    expect owner.delete("{diner_path}/dishes/steak").status() == 404
   })
 }
 
@@ -77,11 +75,11 @@ test "a cook can't hide, reveal or delete, and nobody can restock what doesn't e
     cook = open_diner().cook
     expect set_hidden(cook, "dishes/soup", false).status() == 403
     for item in ["dishes/soup", "meals/lunch", "groups/sides", "ingredients/leek"] {
-      expect cook.delete("{path}/{item}").status() == 403
+      expect cook.delete("{diner_path}/{item}").status() == 403
     }
 
     expect mark_stock(cook, "tofu", true).status() == 404
-    expect cook.get("{path}/ingredients/tofu/restock").status() == 404
+    expect cook.get("{diner_path}/ingredients/tofu/restock").status() == 404
   })
 }
 
@@ -104,11 +102,16 @@ test "when two people each remove one of a dish's last sides, just one is told t
 test "an ingredient isn't deleted from under a dish that's being written" {
   with_server(() => {
     owner = open_diner().owner
-    expect owner.put("{path}/ingredients/tofu", `{"name":"Tofu"}`).status() == 204
+    expect owner.put("{diner_path}/ingredients/tofu", `{"name":"Tofu"}`).status() == 204
     statuses = tasks.map_index(2, i => {
-      if i == 0 { return owner.delete("{path}/ingredients/tofu").status() }
-      owner.put("{path}/dishes/bowl", `{"name":"Bowl","price_cents":1,"ingredients":["tofu"]}`)
-        .status()
+      if i == 0 {
+        return owner.delete("{diner_path}/ingredients/tofu").status()
+      }
+
+      owner.put(
+        "{diner_path}/dishes/bowl",
+        `{"name":"Bowl","price_cents":1,"ingredients":["tofu"]}`,
+      ).status()
     })
 
     expect statuses == [204, 400] or statuses == [409, 204]
@@ -118,11 +121,11 @@ test "an ingredient isn't deleted from under a dish that's being written" {
 test "staff see that a meal went because its dish was deleted" {
   with_server(() => {
     team = open_diner()
-    _ = team.owner.delete("{path}/dishes/soup")
-    expect team.cook.get("{path}/off-menu").json_at("off_menu")
+    _ = team.owner.delete("{diner_path}/dishes/soup")
+    expect team.cook.get("{diner_path}/off-menu").json_at("off_menu")
       == `[{"item":{"meal":"supper"},"name":"Supper","reasons":[{"reason":"too_few_dishes",`
         + `"course":"main","needed":1,"left":0,"unavailable":[],"deleted":["soup"]}]}]`
-    expect anonymous().get("{path}/off-menu").status() == 401
+    expect anonymous().get("{diner_path}/off-menu").status() == 401
   })
 }
 
@@ -137,7 +140,7 @@ test "guests who read during two writes each see a menu that really stood" {
     simulate(only: [], () => {
       bodies = tasks.map_index(5, i => match i {
         1 => mark_stock(team.cook, "potato", false).body
-        3 => team.owner.delete("{path}/dishes/burger").body
+        3 => team.owner.delete("{diner_path}/dishes/burger").body
         else => guests_menu()
       })
 
@@ -157,8 +160,8 @@ test "guests who read during two writes each see a menu that really stood" {
 
 // What a guest pays who touches nothing.
 fn default_cents(item: Str) -> Int {
-  order = anonymous().get("{path}/menu/{item}/orders").json_at("defaults")
-  anonymous().post("{path}/menu/{item}/quote", order).int_at("total_cents")
+  order = anonymous().get("{diner_path}/menu/{item}/orders").json_at("defaults")
+  anonymous().post("{diner_path}/menu/{item}/quote", order).int_at("total_cents")
 }
 
 test "running out of free cheese doesn't put bacon on the bill" {
@@ -175,7 +178,7 @@ test "a spare that the choice needs goes on the bill, however dear" {
   with_server(() => {
     cook = open_burger_bar(cheese_or_bacon, Choice { min: 1, max: 2, defaults: ["cheese"] }).cook
     expect mark_stock(cook, "milk", false).json_at("defaults.0.now") == `["bacon"]`
-    expect anonymous().get("{path}/menu").int_at("dishes.0.from_cents") == 1150
+    expect anonymous().get("{diner_path}/menu").int_at("dishes.0.from_cents") == 1150
   })
 }
 
@@ -226,7 +229,7 @@ test "a spare dish and its required options add no more to the bill than the mis
       ("meals/tea", cake_or_fruit.replace("FRUIT", "{fruit_cents}")),
     ])
 
-    expect team.owner.delete("{path}/dishes/cake").json_at("defaults.0.now") == ticked
+    expect team.owner.delete("{diner_path}/dishes/cake").json_at("defaults.0.now") == ticked
   })
 }
 
@@ -261,42 +264,42 @@ test "a spare dish counts with its cheapest options, so its own default can rais
 
     expect default_cents("meals/lunch") == 1000
     expect mark_stock(team.cook, "leek", false).status() == 200
-    expect anonymous().get("{path}/menu/meals/lunch/orders").json_at("defaults.picks")
+    expect anonymous().get("{diner_path}/menu/meals/lunch/orders").json_at("defaults.picks")
       == `{"main":{"steak":{"sides":["lobster"]}}}`
     expect default_cents("meals/lunch") == 1900
-    expect anonymous().get("{path}/menu").int_at("meals.0.from_cents") == 1000
+    expect anonymous().get("{diner_path}/menu").int_at("meals.0.from_cents") == 1000
   })
 }
 
 // ## A set meal with nothing left
 
 fn order_nothing(meal: Str) -> scenarios.Reply {
-  anonymous().post("{path}/menu/meals/{meal}/quote", `{"picks":{}}`)
+  anonymous().post("{diner_path}/menu/meals/{meal}/quote", `{"picks":{}}`)
 }
 
 test "a meal of optional courses goes when it's empty, and returns with a dish" {
   with_server(() => {
     team = open_lunch_room()
-    expect team.owner.delete("{path}/dishes/cake").json_at("taken_off") == `[{"dish":"cake"}]`
-    expect anonymous().get("{path}/menu").int_at("meals.0.from_cents") == 1200
+    expect team.owner.delete("{diner_path}/dishes/cake").json_at("taken_off") == `[{"dish":"cake"}]`
+    expect anonymous().get("{diner_path}/menu").int_at("meals.0.from_cents") == 1200
     expect order_nothing("lunch").int_at("total_cents") == 1200
 
     both = `[{"dish":"soup"},{"meal":"lunch"}]`
     expect mark_stock(team.cook, "leek", false).json_at("taken_off") == both
     no_dishes = `{"reason":"no_dishes_left","unavailable":["soup"],"deleted":["cake"]}`
-    expect team.cook.get("{path}/off-menu").json_at("off_menu.1.reasons") == "[{no_dishes}]"
-    expect anonymous().get("{path}/menu/meals/lunch/orders").status() == 404
+    expect team.cook.get("{diner_path}/off-menu").json_at("off_menu.1.reasons") == "[{no_dishes}]"
+    expect anonymous().get("{diner_path}/menu/meals/lunch/orders").status() == 404
     refused = order_nothing("lunch")
     expect refused.status() == 422 and refused.text_at("code") == "unavailable"
 
-    preview = "{path}/ingredients/leek/restock"
+    preview = "{diner_path}/ingredients/leek/restock"
     expect team.cook.get(preview).json_at("brought_back") == both
     expect set_hidden(team.owner, "meals/lunch", true).status() == 200
     expect team.cook.get(preview).json_at("brought_back") == `[{"dish":"soup"}]`
-    expect team.cook.get("{path}/off-menu").json_at("off_menu.1.reasons")
+    expect team.cook.get("{diner_path}/off-menu").json_at("off_menu.1.reasons")
       == `[{"reason":"hidden_by_hand"},` + "{no_dishes}]"
 
-    expect team.owner.delete("{path}/meals/lunch").status() == 200
+    expect team.owner.delete("{diner_path}/meals/lunch").status() == 200
     expect order_nothing("lunch").body == refused.body
   })
 }
@@ -305,13 +308,14 @@ test "a meal with no courses is on sale, and one whose only course is empty isn'
   with_server(() => {
     buffet = `{"name":"Buffet","price_cents":1500,"courses":{}}`
     team = open_serving([("meals/buffet", buffet)])
-    expect anonymous().get("{path}/menu").int_at("meals.0.from_cents") == 1500
+    expect anonymous().get("{diner_path}/menu").int_at("meals.0.from_cents") == 1500
     expect order_nothing("buffet").int_at("total_cents") == 1500
 
     courses = `{"main":{"name":"Main","choice":{"min":0,"max":1},"dishes":{}}}`
-    expect team.owner.put("{path}/meals/buffet", buffet.replace(`{}`, courses)).status() == 204
-    expect anonymous().get("{path}/menu").json_at("meals") == "[]"
-    expect team.cook.get("{path}/off-menu").json_at("off_menu.0.reasons")
+    expect team.owner.put("{diner_path}/meals/buffet", buffet.replace(`{}`, courses)).status()
+      == 204
+    expect anonymous().get("{diner_path}/menu").json_at("meals") == "[]"
+    expect team.cook.get("{diner_path}/off-menu").json_at("off_menu.0.reasons")
       == `[{"reason":"no_dishes_left","unavailable":[],"deleted":[]}]`
   })
 }
@@ -337,10 +341,10 @@ test "a dish that nobody may pick doesn't keep a meal on sale" {
     cook = open_steak_house("{soup_course},{no_steak}").cook
     both = `[{"dish":"soup"},{"meal":"lunch"}]`
     expect mark_stock(cook, "leek", false).json_at("taken_off") == both
-    expect anonymous().get("{path}/menu").text_at("dishes.0.id") == "steak"
+    expect anonymous().get("{diner_path}/menu").text_at("dishes.0.id") == "steak"
     expect reported(cook, "off_menu.1.reasons")
       == `[{"reason":"no_dishes_left","unavailable":["soup"],"deleted":[]}]`
-    expect anonymous().get("{path}/menu/meals/lunch/orders").status() == 404
+    expect anonymous().get("{diner_path}/menu/meals/lunch/orders").status() == 404
     refused = order_nothing("lunch")
     expect refused.status() == 422 and refused.text_at("code") == "unavailable"
     expect preview_of(cook, "leek").json_at("brought_back") == both
@@ -350,13 +354,13 @@ test "a dish that nobody may pick doesn't keep a meal on sale" {
 test "a meal whose only course allows no picks is off until it allows one" {
   with_server(() => {
     Team { owner, cook } = open_steak_house(no_steak)
-    expect anonymous().get("{path}/menu").json_at("meals") == "[]"
+    expect anonymous().get("{diner_path}/menu").json_at("meals") == "[]"
     expect reported(cook, "off_menu.0.reasons")
       == `[{"reason":"no_dishes_left","unavailable":[],"deleted":[]}]`
 
     one_steak = lunch_of(no_steak.replace(`"max":0`, `"max":1`))
-    expect owner.put("{path}/meals/lunch", one_steak).status() == 204
-    expect anonymous().get("{path}/menu").text_at("meals.0.id") == "lunch"
+    expect owner.put("{diner_path}/meals/lunch", one_steak).status() == 204
+    expect anonymous().get("{diner_path}/menu").text_at("meals.0.id") == "lunch"
     expect order_nothing("lunch").int_at("total_cents") == 1000
   })
 }
@@ -373,7 +377,7 @@ test "an empty meal's reason names a missing dish even in a course that allows n
     ])
 
     expect mark_stock(cook, "beef", false).json_at("taken_off") == `[{"dish":"steak"}]`
-    expect owner.delete("{path}/dishes/soup").json_at("taken_off")
+    expect owner.delete("{diner_path}/dishes/soup").json_at("taken_off")
       == `[{"dish":"soup"},{"meal":"lunch"}]`
     expect reported(cook, "off_menu.1.reasons")
       == `[{"reason":"no_dishes_left","unavailable":["steak"],"deleted":["soup"]}]`
@@ -387,10 +391,8 @@ const just_white: Str = `[{"option":["dips","white"]}]`
 const no_changes: Str = `{"taken_off":[],"brought_back":[],"prices":[],"defaults":[]}`
 
 fn preview_of(cook: TestClient, ingredient: Str) -> scenarios.Reply {
-  cook.get("{path}/ingredients/{ingredient}/restock")
+  cook.get("{diner_path}/ingredients/{ingredient}/restock")
 }
-
-fn reported(cook: TestClient, field: Str) -> Text { cook.get("{path}/off-menu").json_at(field) }
 
 test "a missing egg is followed through the mayo and the aioli" {
   with_server(() => {
@@ -406,7 +408,7 @@ test "a missing egg is followed through the mayo and the aioli" {
       ("dishes/fries", `{"picks":{"dips":["white"]}}`),
       ("meals/lunch", `{"picks":{"main":{"slaw":{}}}}`),
     ] {
-      refused = anonymous().post("{path}/menu/{item}/quote", order)
+      refused = anonymous().post("{diner_path}/menu/{item}/quote", order)
       expect refused.status() == 422 and refused.text_at("code") == "unavailable"
     }
 
@@ -494,14 +496,14 @@ test "only what has a recipe can have a batch" {
   with_server(() => {
     cook = open_chip_shop().cook
     expect mark_stock(cook, "egg", false).status() == 200
-    report = cook.get("{path}/off-menu").body
+    report = cook.get("{diner_path}/off-menu").body
     for has_batch in [true, false] {
       refused = mark_batch(cook, "egg", has_batch)
       expect refused.status() == 409 and refused.text_at("code") == "no_recipe"
       expect mark_batch(cook, "flour", has_batch).status() == 404
     }
 
-    expect cook.get("{path}/off-menu").body == report
+    expect cook.get("{diner_path}/off-menu").body == report
   })
 }
 
@@ -510,19 +512,19 @@ test "an owner's PUT keeps a batch, unless it leaves no recipe" {
     Team { owner, cook } = open_with_batch()
     full = guests_menu()
     for kind, bodies in json.decode<Map<Text, Map<Text, json.Tree>>>(
-      cook.get("{path}/catalog").body
+      cook.get("{diner_path}/catalog").body
     ) {
       for id, body in bodies {
-        expect owner.put("{path}/{kind}/{id}", json.encode_deep(body)).status() == 204
+        expect owner.put("{diner_path}/{kind}/{id}", json.encode_deep(body)).status() == 204
       }
     }
 
     expect reported(cook, "batches") == `["mayo"]` and guests_menu() == full
 
-    mayo = "{path}/ingredients/mayo"
+    mayo = "{diner_path}/ingredients/mayo"
     expect owner.put(mayo, `{"name":"Mayonnaise"}`).status() == 204
     expect reported(cook, "batches") == "[]" and guests_menu() == full
-    expect owner.delete("{path}/ingredients/rapeseed").status() == 204
+    expect owner.delete("{diner_path}/ingredients/rapeseed").status() == 204
 
     expect owner.put(mayo, recipe("Mayonnaise", `[["egg"]]`)).status() == 204
     off = json.parse(reported(cook, "off_menu")).root().items().map(each => each.at("name").text())
@@ -536,7 +538,7 @@ test "a batch that's recorded as its recipe is dropped doesn't outlive the recip
     simulate(only: [], () => {
       statuses = tasks.map_index(2, i => {
         if i == 0 { return mark_batch(cook, "mayo", true).status() }
-        owner.put("{path}/ingredients/mayo", `{"name":"Mayonnaise"}`).status()
+        owner.put("{diner_path}/ingredients/mayo", `{"name":"Mayonnaise"}`).status()
       })
 
       expect statuses == [200, 204] or statuses == [409, 204]

@@ -7,13 +7,11 @@ import server/scenarios { anonymous, kill, start }
 import server/test_db
 import ./catalog { Catalog, Item }
 import ./drawn { Food, Step, Steps, id }
-import ./helpers { Team, mark_batch, mark_stock, server_keys, set_hidden, with_server }
+import ./helpers { Team, diner_path, mark_batch, mark_stock, server_keys, set_hidden, with_server }
 import ./model
 
 with scenarios
 with Keys, KeyChecks = server_keys()
-
-const path: Str = "/restaurants/diner"
 
 // ## The server against a plain model
 
@@ -48,11 +46,11 @@ fn take_step(team: Team, step: Step, before: Catalog, after: Catalog) {
     :run_out(food) | :restock(food) | :batch(food, _) if not drawn.exists(before, food) => {
       expect mark_stock(team.cook, food.name, step is :restock(_)).status() == 404
       expect mark_batch(team.cook, food.name, step is :batch(_, true)).status() == 404
-      expect team.cook.get("{path}/ingredients/{food}/restock").status() == 404
+      expect team.cook.get("{diner_path}/ingredients/{food}/restock").status() == 404
     }
     :run_out(food) => expect mark_stock(team.cook, food.name, false).body == told
     :restock(food) => {
-      expect team.cook.get("{path}/ingredients/{food}/restock").body == told
+      expect team.cook.get("{diner_path}/ingredients/{food}/restock").body == told
       expect mark_stock(team.cook, food.name, true).body == told
     }
     :batch(food, has_batch) => {
@@ -77,7 +75,7 @@ fn take_step(team: Team, step: Step, before: Catalog, after: Catalog) {
     }
     :write_ingredient(food, seed) => {
       written = drawn.ingredient(before, seed)
-      expect team.owner.put("{path}/ingredients/{food}", json.encode(written)).status()
+      expect team.owner.put("{diner_path}/ingredients/{food}", json.encode(written)).status()
         == if drawn.is_circular(before, food, written) { 409 } else { 204 }
     }
     :write_group(shelf, _) =>
@@ -99,19 +97,19 @@ fn hide(team: Team, before: Catalog, item: Item, is_hidden: Bool, told: Str) {
 }
 
 fn delete(team: Team, before: Catalog, item: Item, told: Str) {
-  reply = team.owner.delete("{path}/{path_of(item)}")
+  reply = team.owner.delete("{diner_path}/{path_of(item)}")
   if before.items().has(item) { expect reply.body == told } else { expect reply.status() == 404 }
 }
 
 fn write(team: Team, item: Str, body: Str) {
-  expect team.owner.put("{path}/{item}", body).status() == 204
+  expect team.owner.put("{diner_path}/{item}", body).status() == 204
 }
 
 fn check_reads(team: Team, expected: Catalog) {
-  expect anonymous().get("{path}/menu").body == json.encode(model.menu("diner", expected))
-  expect team.cook.get("{path}/off-menu").body == json.encode(model.report(expected))
+  expect anonymous().get("{diner_path}/menu").body == json.encode(model.menu("diner", expected))
+  expect team.cook.get("{diner_path}/off-menu").body == json.encode(model.report(expected))
 
-  written = team.cook.get("{path}/catalog")
+  written = team.cook.get("{diner_path}/catalog")
   expect written.json_at("ingredients") == json.encode(expected.ingredients)
   expect written.json_at("groups") == json.encode(expected.groups)
   expect written.json_at("dishes") == json.encode(expected.dishes)
@@ -122,7 +120,7 @@ fn check_reads(team: Team, expected: Catalog) {
 fn check_orders(expected: Catalog) {
   for item, lowest in model.lowest_prices(expected) {
     if item is :option(_, _) { continue }
-    item_path = "{path}/menu/{path_of(item)}"
+    item_path = "{diner_path}/menu/{path_of(item)}"
     suggested = anonymous().get("{item_path}/orders")
     from_cents = lowest else {
       expect suggested.status() == 404
@@ -140,7 +138,7 @@ fn check_orders(expected: Catalog) {
 
 // Each body in the catalog is accepted by its PUT, and that changes nothing.
 fn check_sending_back(team: Team, expected: Catalog) {
-  written = team.cook.get("{path}/catalog")
+  written = team.cook.get("{diner_path}/catalog")
   for (kind, ids) in [
     ("ingredients", expected.ingredients.keys()),
     ("groups", expected.groups.keys()),
@@ -150,7 +148,7 @@ fn check_sending_back(team: Team, expected: Catalog) {
     for key in ids { write(team, "{kind}/{key}", written.json_at("{kind}.{key}")) }
   }
 
-  expect team.cook.get("{path}/catalog").body == written.body
+  expect team.cook.get("{diner_path}/catalog").body == written.body
   check_reads(team, expected)
 }
 
@@ -239,7 +237,7 @@ test "a tag stands for one catalog, and an edit that names only others changes n
     team = open_with(catalogs[0])
     var seen: List<(Text, Text)> = [(`"made-up"`, "")]  // Each tag, with the body that had it.
     for at, expected in catalogs {
-      read = team.cook.get("{path}/catalog")
+      read = team.cook.get("{diner_path}/catalog")
       tag = read.header("etag")
       for (earlier, body) in seen { expect (earlier == tag) == (body == read.body) }
       seen.push((tag, read.body))
@@ -247,7 +245,8 @@ test "a tag stands for one catalog, and an edit that names only others changes n
       step = steps.get(at) else break
       old_tags = seen.map(pair => pair.0).filter(earlier => earlier != tag).join(", ")
       if edit_of(step, expected, catalogs[at + 1]) is some((method, item, body)) {
-        refused = team.owner.with_header("if-match", old_tags).call(method, "{path}/{item}", body)
+        refused =
+          team.owner.with_header("if-match", old_tags).call(method, "{diner_path}/{item}", body)
         expect refused.status() == 412
         check_reads(team, expected)
       }

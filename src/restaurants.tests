@@ -3,11 +3,13 @@ import keys
 import server/scenarios { TestClient, anonymous }
 import server/test_db
 import ./database
-import ./helpers { hire, host, open_restaurant, server_keys, with_server, with_token }
+import ./helpers { diner_path, hire, host, open_restaurant, server_keys, with_server, with_token }
 import ./main
 
 with scenarios
 with Keys, keys.KeyChecks = server_keys()
+
+const staff_path = "{diner_path}/staff"
 
 test "only the host opens a restaurant, and only once" {
   with_server(() => {
@@ -47,24 +49,23 @@ test "only the host lists the restaurants" {
 test "an owner manages their own staff, and a removed token stops working" {
   with_server(() => {
     (diner, cafe) = (open_restaurant("diner"), open_restaurant("cafe"))
-    path = "/restaurants/diner/staff"
-    expect diner.cook.post(path, `{"name":"me","role":"owner"}`).status() == 403
-    expect cafe.owner.get(path).status() == 404
+    expect diner.cook.post(staff_path, `{"name":"me","role":"owner"}`).status() == 403
+    expect cafe.owner.get(staff_path).status() == 404
 
-    cook_id = diner.owner.get(path).text_at("0.id")
+    cook_id = diner.owner.get(staff_path).text_at("0.id")
     expect cafe.owner.delete("/restaurants/cafe/staff/{cook_id}").status() == 404
-    expect diner.owner.delete("{path}/{cook_id}").status() == 204
-    expect diner.cook.get(path).status() == 401
+    expect diner.owner.delete("{staff_path}/{cook_id}").status() == 204
+    expect diner.cook.get(staff_path).status() == 401
   })
 }
 
 test "the host can't be removed, and can replace a restaurant's last owner" {
   with_server(() => {
     diner = open_restaurant("diner")
-    path = "/restaurants/diner/staff"
-    expect diner.owner.delete("{path}/host").status() == 404
-    expect diner.owner.delete("{path}/{diner.owner.get(path).text_at("1.id")}").status() == 204
-    expect hire(host(), "diner", "new owner", "owner").get(path).int_at("size") == 2
+    expect diner.owner.delete("{staff_path}/host").status() == 404
+    expect diner.owner.delete("{staff_path}/{diner.owner.get(staff_path).text_at("1.id")}").status()
+      == 204
+    expect hire(host(), "diner", "new owner", "owner").get(staff_path).int_at("size") == 2
   })
 }
 
@@ -73,7 +74,7 @@ test "adding someone twice adds two people, even with the same idempotency key" 
     owner = open_restaurant("diner").owner.with_header("idempotency-key", "add-ann")
     var ids = List<Text>(), tokens = List<Text>()
     for _ in 0..2 {
-      added = owner.post(staff, `{"name":"Ann","role":"cook"}`)
+      added = owner.post(staff_path, `{"name":"Ann","role":"cook"}`)
       expect added.status() == 201
       fields = json.decode<Map<Text, Text>>(added.body)
       expect fields.keys().sorted() == ["id", "name", "role", "token"]
@@ -82,10 +83,10 @@ test "adding someone twice adds two people, even with the same idempotency key" 
     }
 
     for token in tokens {
-      expect with_token("Ann", token).get("/restaurants/diner/off-menu").status() == 200
+      expect with_token("Ann", token).get("{diner_path}/off-menu").status() == 200
     }
 
-    listed = json.decode<List<ListedPerson>>(owner.get(staff).body)
+    listed = json.decode<List<ListedPerson>>(owner.get(staff_path).body)
     anns = listed.filter(person => person.name == "Ann").map(person => person.id)
     expect anns.sorted() == ids.sorted() and ids[0] != ids[1]
   })
@@ -93,18 +94,17 @@ test "adding someone twice adds two people, even with the same idempotency key" 
 
 // ## Who added whom
 
-const staff: Str = "/restaurants/diner/staff"
-
 data Hired { id: Text, client: TestClient }
 
 fn add(by: TestClient, name: Str, role: Role) -> Hired {
-  added = by.post(staff, json.encode(NewPerson { name: Name.of(name) else panic("a name"), role }))
+  added =
+    by.post(staff_path, json.encode(NewPerson { name: Name.of(name) else panic("a name"), role }))
   Hired { id: added.text_at("id"), client: with_token(name, added.text_at("token")) }
 }
 
 // The JSON of each person's `added_by`, by their id.
 fn adders() -> Map<Text, Text> {
-  listed = host().get(staff)
+  listed = host().get(staff_path)
   Map.of_pairs(
     List.filled_by(
       listed.int_at("size"),
@@ -127,10 +127,10 @@ test "the staff list says who added each person, even once that owner has left" 
 
     expect adders() == Map.of_pairs(others[..] + [(ann.id, `"host"`)])
 
-    expect host().delete("{staff}/{ann.id}").status() == 204
+    expect host().delete("{staff_path}/{ann.id}").status() == 204
     expect adders() == Map.of_pairs(others)
     for person in [spare, sam, kim] {
-      expect person.client.get("/restaurants/diner/catalog").status() == 200
+      expect person.client.get("{diner_path}/catalog").status() == 200
     }
   })
 }
@@ -145,7 +145,8 @@ test "nobody is said to have added someone who was saved before that was recorde
   ]
 
   test_db.run(main.main, database.Migrations.steps[..15], inserts: inserts, () => {
-    expect host().get(staff).body == `[{"id":"old","name":"Old","role":"owner","added_by":null}]`
+    expect host().get(staff_path).body
+      == `[{"id":"old","name":"Old","role":"owner","added_by":null}]`
   })
 }
 
@@ -170,7 +171,8 @@ test "each token that works is listed under the owner who was shown it" (steps: 
         }
         :remove(by, whom) => if shown_to.size > 0 {
           leaver = shown_to.keys()[Int(whom) % shown_to.size]
-          expect owners[Int(by) % owners.size].client.delete("{staff}/{leaver}").status() == 204
+          expect owners[Int(by) % owners.size].client.delete("{staff_path}/{leaver}").status()
+            == 204
           _ = shown_to.swap_remove(leaver)
           owners.retain(owner => owner.id != leaver)
         }
@@ -178,7 +180,7 @@ test "each token that works is listed under the owner who was shown it" (steps: 
 
       expect adders() == shown_to
       for person in hired {
-        expect person.client.get("/restaurants/diner/off-menu").status()
+        expect person.client.get("{diner_path}/off-menu").status()
           == if shown_to.has(person.id) { 200 } else { 401 }
       }
     }

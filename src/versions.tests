@@ -2,14 +2,13 @@ import keys
 import tasks
 import server/scenarios { Reply, TestClient, anonymous, kill, start }
 import ./helpers {
-  Team, catalog_tag, mark_batch, mark_stock, open_serving, server_keys, set_hidden, with_server,
+  Team, catalog_tag, diner_path, mark_batch, mark_stock, open_serving, server_keys, set_hidden,
+  with_server,
 }
 import ./samples { open_chip_shop, open_diner }
 
 with scenarios
 with keys.Keys, KeyChecks = server_keys()
-
-const path: Str = "/restaurants/diner"
 
 fn cake(cents: Int, ingredients: Str = "[]") -> Text {
   `{"name":"Cake","price_cents":` + "{cents}" + `,"ingredients":` + ingredients + "}"
@@ -20,23 +19,23 @@ fn open_bakery() -> Team {
 }
 
 fn price_of(staff: TestClient, dish: Str) -> Int {
-  staff.get("{path}/catalog").int_at("dishes.{dish}.price_cents")
+  staff.get("{diner_path}/catalog").int_at("dishes.{dish}.price_cents")
 }
 
 test "an edit from an old copy is refused, and doesn't put the cake back on sale" {
   with_server(() => {
     Team { owner, cook } = open_bakery()
     with_old_copy = owner.with_header("if-match", catalog_tag(owner))
-    expect with_old_copy.put("{path}/dishes/cake", cake(400, `["nuts"]`)).status() == 204
+    expect with_old_copy.put("{diner_path}/dishes/cake", cake(400, `["nuts"]`)).status() == 204
     expect mark_stock(cook, "nuts", false).status() == 200
 
-    expect with_old_copy.put("{path}/dishes/cake", cake(450)).status() == 412
-    expect anonymous().get("{path}/menu").json_at("dishes") == "[]"
+    expect with_old_copy.put("{diner_path}/dishes/cake", cake(450)).status() == 412
+    expect anonymous().get("{diner_path}/menu").json_at("dishes") == "[]"
     expect price_of(owner, "cake") == 400
 
     with_new_copy = owner.with_header("if-match", catalog_tag(owner))
-    expect with_new_copy.put("{path}/dishes/cake", cake(450, `["nuts"]`)).status() == 204
-    expect anonymous().get("{path}/menu").json_at("dishes") == "[]"
+    expect with_new_copy.put("{diner_path}/dishes/cake", cake(450, `["nuts"]`)).status() == 204
+    expect anonymous().get("{diner_path}/menu").json_at("dishes") == "[]"
     expect price_of(owner, "cake") == 450
   })
 }
@@ -45,8 +44,10 @@ test "a PUT that only means to create doesn't replace" {
   with_server(() => {
     owner = open_bakery().owner
     creator = owner.with_header("if-none-match", "*")
-    expect creator.put("{path}/dishes/pie", `{"name":"Pie","price_cents":600}`).status() == 204
-    expect creator.put("{path}/dishes/pie", `{"name":"Pie","price_cents":650}`).status() == 412
+    expect creator.put("{diner_path}/dishes/pie", `{"name":"Pie","price_cents":600}`).status()
+      == 204
+    expect creator.put("{diner_path}/dishes/pie", `{"name":"Pie","price_cents":650}`).status()
+      == 412
     expect price_of(owner, "pie") == 600
   })
 }
@@ -58,16 +59,16 @@ test "the tag changes with the catalog, and with nothing else" {
     expect mark_stock(cook, "egg", false).status() == 200
     expect mark_batch(cook, "mayo", true).status() == 200
     expect set_hidden(owner, "dishes/fries", true).status() == 200
-    slaw = owner.get("{path}/catalog").json_at("dishes.slaw")
-    expect owner.put("{path}/dishes/slaw", slaw).status() == 204
+    slaw = owner.get("{diner_path}/catalog").json_at("dishes.slaw")
+    expect owner.put("{diner_path}/dishes/slaw", slaw).status() == 204
     _ = open_diner("cafe")
     kill()
     start([])
     expect catalog_tag(cook) == tags[0]
 
-    expect owner.put("{path}/dishes/slaw", slaw.replace("300", "350")).status() == 204
+    expect owner.put("{diner_path}/dishes/slaw", slaw.replace("300", "350")).status() == 204
     tags.push(catalog_tag(owner))
-    expect owner.delete("{path}/dishes/fries").status() == 200
+    expect owner.delete("{diner_path}/dishes/fries").status() == 200
     tags.push(catalog_tag(owner))
     expect helpers.merge(owner, "rapeseed", "sunflower").status() == 200
     tags.push(catalog_tag(owner))
@@ -90,7 +91,7 @@ test "If-Match needs the current tag exactly, or a star" {
       ("*", 204),
     ] {
       sender = owner.with_header("if-match", header.replace("TAG", tag))
-      expect sender.put("{path}/dishes/cake", cake(400)).status() == status
+      expect sender.put("{diner_path}/dishes/cake", cake(400)).status() == status
     }
   })
 }
@@ -104,11 +105,11 @@ test "an old tag doesn't change who's refused, and doesn't hold up stock or hidi
       open_diner("cafe").owner.with_header("if-match", `"old"`),
     )
 
-    expect cook.put("{path}/dishes/cake", cake(450)).status() == 403
-    expect rival.put("{path}/dishes/cake", cake(450)).status() == 404
+    expect cook.put("{diner_path}/dishes/cake", cake(450)).status() == 403
+    expect rival.put("{diner_path}/dishes/cake", cake(450)).status() == 404
     expect anonymous()
         .with_header("if-match", `"old"`)
-        .put("{path}/dishes/cake", cake(450))
+        .put("{diner_path}/dishes/cake", cake(450))
         .status()
       == 401
     expect mark_stock(cook, "nuts", false).status() == 200
@@ -138,7 +139,7 @@ const edits: List<(Text, Text, Text)> = described.map(((kind, body)) => ("PUT", 
 
 fn send_edit(owner: TestClient, at: Int, name: Str) -> Reply {
   (method, item, body) = edits[at]
-  owner.call(method, "{path}/{item}", body.replace("NAME", name))
+  owner.call(method, "{diner_path}/{item}", body.replace("NAME", name))
 }
 
 test "of two edits that arrive together with the current tag, just one is made" {
@@ -151,7 +152,7 @@ test "of two edits that arrive together with the current tag, just one is made" 
       statuses = tasks.map_index(2, i => send_edit(sender, [first, second][i], "Edit {i}").status())
       loser = statuses.find(412) else panic("neither was refused: {statuses}")
       expect statuses[1 - loser] is 200 | 204
-      expect not owner.get("{path}/catalog").contains("Edit {loser}")
+      expect not owner.get("{diner_path}/catalog").contains("Edit {loser}")
     })
   })
 }
@@ -161,7 +162,8 @@ test "of two new prices that arrive together with the current tag, one is refuse
     owner = open_bakery().owner
     sender = owner.with_header("if-match", catalog_tag(owner))
     simulate(only: [], () => {
-      statuses = tasks.map_index(2, i => sender.put("{path}/dishes/cake", cake(450 + i)).status())
+      statuses =
+        tasks.map_index(2, i => sender.put("{diner_path}/dishes/cake", cake(450 + i)).status())
       expect (statuses, price_of(owner, "cake")) is ([204, 412], 450) | ([412, 204], 451)
     })
   })
@@ -175,9 +177,9 @@ test "of two PUTs that arrive together to create one thing, just one does" {
     simulate(only: [], () => {
       statuses = tasks.map_index(
         2,
-        i => creator.put("{path}/{kind}/c", body.replace("NAME", "{i}")).status(),
+        i => creator.put("{diner_path}/{kind}/c", body.replace("NAME", "{i}")).status(),
       )
-      name = owner.get("{path}/catalog").text_at("{kind}.c.name")
+      name = owner.get("{diner_path}/catalog").text_at("{kind}.c.name")
       expect (statuses == [204, 412] and name == "0") or (statuses == [412, 204] and name == "1")
     })
   })
@@ -188,9 +190,9 @@ test "a PUT with both headers has to meet both" {
   with_server(() => {
     owner = open_pairs()
     creator = owner.with_header("if-none-match", "*").with_header("if-match", catalog_tag(owner))
-    expect creator.put("{path}/{kind}/a", body).status() == 412
-    expect creator.put("{path}/{kind}/c", body).status() == 204
-    expect creator.put("{path}/{kind}/d", body).status() == 412
+    expect creator.put("{diner_path}/{kind}/a", body).status() == 412
+    expect creator.put("{diner_path}/{kind}/c", body).status() == 204
+    expect creator.put("{diner_path}/{kind}/d", body).status() == 412
   })
 }
 
@@ -202,18 +204,18 @@ fn is_refused_as(reply: Reply, code: Str) -> Bool {
 
 fn open_with_nut_cake() -> TestClient {
   owner = open_bakery().owner
-  expect owner.put("{path}/dishes/cake", cake(400, `["nuts"]`)).status() == 204
+  expect owner.put("{diner_path}/dishes/cake", cake(400, `["nuts"]`)).status() == 204
   owner
 }
 
 test "an old tag is refused after a malformed body, and before anything else" {
   with_server(() => {
     sender = open_with_nut_cake().with_header("if-match", `"old"`)
-    expect sender.put("{path}/dishes/cake", cake(-1)).status() == 400
+    expect sender.put("{diner_path}/dishes/cake", cake(-1)).status() == 400
     for reply in [
-      sender.put("{path}/dishes/cake", cake(400, `["flour"]`)),
-      sender.delete("{path}/ingredients/nuts"),
-      sender.delete("{path}/dishes/pie"),
+      sender.put("{diner_path}/dishes/cake", cake(400, `["flour"]`)),
+      sender.delete("{diner_path}/ingredients/nuts"),
+      sender.delete("{diner_path}/dishes/pie"),
       helpers.merge(sender, "nuts", "nuts"),
     ] {
       expect is_refused_as(reply, "out_of_date")
@@ -226,12 +228,12 @@ test "a taken id is refused after an old tag, and only for a PUT with a star" {
     owner = open_with_nut_cake()
     creator = owner.with_header("if-none-match", "*")
     with_flour = cake(400, `["flour"]`)
-    expect is_refused_as(creator.put("{path}/dishes/cake", with_flour), "taken")
+    expect is_refused_as(creator.put("{diner_path}/dishes/cake", with_flour), "taken")
     with_both = creator.with_header("if-match", `"old"`)
-    expect is_refused_as(with_both.put("{path}/dishes/cake", with_flour), "out_of_date")
+    expect is_refused_as(with_both.put("{diner_path}/dishes/cake", with_flour), "out_of_date")
 
     with_tag = owner.with_header("if-none-match", catalog_tag(owner))
-    expect with_tag.put("{path}/dishes/cake", cake(450, `["nuts"]`)).status() == 204
-    expect creator.delete("{path}/dishes/cake").status() == 200
+    expect with_tag.put("{diner_path}/dishes/cake", cake(450, `["nuts"]`)).status() == 204
+    expect creator.delete("{diner_path}/dishes/cake").status() == 200
   })
 }
