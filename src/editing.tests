@@ -4,7 +4,6 @@ import tasks
 import server/scenarios { Reply, TestClient, anonymous }
 import server/test_db
 import ./catalog { Choice }
-import ./database
 import ./diner
 import ./helpers {
   Team, diner_path, mark_batch, mark_stock, merge, open_restaurant, open_serving, recipe, reported,
@@ -355,7 +354,7 @@ test "an ingredient that was saved before there were recipes has none" {
       """,
   ]
 
-  test_db.run(main.main, database.Migrations.steps[..13], inserts: inserts, () => {
+  test_db.run(main.main, helpers.steps_before_recipes, inserts: inserts, () => {
     owner = helpers.host()
     expect owner.get("{diner_path}/catalog").json_at("ingredients.mayo") == recipe("Mayo", "[]")
     expect owner.get("{diner_path}/off-menu").json_at("gone_ingredients") == `["egg"]`

@@ -17,6 +17,10 @@ pub fn server_keys() -> FakeKeys {
 
 pub fn with_server(scene: fn()) { test_db.run(main.main, database.Migrations.steps, scene) }
 
+// The migrations that earlier builds had run, for scenes that start on their data.
+pub const steps_before_recipes: List<db.Step> = copy database.Migrations.steps[..13]
+pub const steps_before_added_by: List<db.Step> = copy database.Migrations.steps[..15]
+
 pub fn with_token(name: Str, token: Str) -> TestClient {
   as_user(name).with_header("authorization", "Bearer {token}")
 }
@@ -29,13 +33,16 @@ pub data Team { owner: TestClient, cook: TestClient }
 pub fn open_restaurant(id: Str) -> Team {
   expect host().post("/restaurants", json.object().put("id", id).put("name", id).finish()).status()
     == 201
-  owner = hire(host(), id, "{id} owner", "owner")
-  Team { cook: hire(owner, id, "{id} cook", "cook"), owner }
+  owner = hire(host(), id, "{id} owner", "owner").client
+  Team { cook: hire(owner, id, "{id} cook", "cook").client, owner }
 }
 
-pub fn hire(by: TestClient, restaurant: Str, name: Str, role: Str) -> TestClient {
+pub data Hired { id: Text, client: TestClient }
+
+pub fn hire(by: TestClient, restaurant: Str, name: Str, role: Str) -> Hired {
   body = json.object().put("name", name).put("role", role).finish()
-  with_token(name, by.post("/restaurants/{restaurant}/staff", body).text_at("token"))
+  added = by.post("/restaurants/{restaurant}/staff", body)
+  Hired { id: added.text_at("id"), client: with_token(name, added.text_at("token")) }
 }
 
 pub fn write_catalog(owner: TestClient, restaurant: Str, catalog: Catalog) {
@@ -75,6 +82,19 @@ pub fn reported(staff: TestClient, field: Str) -> Text {
 
 // It has its quotes, so it can be sent in If-Match as it is.
 pub fn catalog_tag(staff: TestClient) -> Text { staff.get("{diner_path}/catalog").header("etag") }
+
+// Each body in the catalog is accepted by its PUT, and the catalog then reads as it did.
+pub fn check_sending_back(team: Team) {
+  written = team.cook.get("{diner_path}/catalog")
+  for kind, bodies in json.decode<Map<Text, Map<Text, json.RawJson>>>(written.body) {
+    for id, _ in bodies {
+      body = written.json_at("{kind}.{id}")
+      expect team.owner.put("{diner_path}/{kind}/{id}", body).status() == 204
+    }
+  }
+
+  expect team.cook.get("{diner_path}/catalog").body == written.body
+}
 
 pub fn mark_stock(cook: TestClient, ingredient: Str, in_stock: Bool) -> Reply {
   cook.put(

@@ -511,14 +511,7 @@ test "an owner's PUT keeps a batch, unless it leaves no recipe" {
   with_server(() => {
     Team { owner, cook } = open_with_batch()
     full = guests_menu()
-    for kind, bodies in json.decode<Map<Text, Map<Text, json.Tree>>>(
-      cook.get("{diner_path}/catalog").body
-    ) {
-      for id, body in bodies {
-        expect owner.put("{diner_path}/{kind}/{id}", json.encode_deep(body)).status() == 204
-      }
-    }
-
+    helpers.check_sending_back(Team { owner, cook })
     expect reported(cook, "batches") == `["mayo"]` and guests_menu() == full
 
     mayo = "{diner_path}/ingredients/mayo"

@@ -136,22 +136,6 @@ fn check_orders(expected: Catalog) {
   }
 }
 
-// Each body in the catalog is accepted by its PUT, and that changes nothing.
-fn check_sending_back(team: Team, expected: Catalog) {
-  written = team.cook.get("{diner_path}/catalog")
-  for (kind, ids) in [
-    ("ingredients", expected.ingredients.keys()),
-    ("groups", expected.groups.keys()),
-    ("dishes", expected.dishes.keys()),
-    ("meals", expected.meals.keys()),
-  ] {
-    for key in ids { write(team, "{kind}/{key}", written.json_at("{kind}.{key}")) }
-  }
-
-  expect team.cook.get("{diner_path}/catalog").body == written.body
-  check_reads(team, expected)
-}
-
 fn check_history(seed: u64?, steps: [Step]) {
   catalogs = drawn.history(seed, steps)
   with_server(() => {
@@ -162,7 +146,8 @@ fn check_history(seed: u64?, steps: [Step]) {
       check_orders(expected)
     }
 
-    check_sending_back(team, catalogs[steps.size])
+    helpers.check_sending_back(team)
+    check_reads(team, catalogs[steps.size])
   })
 }
 
@@ -343,14 +328,14 @@ fn set_up_restaurant(name: Str) -> Customer {
   }
 
   leaver = helpers.hire(team.owner, name, "{name} temp", "owner")
-  leaver_id = team.owner.get("{base}/staff").text_at("2.id")
+  expect team.owner.get("{base}/staff").text_at("2.id") == leaver.id
   for item in ["ingredients", "groups", "dishes", "meals"] {
     expect team.owner.delete("{base}/{item}/spare").status() is 200 | 204
   }
 
   Customer {
     people: [team.owner, team.cook],
-    leavers: [(leaver, team.owner.new_request("DELETE", "{base}/staff/{leaver_id}", ""))],
+    leavers: [(leaver.client, team.owner.new_request("DELETE", "{base}/staff/{leaver.id}", ""))],
     refused: [
       (team.cook, "/restaurants/:restaurant/staff/*"),
       (team.cook, "/restaurants/:restaurant/ingredients/:id/merge"),

@@ -1,9 +1,10 @@
 import json
 import keys
-import server/scenarios { TestClient, anonymous }
+import server/scenarios { anonymous }
 import server/test_db
-import ./database
-import ./helpers { diner_path, hire, host, open_restaurant, server_keys, with_server, with_token }
+import ./helpers {
+  Hired, diner_path, hire, host, open_restaurant, server_keys, with_server, with_token,
+}
 import ./main
 
 with scenarios
@@ -65,7 +66,7 @@ test "the host can't be removed, and can replace a restaurant's last owner" {
     expect diner.owner.delete("{staff_path}/host").status() == 404
     expect diner.owner.delete("{staff_path}/{diner.owner.get(staff_path).text_at("1.id")}").status()
       == 204
-    expect hire(host(), "diner", "new owner", "owner").get(staff_path).int_at("size") == 2
+    expect hire(host(), "diner", "new owner", "owner").client.get(staff_path).int_at("size") == 2
   })
 }
 
@@ -94,14 +95,6 @@ test "adding someone twice adds two people, even with the same idempotency key" 
 
 // ## Who added whom
 
-data Hired { id: Text, client: TestClient }
-
-fn add(by: TestClient, name: Str, role: Role) -> Hired {
-  added =
-    by.post(staff_path, json.encode(NewPerson { name: Name.of(name) else panic("a name"), role }))
-  Hired { id: added.text_at("id"), client: with_token(name, added.text_at("token")) }
-}
-
 // The JSON of each person's `added_by`, by their id.
 fn adders() -> Map<Text, Text> {
   listed = host().get(staff_path)
@@ -116,9 +109,10 @@ fn adders() -> Map<Text, Text> {
 test "the staff list says who added each person, even once that owner has left" {
   with_server(() => {
     expect host().post("/restaurants", `{"id":"diner","name":"Diner"}`).status() == 201
-    ann = add(host(), "Ann", :owner)
-    (spare, sam) = (add(ann.client, "Spare", :owner), add(ann.client, "Sam", :cook))
-    kim = add(spare.client, "Kim", :cook)
+    ann = hire(host(), "diner", "Ann", "owner")
+    (spare, sam) =
+      (hire(ann.client, "diner", "Spare", "owner"), hire(ann.client, "diner", "Sam", "cook"))
+    kim = hire(spare.client, "diner", "Kim", "cook")
     others = [
       (spare.id, json.quote(ann.id)),
       (sam.id, json.quote(ann.id)),
@@ -144,7 +138,7 @@ test "nobody is said to have added someone who was saved before that was recorde
       """,
   ]
 
-  test_db.run(main.main, database.Migrations.steps[..15], inserts: inserts, () => {
+  test_db.run(main.main, helpers.steps_before_added_by, inserts: inserts, () => {
     expect host().get(staff_path).body
       == `[{"id":"old","name":"Old","role":"owner","added_by":null}]`
   })
@@ -164,7 +158,7 @@ test "each token that works is listed under the owner who was shown it" (steps: 
       match step {
         :add(by, role) => {
           adder = owners[Int(by) % owners.size]
-          person = add(adder.client, "Namesake", role)
+          person = hire(adder.client, "diner", "Namesake", role.name)
           shown_to[person.id] = json.quote(adder.id)
           hired.push(person)
           if role is :owner { owners.push(person) }
