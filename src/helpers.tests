@@ -103,6 +103,10 @@ pub fn mark_stock(cook: TestClient, ingredient: Str, in_stock: Bool) -> Reply {
   )
 }
 
+pub fn preview_of(cook: TestClient, ingredient: Str) -> Reply {
+  cook.get("{diner_path}/ingredients/{ingredient}/restock")
+}
+
 pub fn mark_batch(cook: TestClient, ingredient: Str, has_batch: Bool) -> Reply {
   cook.put(
     "{diner_path}/ingredients/{ingredient}/batch",

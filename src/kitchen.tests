@@ -1,13 +1,13 @@
 import json
 import keys
 import tasks
-import server/scenarios { TestClient, anonymous, kill, start }
+import server/scenarios { anonymous, kill, start }
 import ./catalog { Choice, PickCount }
 import ./diner
 import ./drawn { Step }
 import ./helpers {
-  Team, diner_path, mark_batch, mark_stock, open_serving, recipe, reported, server_keys, set_hidden,
-  with_server, write_catalog,
+  Team, diner_path, mark_batch, mark_stock, open_serving, preview_of, recipe, reported, server_keys,
+  set_hidden, with_server, write_catalog,
 }
 import ./model
 import ./samples { cheese_or_bacon, open_burger_bar, open_chip_shop, open_diner, open_lunch_room }
@@ -27,7 +27,7 @@ test "a restock does what its preview said, and leaves the menu as it first was"
       == `[{"dish":"soup"},{"meal":"supper"}]`
 
     _ = mark_stock(cook, "potato", false)
-    preview = cook.get("{diner_path}/ingredients/potato/restock")
+    preview = preview_of(cook, "potato")
     expect preview.json_at("prices.0")
       == `{"item":{"dish":"burger"},"was_cents":1050,"now_cents":1000}`
     expect not guests_menu().contains("fries")
@@ -79,7 +79,7 @@ test "a cook can't hide, reveal or delete, and nobody can restock what doesn't e
     }
 
     expect mark_stock(cook, "tofu", true).status() == 404
-    expect cook.get("{diner_path}/ingredients/tofu/restock").status() == 404
+    expect preview_of(cook, "tofu").status() == 404
   })
 }
 
@@ -292,10 +292,9 @@ test "a meal of optional courses goes when it's empty, and returns with a dish" 
     refused = order_nothing("lunch")
     expect refused.status() == 422 and refused.text_at("code") == "unavailable"
 
-    preview = "{diner_path}/ingredients/leek/restock"
-    expect team.cook.get(preview).json_at("brought_back") == both
+    expect preview_of(team.cook, "leek").json_at("brought_back") == both
     expect set_hidden(team.owner, "meals/lunch", true).status() == 200
-    expect team.cook.get(preview).json_at("brought_back") == `[{"dish":"soup"}]`
+    expect preview_of(team.cook, "leek").json_at("brought_back") == `[{"dish":"soup"}]`
     expect team.cook.get("{diner_path}/off-menu").json_at("off_menu.1.reasons")
       == `[{"reason":"hidden_by_hand"},` + "{no_dishes}]"
 
@@ -389,10 +388,6 @@ test "an empty meal's reason names a missing dish even in a course that allows n
 const the_three: Str = `[{"option":["dips","white"]},{"dish":"slaw"},{"meal":"lunch"}]`
 const just_white: Str = `[{"option":["dips","white"]}]`
 const no_changes: Str = `{"taken_off":[],"brought_back":[],"prices":[],"defaults":[]}`
-
-fn preview_of(cook: TestClient, ingredient: Str) -> scenarios.Reply {
-  cook.get("{diner_path}/ingredients/{ingredient}/restock")
-}
 
 test "a missing egg is followed through the mayo and the aioli" {
   with_server(() => {

@@ -3,11 +3,13 @@ import json
 import sql
 import server/access_test { Customer }
 import server/request_search
-import server/scenarios { anonymous, kill, start }
+import server/scenarios { Reply, anonymous, kill, start }
 import server/test_db
 import ./catalog { Catalog, Item }
 import ./drawn { Food, Step, Steps, id }
-import ./helpers { Team, diner_path, mark_batch, mark_stock, server_keys, set_hidden, with_server }
+import ./helpers {
+  Team, diner_path, mark_batch, mark_stock, preview_of, server_keys, set_hidden, with_server,
+}
 import ./model
 
 with scenarios
@@ -39,70 +41,80 @@ fn open_with(catalog: Catalog) -> Team {
   team
 }
 
+fn send_step(team: Team, step: Step, before: Catalog, after: Catalog) -> Reply {
+  Team { owner, cook } = team
+  match step {
+    :run_out(food) => mark_stock(cook, food.name, false)
+    :restock(food) => mark_stock(cook, food.name, true)
+    :batch(food, has_batch) => mark_batch(cook, food.name, has_batch)
+    :hide_option(shelf, extra, is_hidden) =>
+      set_hidden(owner, "groups/{shelf}/options/{extra}", is_hidden)
+    :hide_dish(plate, is_hidden) => set_hidden(owner, "dishes/{plate}", is_hidden)
+    :hide_meal(sitting, is_hidden) => set_hidden(owner, "meals/{sitting}", is_hidden)
+    :delete_dish(plate) => owner.delete("{diner_path}/dishes/{plate}")
+    :delete_meal(sitting) => owner.delete("{diner_path}/meals/{sitting}")
+    :merge(duplicate, kept) => helpers.merge(owner, duplicate.name, kept.name)
+    :write_ingredient(food, seed) =>
+      owner.put("{diner_path}/ingredients/{food}", json.encode(drawn.ingredient(before, seed)))
+    :write_group(shelf, _) =>
+      owner.put("{diner_path}/groups/{shelf}", json.encode(after.groups[id(shelf.name)]))
+    :write_dish(plate, _) =>
+      owner.put("{diner_path}/dishes/{plate}", json.encode(after.dishes[id(plate.name)]))
+    :write_meal(sitting, _) =>
+      owner.put("{diner_path}/meals/{sitting}", json.encode(after.meals[id(sitting.name)]))
+    :crash => panic("a crash isn't a request")
+  }
+}
+
+// The status that a step's request should get.
+fn status_of(step: Step, before: Catalog) -> Int {
+  match step {
+    :run_out(food) | :restock(food) => if drawn.exists(before, food) { 200 } else { 404 }
+    :batch(food, _) if not drawn.exists(before, food) => 404
+    :batch(food, _) => if drawn.has_recipe(before, id(food.name)) { 200 } else { 409 }
+    :hide_option(shelf, extra, _) => item_status(before, :option(id(shelf.name), id(extra.name)))
+    :hide_dish(plate, _) | :delete_dish(plate) => item_status(before, :dish(id(plate.name)))
+    :hide_meal(sitting, _) | :delete_meal(sitting) => item_status(before, :meal(id(sitting.name)))
+    :merge(duplicate, kept) => drawn.merge_status(before, duplicate, kept)
+    :write_ingredient(food, seed) => if drawn.is_circular(
+      before,
+      food,
+      drawn.ingredient(before, seed),
+    ) {
+      409
+    } else {
+      204
+    }
+    :write_group(_, _) | :write_dish(_, _) | :write_meal(_, _) => 204
+    :crash => panic("a crash isn't a request")
+  }
+}
+
+fn item_status(catalog: Catalog, item: Item) -> Int {
+  if catalog.items().has(item) { 200 } else { 404 }
+}
+
 // Takes the step on the server, and checks its reply.
 fn take_step(team: Team, step: Step, before: Catalog, after: Catalog) {
   told = json.encode(model.changes(before, after))
   match step {
-    :run_out(food) | :restock(food) | :batch(food, _) if not drawn.exists(before, food) => {
-      expect mark_stock(team.cook, food.name, step is :restock(_)).status() == 404
-      expect mark_batch(team.cook, food.name, step is :batch(_, true)).status() == 404
-      expect team.cook.get("{diner_path}/ingredients/{food}/restock").status() == 404
-    }
-    :run_out(food) => expect mark_stock(team.cook, food.name, false).body == told
-    :restock(food) => {
-      expect team.cook.get("{diner_path}/ingredients/{food}/restock").body == told
-      expect mark_stock(team.cook, food.name, true).body == told
-    }
-    :batch(food, has_batch) => {
-      reply = mark_batch(team.cook, food.name, has_batch)
-      if drawn.has_recipe(before, id(food.name)) {
-        expect reply.body == told
-      } else {
-        expect reply.status() == 409
-      }
-    }
-    :hide_option(shelf, extra, is_hidden) => {
-      hide(team, before, :option(id(shelf.name), id(extra.name)), is_hidden, told)
-    }
-    :hide_dish(plate, is_hidden) => hide(team, before, :dish(id(plate.name)), is_hidden, told)
-    :hide_meal(sitting, is_hidden) => hide(team, before, :meal(id(sitting.name)), is_hidden, told)
-    :delete_dish(plate) => delete(team, before, :dish(id(plate.name)), told)
-    :delete_meal(sitting) => delete(team, before, :meal(id(sitting.name)), told)
-    :merge(duplicate, kept) => {
-      reply = helpers.merge(team.owner, duplicate.name, kept.name)
-      expect reply.status() == drawn.merge_status(before, duplicate, kept)
-      if reply.status() == 200 { expect reply.body == told }
-    }
-    :write_ingredient(food, seed) => {
-      written = drawn.ingredient(before, seed)
-      expect team.owner.put("{diner_path}/ingredients/{food}", json.encode(written)).status()
-        == if drawn.is_circular(before, food, written) { 409 } else { 204 }
-    }
-    :write_group(shelf, _) =>
-      write(team, "groups/{shelf}", json.encode(after.groups[id(shelf.name)]))
-    :write_dish(plate, _) =>
-      write(team, "dishes/{plate}", json.encode(after.dishes[id(plate.name)]))
-    :write_meal(sitting, _) =>
-      write(team, "meals/{sitting}", json.encode(after.meals[id(sitting.name)]))
     :crash => {
       kill()
       start([])
+      return
     }
+    :run_out(food) | :restock(food) | :batch(food, _) if not drawn.exists(before, food) => {
+      expect mark_stock(team.cook, food.name, step is :restock(_)).status() == 404
+      expect mark_batch(team.cook, food.name, step is :batch(_, true)).status() == 404
+      expect preview_of(team.cook, food.name).status() == 404
+    }
+    :restock(food) => expect preview_of(team.cook, food.name).body == told
+    else => {}
   }
-}
 
-fn hide(team: Team, before: Catalog, item: Item, is_hidden: Bool, told: Str) {
-  reply = set_hidden(team.owner, path_of(item), is_hidden)
-  if before.items().has(item) { expect reply.body == told } else { expect reply.status() == 404 }
-}
-
-fn delete(team: Team, before: Catalog, item: Item, told: Str) {
-  reply = team.owner.delete("{diner_path}/{path_of(item)}")
-  if before.items().has(item) { expect reply.body == told } else { expect reply.status() == 404 }
-}
-
-fn write(team: Team, item: Str, body: Str) {
-  expect team.owner.put("{diner_path}/{item}", body).status() == 204
+  reply = send_step(team, step, before, after)
+  expect reply.status() == status_of(step, before)
+  if reply.status() == 200 { expect reply.body == told }
 }
 
 fn check_reads(team: Team, expected: Catalog) {
@@ -195,21 +207,16 @@ test "what's deleted or left out, and then written again, is no longer hidden" {
 
 // ## Edits that say which catalog they're for
 
-// The method, path and body of a step that edits what GET /catalog shows.
-fn edit_of(step: Step, before: Catalog, after: Catalog) -> (Text, Text, Text)? {
-  match step {
-    :delete_dish(plate) => ("DELETE", "dishes/{plate}", "")
-    :delete_meal(sitting) => ("DELETE", "meals/{sitting}", "")
-    :merge(duplicate, kept) =>
-      ("POST", "ingredients/{duplicate}/merge", json.object().put("into", kept.name).finish())
-    :write_ingredient(food, seed) =>
-      ("PUT", "ingredients/{food}", json.encode(drawn.ingredient(before, seed)))
-    :write_group(shelf, _) => ("PUT", "groups/{shelf}", json.encode(after.groups[id(shelf.name)]))
-    :write_dish(plate, _) => ("PUT", "dishes/{plate}", json.encode(after.dishes[id(plate.name)]))
-    :write_meal(sitting, _) =>
-      ("PUT", "meals/{sitting}", json.encode(after.meals[id(sitting.name)]))
-    else => none
-  }
+// Whether the step edits what GET /catalog shows, and so heeds If-Match.
+table is_edit(step: Step) -> Bool {
+  :run_out(_) or :restock(_) or :batch(_, _) or :crash                                    => false
+  :hide_option(_, _, _) or :hide_dish(_, _) or :hide_meal(_, _)                           => false
+  :delete_dish(_) or :delete_meal(_) or :merge(_, _)                                      => true
+  :write_ingredient(_, _) or :write_group(_, _) or :write_dish(_, _) or :write_meal(_, _) => true
+}
+
+fn with_tags(team: Team, tags: Str) -> Team {
+  Team { owner: team.owner.with_header("if-match", tags), cook: team.cook }
 }
 
 test "a tag stands for one catalog, and an edit that names only others changes nothing" (
@@ -229,15 +236,13 @@ test "a tag stands for one catalog, and an edit that names only others changes n
 
       step = steps.get(at) else break
       old_tags = seen.map(pair => pair.0).filter(earlier => earlier != tag).join(", ")
-      if edit_of(step, expected, catalogs[at + 1]) is some((method, item, body)) {
-        refused =
-          team.owner.with_header("if-match", old_tags).call(method, "{diner_path}/{item}", body)
+      if is_edit(step) {
+        refused = send_step(with_tags(team, old_tags), step, expected, catalogs[at + 1])
         expect refused.status() == 412
         check_reads(team, expected)
       }
 
-      owner = team.owner.with_header("if-match", "{old_tags}, {tag}")
-      take_step(Team { owner, cook: team.cook }, step, expected, catalogs[at + 1])
+      take_step(with_tags(team, "{old_tags}, {tag}"), step, expected, catalogs[at + 1])
     }
 
     check_reads(team, catalogs[steps.size])
