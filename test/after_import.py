@@ -2,11 +2,10 @@
 """Reads the menu and marks stock straight after an import, while Postgres still takes the restaurant to be tiny."""
 import time
 from concurrent.futures import ThreadPoolExecutor
-from harness import call, gather_statistics, running_server, stop_autovacuum
+from harness import MOST_SECONDS, call, gather_statistics, running_server, stop_autovacuum
 
 BASE = "/restaurants/first"
 INGREDIENTS = [f"i{n}" for n in range(30)]
-MOST_SECONDS = 5
 
 
 def group(options, needs):

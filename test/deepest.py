@@ -1,10 +1,9 @@
 #!/usr/bin/env python3
 """Times the built server on a kitchen in which each of 1,000 ingredients is made from the two before it."""
 import time
-from harness import call, running_server
+from harness import MOST_SECONDS, call, running_server
 
 IDS = [f"i{n}" for n in range(1, 1001)]
-MOST_SECONDS = 5
 
 
 def timed(method, path, body=None, expect=200):

@@ -2,6 +2,7 @@
 import contextlib, json, os, subprocess, time, urllib.error, urllib.request
 
 TOKEN = "a token for this script only"
+MOST_SECONDS = 5  # The slowest request takes under 2 s, and the rest allows for a slower machine.
 
 
 def send(method, path, body=None, headers={}):

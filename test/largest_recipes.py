@@ -1,7 +1,7 @@
 #!/usr/bin/env python3
-"""Gives largest.py's restaurant the largest recipes, and times the routes that follow them."""
+"""Gives the largest restaurant the largest recipes, and times the routes that follow them."""
 from harness import call, running_server, sql
-from largest import BASE, CATALOG, INGREDIENTS, MEALS, NAME, SALT, draw, open_largest, timed
+from largest_restaurant import BASE, CATALOG, INGREDIENTS, MEALS, NAME, SALT, draw, open_largest, timed
 
 
 def add_recipes():

@@ -1,8 +1,8 @@
 #!/usr/bin/env python3
 """Counts rows as rows_read.py does, in a restaurant that has outgrown its statistics, or its connections' plans."""
 from harness import call, gather_statistics, running_server, sql, stop_autovacuum
-from rows_read import (COURSES, GROUPS, INGREDIENTS, MOST_PASSES, ONE, OPTIONS, TWINS,
-                       fill, group, ids, put, rows_read, rows_stored, wasteful_requests)
+from row_counts import (COURSES, GROUPS, INGREDIENTS, MOST_PASSES, ONE, OPTIONS, TWINS,
+                        fill, group, ids, put, rows_read, rows_stored, wasteful_requests)
 
 NEEDS = INGREDIENTS[:12]
 
