@@ -102,7 +102,7 @@ The proofs cover what's worked out from a catalog once it's loaded, and they don
 - It shows each choice and course that has anything left, with the owner's limits. A group lists just its available options, and a course just its dishes that can be ordered, at their own prices and supplements.
 - Its defaults make a valid order. Each of the owner's defaults stays while it's available, and missing ones are replaced by the cheapest that are left.
 - Once a choice has its minimum, more replacements are added only while all of them together cost no more than the missing defaults. A replacement dish is counted with its cheapest options, and not with its default ones, so a set meal's default order can still get dearer.
-- A quote is given for just the valid orders, and at their price (src/guests.stet).
+- A quote is given for just the valid orders, and at their price (src/quotes.stet).
 
 **Restocking one ingredient, with nothing else changed** (src/promises.stet)
 - It reveals no option, dish or set meal that's hidden by hand, and no option or dish that needs an ingredient that's still gone or isn't usable.

@@ -1,9 +1,9 @@
-// What a valid order is, and what it costs. The menu's claims are stated in these terms, so the
-// spec functions read the catalog alone, and call none of the code that they judge.
+// What a valid order is, and what it costs. The claims about the menu and about quotes are stated
+// in these terms, so the spec functions read the catalog alone, and call none of the code that they
+// judge.
 import ./catalog { Catalog, Choice, Course, Meal, Option }
-import ./menu { Menu }
 import ./names { Id }
-import ./recipes { are_usable, is_usable }
+import ./recipes { is_usable }
 
 // The options that a guest picked for a dish, by group. A group that's left out has no picks.
 pub type Picks = Map<Id, List<Id>>
@@ -177,148 +177,4 @@ pub spec fn added_price(catalog: Catalog, course: Course, dish: Id, picks: Picks
 
 pub spec fn supplement(course: Course, dish: Id) -> Int {
   course.dishes.get(dish)?.supplement_cents else 0
-}
-
-// ## Checking an order
-
-// `unavailable` also covers what's hidden or doesn't exist, since a guest mustn't tell those apart.
-pub type Problem = unavailable | no_such_choice | too_few | too_many | picked_twice
-
-// `at` is the id of the item or the choice that has the problem.
-pub data Refusal { problem: Problem, at: Id }
-
-// Returns the price of an order for a dish, or fails with a Refusal.
-pub fn quote_dish(catalog: Catalog, id: Id, picks: Picks) -> Int {
-  claim succeeds == is_valid_dish(catalog, id, picks)
-  claim if succeeds { result == dish_price(catalog, id, picks) }
-
-  options_cents = quote_options(catalog, recipes.usable(catalog), id, picks)
-  catalog.dishes[id].price_cents + options_cents
-}
-
-// Returns the price of an order for a set meal, or fails with a Refusal.
-pub fn quote_meal(catalog: Catalog, id: Id, picks: MealPicks) -> Int {
-  claim succeeds == is_valid_meal(catalog, id, picks)
-  claim if succeeds { result == meal_price(catalog, id, picks) }
-
-  meal = catalog.meals.get(id) else fail Refusal { problem: :unavailable, at: id }
-  if catalog.hidden.has(:meal(id)) { fail Refusal { problem: :unavailable, at: id } }
-  for key, _ in picks {
-    if not meal.courses.has(key) { fail Refusal { problem: :no_such_choice, at: key } }
-  }
-
-  usable = recipes.usable(catalog)
-  nothing = CoursePicks()
-  keys = meal.courses.keys()
-  var cents = 0
-  for at, key in keys {
-    invariant cents == keys[..at].sum(done => course_price(catalog, meal, picks, done))
-    invariant every done in keys[..at] {
-      is_valid_course(catalog, meal.courses[done], served(picks, done))
-    }
-
-    cents += quote_course(catalog, usable, key, meal.courses[key], picks.get(key) else nothing)
-  }
-
-  // An order with a dish in it has shown that one is left. Only an empty one needs the whole menu.
-  prove every key, dishes in picks { dishes.is_empty() or not is_sold_out(catalog, meal) } by {
-    prove is_valid_course(catalog, meal.courses[key], dishes)
-    prove dishes.is_empty() or is_served(catalog, meal.courses[key], dishes.keys()[0])
-  }
-
-  skips_every_course = keys.size > 0 and picks.all((_, dishes) => dishes.is_empty())
-  if skips_every_course and not Menu(catalog).meals.has(id) {
-    fail Refusal { problem: :unavailable, at: id }
-  }
-
-  meal.price_cents + cents
-}
-
-fn quote_course(
-  catalog: Catalog,
-  usable: Set<Id>,
-  key: Id,
-  course: Course,
-  dishes: CoursePicks,
-) -> Int {
-  proved require are_usable(catalog, usable)
-  claim succeeds == is_valid_course(catalog, course, dishes)
-  claim if succeeds {
-    result == dishes.keys().sum(id => serving_price(catalog, course, dishes, id))
-  }
-
-  check_count(key, course.choice, dishes.size)
-  ids = dishes.keys()
-  var cents = 0
-  for at, id in ids {
-    invariant cents == ids[..at].sum(done => serving_price(catalog, course, dishes, done))
-    invariant every done in ids[..at] {
-      course.dishes.has(done) and is_valid_dish(catalog, done, dishes[done])
-    }
-
-    serving = course.dishes.get(id) else fail Refusal { problem: :unavailable, at: id }
-    cents += serving.supplement_cents + quote_options(catalog, usable, id, dishes[id])
-  }
-
-  cents
-}
-
-fn quote_options(catalog: Catalog, usable: Set<Id>, id: Id, picks: Picks) -> Int {
-  proved require are_usable(catalog, usable)
-  claim succeeds == is_valid_dish(catalog, id, picks)
-  claim if succeeds { result == options_price(catalog, id, picks) }
-
-  dish = catalog.dishes.get(id) else fail Refusal { problem: :unavailable, at: id }
-  if not catalog.can_serve(:dish(id), dish.ingredients, usable) {
-    fail Refusal { problem: :unavailable, at: id }
-  }
-
-  for group, _ in picks {
-    if not dish.choices.has(group) { fail Refusal { problem: :no_such_choice, at: group } }
-  }
-
-  groups = dish.choices.keys()
-  var cents = 0
-  for at, group in groups {
-    invariant cents == groups[..at].sum(each => choice_price(catalog, each, picked(picks, each)))
-
-    cents += quote_choice(catalog, usable, group, dish.choices[group], picks.get(group) else [])
-  }
-
-  cents
-}
-
-fn quote_choice(catalog: Catalog, usable: Set<Id>, group: Id, choice: Choice, ids: [Id]) -> Int {
-  proved require are_usable(catalog, usable)
-  claim succeeds == is_valid_choice(catalog, group, choice, ids)
-  claim if succeeds { result == choice_price(catalog, group, ids) }
-
-  check_count(group, choice, ids.size)
-  if Set.of(ids).size != ids.size { fail Refusal { problem: :picked_twice, at: group } }
-
-  var cents = 0
-  for id in ids { cents += quote_option(catalog, usable, group, id) }
-
-  cents
-}
-
-fn quote_option(catalog: Catalog, usable: Set<Id>, group: Id, id: Id) -> Int {
-  proved require are_usable(catalog, usable)
-  claim succeeds == is_available(catalog, group, id)
-  claim if succeeds {
-    result == (option_in(catalog, group, id)?.price_cents else 0)
-  }
-
-  if catalog.groups.get(group) is some(found)
-      and found.options.get(id) is some(option)
-      and catalog.can_serve(:option(group, id), option.ingredients, usable) {
-    return option.price_cents
-  }
-
-  fail Refusal { problem: :unavailable, at: id }
-}
-
-fn check_count(key: Id, choice: Choice, count: Size) {
-  if count < choice.min { fail Refusal { problem: :too_few, at: key } }
-  if count > choice.max { fail Refusal { problem: :too_many, at: key } }
 }

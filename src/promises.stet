@@ -3,6 +3,7 @@ import ./catalog { Catalog, is_restock }
 import ./menu { Menu }
 import ./names { Id }
 import ./orders { MealPicks, Picks, dish_price, is_valid_dish, is_valid_meal, meal_price }
+import ./quotes
 import ./recipes { Ingredients, has_part, is_circle, is_usable, needs_of }
 
 part proofs/promises
@@ -54,7 +55,7 @@ pub proof fn no_meal_is_listed_or_quoted_with_nothing_in_it(
   }
 
   claim if Menu(catalog) returns shown { not shown.meals.has(id) }
-  claim not (orders.quote_meal(catalog, id, picks) returns _)
+  claim not (quotes.quote_meal(catalog, id, picks) returns _)
 }
 
 spec fn can_have_a_dish(catalog: Catalog, id: Id) -> Bool {
@@ -76,7 +77,7 @@ pub proof fn a_meal_is_only_listed_or_quoted_if_a_guest_could_get_a_dish(
     is_valid_meal(catalog, id, order) and can_have_a_dish(catalog, id)
   }
 
-  claim if orders.quote_meal(catalog, id, picks) returns _ { can_have_a_dish(catalog, id) }
+  claim if quotes.quote_meal(catalog, id, picks) returns _ { can_have_a_dish(catalog, id) }
 
   prove every order: MealPicks {
     if is_valid_meal(catalog, id, order) { can_have_a_dish(catalog, id) }
