@@ -5,8 +5,8 @@ import ./catalog { Catalog, Choice, Course, Dish, Item, Meal, has_item }
 import ./names { Id }
 import ./orders {
   CoursePicks, MealPicks, Picks, are_default_dishes, are_default_options, dish_price, is_available,
-  is_served, is_sold_out, is_valid_dish, is_valid_meal, meal_price, option_in, options_price,
-  picked, served,
+  is_served, has_nothing_to_pick, is_valid_dish, is_valid_meal, meal_price, option_in,
+  options_price, picked, served,
 }
 import ./picking { Offers, are_offered, cost }
 import ./recipes { are_usable, is_usable }
@@ -132,7 +132,7 @@ pub spec fn can_order_meal(
   listing: Listing,
 ) -> Bool {
   not catalog.hidden.has(:meal(id))
-    and (catalog.meals.get(id) is some(meal) and not is_sold_out(catalog, meal))
+    and (catalog.meals.get(id) is some(meal) and not has_nothing_to_pick(catalog, meal))
     and (every preset: Preset { are_listed(dishes, listing.picks(preset)) })
     and (every order: MealPicks {
       if spells_out(order, dishes, listing.cheapest, :cheapest) {
@@ -236,7 +236,7 @@ pub spec fn is_meal_blocked(
   meal: Meal,
 ) -> Bool {
   catalog.hidden.has(:meal(id))
-    or has_run_out(meal, dishes)
+    or has_nothing_to_pick_among(meal, dishes)
     or any _, course in meal.courses { dishes_left(course, dishes) < course.choice.min }
 }
 
@@ -401,8 +401,8 @@ fn list_meal(catalog: Catalog, dishes: Map<Id, Listing>, id: Id) -> ListedMeal? 
   claim if result is none { is_meal_blocked(catalog, dishes, id, catalog.meals[id]) }
 
   meal = catalog.meals[id]
-  prove has_run_out(meal, dishes) == is_sold_out(catalog, meal)
-  if catalog.hidden.has(:meal(id)) or has_run_out(meal, dishes) { return none }
+  prove has_nothing_to_pick_among(meal, dishes) == has_nothing_to_pick(catalog, meal)
+  if catalog.hidden.has(:meal(id)) or has_nothing_to_pick_among(meal, dishes) { return none }
 
   (choices, courses) = open_courses(meal, dishes)
   budgets = course_budgets(meal, dishes)
@@ -414,8 +414,9 @@ fn list_meal(catalog: Catalog, dishes: Map<Id, Listing>, id: Id) -> ListedMeal? 
   ListedMeal { listing: filled, courses }
 }
 
-// Whether the meal has courses, and none of them lets a guest pick any of these dishes.
-pub fn has_run_out(meal: Meal, dishes: Map<Id, Listing>) -> Bool {
+// Whether the meal has courses, and none of them lets a guest pick any of these dishes. Given
+// the menu's dishes, that's `orders.has_nothing_to_pick`, as `list_meal` proves.
+pub fn has_nothing_to_pick_among(meal: Meal, dishes: Map<Id, Listing>) -> Bool {
   not meal.courses.is_empty() and meal.courses.all((_, course) => {
     course.choice.max == 0 or course.dishes.all((id, _) => not dishes.has(id))
   })

@@ -98,7 +98,7 @@ fn dish_prices(catalog: Catalog, id: Id, base: Int) -> Set<Int> {
 }
 
 // The meal has courses, all optional, and no dish can be picked in any of them.
-fn is_emptied(catalog: Catalog, meal: Id) -> Bool {
+fn is_optional_with_nothing_to_pick(catalog: Catalog, meal: Id) -> Bool {
   courses = catalog.meals[meal].courses.values()
   most_dishes = courses.sum(course => min(dishes_left(catalog, course).size, course.choice.max))
   courses.size > 0 and courses.all(course => course.choice.min == 0) and most_dishes == 0
@@ -117,7 +117,10 @@ pub fn prices(catalog: Catalog, item: Item) -> Set<Int> {
     }
     :dish(id) => dish_prices(catalog, id, catalog.dishes[id].price_cents)
     :meal(id) => {
-      if is_blocked(catalog, item, []) or is_emptied(catalog, id) { return Set() }
+      if is_blocked(catalog, item, []) or is_optional_with_nothing_to_pick(catalog, id) {
+        return Set()
+      }
+
       var totals = Set.of([Int(catalog.meals[id].price_cents)])
       for _, course in catalog.meals[id].courses {
         dishes =
@@ -328,7 +331,7 @@ fn absence(catalog: Catalog, item: Item) -> Absence {
     }
   }
 
-  if item is :meal(id) and is_emptied(catalog, id) {
+  if item is :meal(id) and is_optional_with_nothing_to_pick(catalog, id) {
     var empty = EmptyMeal { unavailable: [], deleted: [] }
     for _, course in catalog.meals[id].courses {
       for dish in not_among(course.dishes.keys(), dishes_left(catalog, course)) {

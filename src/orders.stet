@@ -67,13 +67,15 @@ pub spec fn is_valid_course(catalog: Catalog, course: Course, dishes: CoursePick
 pub spec fn is_valid_meal(catalog: Catalog, id: Id, picks: MealPicks) -> Bool {
   meal = catalog.meals.get(id) else return false
   not catalog.hidden.has(:meal(id))
-    and not is_sold_out(catalog, meal)
+    and not has_nothing_to_pick(catalog, meal)
     and (every key, _ in picks { meal.courses.has(key) })
     and every key, course in meal.courses { is_valid_course(catalog, course, served(picks, key)) }
 }
 
-// It has courses, and none of them both allows a pick and has a dish that can be ordered.
-pub spec fn is_sold_out(catalog: Catalog, meal: Meal) -> Bool {
+// It has courses, and none of them both allows a pick and has a dish that can be ordered. This is
+// the rule. `menu.has_nothing_to_pick_among` is the code that's proved to agree with it, and
+// `reasons.is_optional_with_nothing_to_pick` is the case of it that staff get as `no_dishes_left`.
+pub spec fn has_nothing_to_pick(catalog: Catalog, meal: Meal) -> Bool {
   meal.courses.size > 0 and every _, course in meal.courses {
     course.choice.max == 0 or every dish: Id { not is_served(catalog, course, dish) }
   }

@@ -6,7 +6,7 @@ import ./menu { Menu }
 import ./names { Id }
 import ./orders {
   CoursePicks, MealPicks, Picks, choice_price, course_price, dish_price, is_available, is_served,
-  is_sold_out, is_valid_choice, is_valid_course, is_valid_dish, is_valid_meal, meal_price,
+  has_nothing_to_pick, is_valid_choice, is_valid_course, is_valid_dish, is_valid_meal, meal_price,
   option_in, options_price, picked, served, serving_price,
 }
 import ./recipes { are_usable }
@@ -71,7 +71,7 @@ fn is_empty_order(catalog: Catalog, id: Id, picks: MealPicks) -> Bool {
 
 fn check_meal_is_listed(catalog: Catalog, id: Id, picks: MealPicks) {
   claim if succeeds {
-    catalog.meals.has(id) and not is_sold_out(catalog, catalog.meals[id])
+    catalog.meals.has(id) and not has_nothing_to_pick(catalog, catalog.meals[id])
   }
 
   claim if is_valid_meal(catalog, id, picks) and is_empty_order(catalog, id, picks) { succeeds }
@@ -104,7 +104,7 @@ fn add_up_meal(catalog: Catalog, id: Id, picks: MealPicks) -> Int {
   claim if is_valid_meal(catalog, id, picks) { succeeds }
   claim if succeeds {
     is_valid_meal(catalog, id, picks)
-      or (is_empty_order(catalog, id, picks) and is_sold_out(catalog, catalog.meals[id]))
+      or (is_empty_order(catalog, id, picks) and has_nothing_to_pick(catalog, catalog.meals[id]))
   }
 
   claim if succeeds { result == meal_price(catalog, id, picks) }
@@ -128,7 +128,9 @@ fn add_up_meal(catalog: Catalog, id: Id, picks: MealPicks) -> Int {
     cents += add_up_course(catalog, usable, key, meal.courses[key], picks.get(key) else nothing)
   }
 
-  prove every key, dishes in picks { dishes.is_empty() or not is_sold_out(catalog, meal) } by {
+  prove every key, dishes in picks {
+    dishes.is_empty() or not has_nothing_to_pick(catalog, meal)
+  } by {
     prove is_valid_course(catalog, meal.courses[key], dishes)
     prove dishes.is_empty() or is_served(catalog, meal.courses[key], dishes.keys()[0])
   }

@@ -67,13 +67,15 @@ pub spec fn is_true(catalog: Catalog, shown: Menu, item: Item, reason: Reason) -
       and short.needed == course.choice.min
       and short.left == menu.dishes_left(course, shown.dishes)
       and short.left < short.needed
-    :no_dishes_left(_) =>
-      item is :meal(id) and catalog.meals.get(id) is some(meal) and is_emptied(shown, meal)
+    :no_dishes_left(_) => item is :meal(id)
+      and catalog.meals.get(id) is some(meal)
+      and is_optional_with_nothing_to_pick(shown, meal)
   }
 }
 
-// It has courses, and each is optional and has nothing left that a guest may pick.
-pub spec fn is_emptied(shown: Menu, meal: Meal) -> Bool {
+// It has courses, and each is optional and has nothing left that a guest may pick. So it's
+// `orders.has_nothing_to_pick`, for a meal that no short course explains.
+pub spec fn is_optional_with_nothing_to_pick(shown: Menu, meal: Meal) -> Bool {
   meal.courses.size > 0 and every _, course in meal.courses {
     course.choice.min == 0
       and (course.choice.max == 0 or every dish, _ in course.dishes { not shown.dishes.has(dish) })
@@ -158,7 +160,7 @@ fn explain(catalog: Catalog, usable: Set<Id>, shown: Menu, item: Item) -> Absenc
     }
     :meal(id) => {
       meal = catalog.meals[id]
-      reasons = by_hand + short_courses(catalog, shown, id) + no_dishes(catalog, shown, meal)
+      reasons = by_hand + short_courses(catalog, shown, id) + nothing_to_pick(catalog, shown, meal)
       Absence { item, name: meal.name, reasons }
     }
   }
@@ -220,29 +222,28 @@ fn short_courses(catalog: Catalog, shown: Menu, id: Id) -> List<Reason> {
     dishes = course.dishes.keys()
     left = dishes.count(dish => shown.dishes.has(dish))
     if left >= course.choice.min { continue }
-    off = dishes.filter(dish => not shown.dishes.has(dish))
-    reasons.push(:too_few_dishes(ShortCourse {
-      course: key,
-      needed: course.choice.min,
-      left,
-      unavailable: off.filter(dish => catalog.dishes.has(dish)),
-      deleted: off.filter(dish => not catalog.dishes.has(dish)),
-    }))
+    (unavailable, deleted) = absent_dishes(catalog, shown, dishes)
+    short = ShortCourse { course: key, needed: course.choice.min, left, unavailable, deleted }
+    reasons.push(:too_few_dishes(short))
   }
 
   reasons
 }
 
-fn no_dishes(catalog: Catalog, shown: Menu, meal: Meal) -> List<Reason> {
-  claim (result.size > 0) == is_emptied(shown, meal)
+fn nothing_to_pick(catalog: Catalog, shown: Menu, meal: Meal) -> List<Reason> {
+  claim (result.size > 0) == is_optional_with_nothing_to_pick(shown, meal)
   claim every reason in result { reason is :no_dishes_left(_) }
 
   has_required_course = meal.courses.any((_, course) => course.choice.min > 0)
-  if has_required_course or not menu.has_run_out(meal, shown.dishes) { return [] }
+  if has_required_course or not menu.has_nothing_to_pick_among(meal, shown.dishes) { return [] }
 
   listed = Set.of(meal.courses.values().flat_map(course => course.dishes.keys())).keys()
-  off = listed.filter(dish => not shown.dishes.has(dish))
-  unavailable = off.filter(dish => catalog.dishes.has(dish))
-  deleted = off.filter(dish => not catalog.dishes.has(dish))
+  (unavailable, deleted) = absent_dishes(catalog, shown, listed)
   [:no_dishes_left(EmptyMeal { unavailable, deleted })]
+}
+
+// Splits those that are off the menu into the ones that still exist and the ones that were deleted.
+fn absent_dishes(catalog: Catalog, shown: Menu, dishes: [Id]) -> (List<Id>, List<Id>) {
+  off = dishes.filter(dish => not shown.dishes.has(dish))
+  (off.filter(dish => catalog.dishes.has(dish)), off.filter(dish => not catalog.dishes.has(dish)))
 }

@@ -58,12 +58,13 @@ pub spec fn is_true_of_dish(catalog: Catalog, view: DishView) -> Bool {
     and is_dish_from(catalog, view.id, view.from_cents)
     and (every shown in view.choices { is_true_of_choice(catalog, dish, shown) })
     and every group, choice in dish.choices {
-      has_no_options(catalog, group, choice) or any shown in view.choices { shown.group == group }
+      can_leave_out_choice(catalog, group, choice)
+        or any shown in view.choices { shown.group == group }
     }
 }
 
 // It's optional, and nothing is left to pick.
-pub spec fn has_no_options(catalog: Catalog, group: Id, choice: Choice) -> Bool {
+pub spec fn can_leave_out_choice(catalog: Catalog, group: Id, choice: Choice) -> Bool {
   opaque
   choice.min == 0 and every id: Id { not is_available(catalog, group, id) }
 }
@@ -97,11 +98,12 @@ pub spec fn is_true_of_meal(catalog: Catalog, view: MealView) -> Bool {
       meal.courses.get(shown.id) is some(course) and is_true_of_course(catalog, course, shown)
     })
     and every key, course in meal.courses {
-      has_no_dishes(catalog, course) or any shown in view.courses { shown.id == key }
+      can_leave_out_course(catalog, course) or any shown in view.courses { shown.id == key }
     }
 }
 
-pub spec fn has_no_dishes(catalog: Catalog, course: Course) -> Bool {
+// The same for one course. Its meal may still have something to pick in another.
+pub spec fn can_leave_out_course(catalog: Catalog, course: Course) -> Bool {
   opaque
   course.choice.min == 0 and every id: Id { not is_served(catalog, course, id) }
 }
@@ -245,7 +247,7 @@ fn view_dish(catalog: Catalog, shown: Menu, id: Id, listing: Listing) -> DishVie
 
     invariant every done, choice in dish.choices {
       _rest.has(done)
-        or has_no_options(catalog, done, choice)
+        or can_leave_out_choice(catalog, done, choice)
         or any view in choices { view.group == done }
     }
 
@@ -276,7 +278,7 @@ fn view_choice(
   claim if result is some(view) {
     view.group == group and shown.options.has(group) and is_true_of_choice(catalog, dish, view)
   } else {
-    has_no_options(catalog, group, dish.choices[group])
+    can_leave_out_choice(catalog, group, dish.choices[group])
   }
 
   if shown.options[group].is_empty() { return none }
@@ -321,7 +323,9 @@ fn view_meal(catalog: Catalog, id: Id, listed: ListedMeal) -> MealView {
     }
 
     invariant every done, its in meal.courses {
-      _rest.has(done) or has_no_dishes(catalog, its) or any view in courses { view.id == done }
+      _rest.has(done)
+        or can_leave_out_course(catalog, its)
+        or any view in courses { view.id == done }
     }
 
     defaults = listed.listing.defaults[key]
@@ -351,7 +355,7 @@ fn view_course(
   claim if result is some(view) {
     view.id == id and is_true_of_course(catalog, course, view)
   } else {
-    has_no_dishes(catalog, course)
+    can_leave_out_course(catalog, course)
   }
 
   if offers.is_empty() { return none }

@@ -418,7 +418,7 @@ proof fn meal_can_be_ordered(
   require are_dishes_right(catalog, dishes),
     catalog.meals.has(id),
     not catalog.hidden.has(:meal(id)),
-    not is_sold_out(catalog, catalog.meals[id])
+    not has_nothing_to_pick(catalog, catalog.meals[id])
   require are_courses_right(catalog.meals[id], dishes, choices, courses)
   require is_filled(catalog.meals[id].price_cents, choices, courses, listing)
   claim can_order_meal(catalog, dishes, id, listing)
@@ -453,7 +453,7 @@ proof fn preset_is_valid(
   require are_dishes_right(catalog, dishes),
     catalog.meals.has(id),
     not catalog.hidden.has(:meal(id)),
-    not is_sold_out(catalog, catalog.meals[id])
+    not has_nothing_to_pick(catalog, catalog.meals[id])
   require are_courses_right(catalog.meals[id], dishes, choices, courses)
   require is_filled(catalog.meals[id].price_cents, choices, courses, listing)
   require spells_out(order, dishes, listing.picks(preset), preset)

@@ -57,7 +57,7 @@ proof fn meal_order_survives(
   claim meal_price(after, id, order) == meal_price(before, id, order)
 
   meal = before.meals[id]
-  prove not orders.is_sold_out(after, meal) by {
+  prove not orders.has_nothing_to_pick(after, meal) by {
     prove every dish: Id {
       if orders.has_valid_order(before, dish) { orders.has_valid_order(after, dish) }
     } by {
