@@ -44,20 +44,6 @@ pub proof fn no_meal_sells_unlisted_or_for_less(catalog: Catalog, id: Id, picks:
   }
 }
 
-pub proof fn no_meal_is_listed_or_quoted_with_nothing_in_it(
-  catalog: Catalog,
-  id: Id,
-  picks: MealPicks,
-) {
-  require catalog.meals.has(id), catalog.meals[id].courses.size > 0
-  require every _, course in catalog.meals[id].courses {
-    every dish, _ in course.dishes { not orders.has_valid_order(catalog, dish) }
-  }
-
-  claim if Menu(catalog) returns shown { not shown.meals.has(id) }
-  claim not (quotes.quote_meal(catalog, id, picks) returns _)
-}
-
 spec fn can_have_a_dish(catalog: Catalog, id: Id) -> Bool {
   any order: MealPicks {
     is_valid_meal(catalog, id, order) and any _, dishes in order { dishes.size > 0 }
@@ -70,6 +56,13 @@ pub proof fn a_meal_is_only_listed_or_quoted_if_a_guest_could_get_a_dish(
   picks: MealPicks,
 ) {
   require catalog.meals.has(id), catalog.meals[id].courses.size > 0
+
+  // The next claim says more, but only where `meal_order` returns. This one holds regardless.
+  claim if Menu(catalog) returns shown and shown.meals.has(id) {
+    any _, course in catalog.meals[id].courses {
+      any dish, _ in course.dishes { orders.has_valid_order(catalog, dish) }
+    }
+  }
 
   claim if Menu(catalog) returns shown
       and shown.meals.get(id) is some(meal)
