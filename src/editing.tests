@@ -202,7 +202,7 @@ test "a body at a limit is saved, and one that's just over it changes nothing" {
   })
 }
 
-// ## Sending back a body that names something that's gone
+// ## Sending back a body that names something that no longer exists
 
 fn is_unknown(reply: Reply, field: Str) -> Bool {
   reply.status() == 400 and reply.text_at("code") == "unknown" and reply.text_at("field") == field

@@ -47,7 +47,7 @@ pub fn Menu.new(catalog: Catalog) -> Menu {
   claim are_meals_right(catalog, result.dishes, result.meals)
   claim leaves_out_only_blocked(catalog, result)
 
-  usable = recipes.usable(catalog)
+  usable = recipes.usable_ingredients(catalog)
   options = open_options(catalog, usable)
   dishes = list_dishes(catalog, usable, options)
   Menu { meals: list_meals(catalog, dishes), dishes, options }

@@ -294,9 +294,9 @@ fn absence(catalog: Catalog, item: Item) -> Absence {
 
   var reasons = List<Reason>()
   if catalog.hidden.has(item) { reasons.push(:hidden_by_hand) }
-  gone = needs.filter(id => not is_usable(catalog, id))
-  if gone.size > 0 {
-    reasons.push(:missing_ingredients(Missing { ingredients: gone }))
+  unusable = needs.filter(id => not is_usable(catalog, id))
+  if unusable.size > 0 {
+    reasons.push(:missing_ingredients(Missing { ingredients: unusable }))
   }
 
   if item is :dish(id) {

@@ -106,11 +106,11 @@ spec fn lacks_no_part(catalog: Catalog, id: Id) -> Bool {
 
 // The claims about orders and the menu say `is_usable`, so this says that it's the owner's rule.
 pub proof fn usable_means_in_stock_and_lacking_no_part(catalog: Catalog, id: Id) {
-  claim if recipes.usable(catalog) returns _ {
+  claim if recipes.usable_ingredients(catalog) returns _ {
     is_usable(catalog, id) == (catalog.in_stock.has(id) and lacks_no_part(catalog, id))
   }
 
-  if recipes.usable(catalog) returns found { parts_are_usable(catalog, found, id) }
+  if recipes.usable_ingredients(catalog) returns usable { parts_are_usable(catalog, usable, id) }
 }
 
 pub proof fn an_accepted_recipe_makes_no_circle(before: Ingredients, after: Ingredients, id: Id) {
@@ -142,11 +142,11 @@ pub proof fn restocking_makes_nothing_usable_that_is_gone_or_lacking(
   id: Id,
 ) {
   claim if before.restocked(ingredient) returns after
-      and recipes.usable(after) returns now
-      and now.has(id) {
+      and recipes.usable_ingredients(after) returns usable
+      and usable.has(id) {
     (id == ingredient or before.in_stock.has(id))
       and (before.batches.has(id)
-        or every need in needs_of(before, id) { recipes.is_met(need, now) })
+        or every need in needs_of(before, id) { recipes.is_met(need, usable) })
   }
 }
 

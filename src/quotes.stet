@@ -95,7 +95,7 @@ fn add_up_dish(catalog: Catalog, id: Id, picks: Picks) -> Int {
   claim succeeds == is_valid_dish(catalog, id, picks)
   claim if succeeds { result == dish_price(catalog, id, picks) }
 
-  options_cents = add_up_options(catalog, recipes.usable(catalog), id, picks)
+  options_cents = add_up_options(catalog, recipes.usable_ingredients(catalog), id, picks)
   catalog.dishes[id].price_cents + options_cents
 }
 
@@ -115,7 +115,7 @@ fn add_up_meal(catalog: Catalog, id: Id, picks: MealPicks) -> Int {
     if not meal.courses.has(key) { fail Refusal { problem: :no_such_choice, at: key } }
   }
 
-  usable = recipes.usable(catalog)
+  usable = recipes.usable_ingredients(catalog)
   nothing = CoursePicks()
   keys = meal.courses.keys()
   var cents = 0

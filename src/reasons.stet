@@ -55,7 +55,7 @@ pub spec fn are_true(catalog: Catalog, shown: Menu, item: Item, reasons: [Reason
 pub spec fn is_true(catalog: Catalog, shown: Menu, item: Item, reason: Reason) -> Bool {
   match reason {
     :hidden_by_hand => catalog.hidden.has(item)
-    :missing_ingredients(gone) => is_missing(catalog, item, gone)
+    :missing_ingredients(unusable) => is_missing(catalog, item, unusable)
     :too_few_options(short) => item is :dish(id)
       and catalog.dishes.get(id) is some(dish)
       and dish.choices.get(short.group)?.min == short.needed
@@ -83,10 +83,10 @@ pub spec fn is_optional_with_nothing_to_pick(shown: Menu, meal: Meal) -> Bool {
 }
 
 // Just the ingredients that the item itself needs and that aren't usable.
-pub spec fn is_missing(catalog: Catalog, item: Item, gone: Missing) -> Bool {
+pub spec fn is_missing(catalog: Catalog, item: Item, unusable: Missing) -> Bool {
   opaque
-  gone.ingredients.size > 0 and every id: Id {
-    gone.ingredients.has(id) == (needs(catalog, item, id) and not is_usable(catalog, id))
+  unusable.ingredients.size > 0 and every id: Id {
+    unusable.ingredients.has(id) == (needs(catalog, item, id) and not is_usable(catalog, id))
   }
 }
 
@@ -113,12 +113,12 @@ pub fn report(catalog: Catalog) -> Report {
       }
   }
 
-  claim if recipes.usable(catalog) returns parts {
-    recipes.lists_shortages(catalog, parts, result.cannot_make)
+  claim if recipes.usable_ingredients(catalog) returns usable {
+    recipes.lists_shortages(catalog, usable, result.cannot_make)
   }
 
   shown = Menu(catalog)
-  usable = recipes.usable(catalog)
+  usable = recipes.usable_ingredients(catalog)
   items = catalog.items()
   var off_menu = List<Absence>()
   for at, item in items {
@@ -170,7 +170,7 @@ fn missing(catalog: Catalog, usable: Set<Id>, item: Item, needed: [Id]) -> List<
   proved require are_usable(catalog, usable)
   proved require every id: Id { needed.has(id) == needs(catalog, item, id) }
   claim every reason in result {
-    reason is :missing_ingredients(gone) and is_missing(catalog, item, gone)
+    reason is :missing_ingredients(unusable) and is_missing(catalog, item, unusable)
   }
 
   claim result.size > 0 or every id in needed { is_usable(catalog, id) }

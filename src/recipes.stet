@@ -13,18 +13,18 @@ pub spec fn needs_of(catalog: Catalog, id: Id) -> [Need] {
   catalog.ingredients.get(id)?.made_from else []
 }
 
-// Whether the ingredient is usable, given which of its parts are.
-pub spec fn follows_from(catalog: Catalog, parts: Set<Id>, id: Id) -> Bool {
-  catalog.in_stock.has(id) and can_supply(catalog, parts, id)
+// Whether the ingredient is usable, given which others are.
+pub spec fn follows_from(catalog: Catalog, usable: Set<Id>, id: Id) -> Bool {
+  catalog.in_stock.has(id) and can_supply(catalog, usable, id)
 }
 
 // What has no recipe has no needs.
-pub spec fn can_supply(catalog: Catalog, parts: Set<Id>, id: Id) -> Bool {
-  catalog.batches.has(id) or every need in needs_of(catalog, id) { is_met(need, parts) }
+pub spec fn can_supply(catalog: Catalog, usable: Set<Id>, id: Id) -> Bool {
+  catalog.batches.has(id) or every need in needs_of(catalog, id) { is_met(need, usable) }
 }
 
-pub spec fn is_met(need: [Id], parts: Set<Id>) -> Bool {
-  any part in need { parts.has(part) }
+pub spec fn is_met(need: [Id], usable: Set<Id>) -> Bool {
+  any part in need { usable.has(part) }
 }
 
 // The rule adds nothing to it.
@@ -44,7 +44,7 @@ pub spec fn are_usable(catalog: Catalog, ids: Set<Id>) -> Bool {
 
 // ## What the kitchen can use
 
-pub fn usable(catalog: Catalog) -> Set<Id> {
+pub fn usable_ingredients(catalog: Catalog) -> Set<Id> {
   claim are_usable(catalog, result)
   claim every id: Id { result.has(id) == follows_from(catalog, result, id) }
 
@@ -71,22 +71,22 @@ pub fn usable(catalog: Catalog) -> Set<Id> {
   }
 }
 
-// Just the needs that none of these parts meets. A batch leaves nothing unmet.
-pub spec fn are_unmet(catalog: Catalog, parts: Set<Id>, id: Id, needs: [Need]) -> Bool {
+// Just the needs that have no part in `usable`. A batch leaves nothing unmet.
+pub spec fn are_unmet(catalog: Catalog, usable: Set<Id>, id: Id, needs: [Need]) -> Bool {
   every need: Need {
     needs.has(need)
       == (not catalog.batches.has(id)
         and needs_of(catalog, id).has(need)
-        and not is_met(need, parts))
+        and not is_met(need, usable))
   }
 }
 
-fn unmet_needs(catalog: Catalog, parts: Set<Id>, id: Id) -> List<Need> {
-  claim are_unmet(catalog, parts, id, result)
-  claim result.is_empty() == can_supply(catalog, parts, id)
+fn unmet_needs(catalog: Catalog, usable: Set<Id>, id: Id) -> List<Need> {
+  claim are_unmet(catalog, usable, id, result)
+  claim result.is_empty() == can_supply(catalog, usable, id)
 
   if catalog.batches.has(id) { return [] }
-  catalog.ingredients[id].made_from.filter(need => not need.any(part => parts.has(part)))
+  catalog.ingredients[id].made_from.filter(need => not need.any(part => usable.has(part)))
 }
 
 // Numbers the ingredients, so that each comes after all of its parts.
@@ -117,31 +117,31 @@ fn links_to_parts(ingredients: Ingredients, needs_at: fn(Int) -> List<Need>) -> 
 pub data Shortage { id: Id, unmet: List<Need>, waiting_for: List<Id> }
 
 // Just the ingredients that have no batch and an unmet need, each with just those needs.
-pub spec fn lists_shortages(catalog: Catalog, parts: Set<Id>, found: [Shortage]) -> Bool {
+pub spec fn lists_shortages(catalog: Catalog, usable: Set<Id>, found: [Shortage]) -> Bool {
   opaque
-  (every shortage in found { is_short(catalog, parts, shortage) })
+  (every shortage in found { is_short(catalog, usable, shortage) })
     and every id, _ in catalog.ingredients {
-      can_supply(catalog, parts, id) or any shortage in found { shortage.id == id }
+      can_supply(catalog, usable, id) or any shortage in found { shortage.id == id }
     }
 }
 
-pub spec fn is_short(catalog: Catalog, parts: Set<Id>, shortage: Shortage) -> Bool {
-  not can_supply(catalog, parts, shortage.id)
-    and are_unmet(catalog, parts, shortage.id, shortage.unmet)
+pub spec fn is_short(catalog: Catalog, usable: Set<Id>, shortage: Shortage) -> Bool {
+  not can_supply(catalog, usable, shortage.id)
+    and are_unmet(catalog, usable, shortage.id, shortage.unmet)
 }
 
-pub fn shortages(catalog: Catalog, usable_ids: Set<Id>) -> List<Shortage> {
-  claim lists_shortages(catalog, usable_ids, result)
+pub fn shortages(catalog: Catalog, usable: Set<Id>) -> List<Shortage> {
+  claim lists_shortages(catalog, usable, result)
 
   ids = catalog.ingredients.keys()
-  unmet = ids.map(id => unmet_needs(catalog, usable_ids, id))
+  unmet = ids.map(id => unmet_needs(catalog, usable, id))
   links = links_to_parts(catalog.ingredients, at => unmet[at])
   gone = List.filled_by(ids.size, at => at).filter(at => not catalog.in_stock.has(ids[at]))
   var found = List<Shortage>()
   for at, id in ids {
-    invariant every shortage in found { is_short(catalog, usable_ids, shortage) }
+    invariant every shortage in found { is_short(catalog, usable, shortage) }
     invariant every done in ids[..at] {
-      can_supply(catalog, usable_ids, done) or any shortage in found { shortage.id == done }
+      can_supply(catalog, usable, done) or any shortage in found { shortage.id == done }
     }
 
     if unmet[at].is_empty() { continue }

@@ -30,7 +30,7 @@ test "an ingredient is made from itself just if some chain of parts leads back" 
 
 test "what a drawn kitchen can use is the model's" (seed: u64?, steps: Steps) {
   for catalog in drawn.history(seed, steps) {
-    expect usable(catalog)
+    expect usable_ingredients(catalog)
       == Set.of(catalog.ingredients.keys().filter(each => model.is_usable(catalog, each)))
   }
 }
@@ -40,6 +40,6 @@ test "a bare kitchen's shortages are the model's" (seed: u64, gone: List<Food>) 
   var catalog = drawn.start(seed)
   for food in gone {
     catalog = drawn.after(catalog, :run_out(food))
-    expect shortages(catalog, usable(catalog)) == model.report(catalog).cannot_make
+    expect shortages(catalog, usable_ingredients(catalog)) == model.report(catalog).cannot_make
   }
 }

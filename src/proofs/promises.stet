@@ -74,9 +74,9 @@ proof fn meal_order_survives(
   }
 }
 
-proof fn parts_are_usable(catalog: Catalog, found: Set<Id>, id: Id) {
-  require recipes.are_usable(catalog, found)
-  claim lacks_no_part(catalog, id) == recipes.can_supply(catalog, found, id)
+proof fn parts_are_usable(catalog: Catalog, usable: Set<Id>, id: Id) {
+  require recipes.are_usable(catalog, usable)
+  claim lacks_no_part(catalog, id) == recipes.can_supply(catalog, usable, id)
 }
 
 // If the order has no dish, then no course is required, so one dish alone makes a valid order too.
