@@ -1,5 +1,33 @@
-// The tables.
+// The database: how its rows are found, and the migrations that make its tables.
 import server/db { Tx }
+
+// ## Today's indexes, and why
+//
+// Every table has a primary key. Apart from `restaurant`'s, each begins with restaurant_id, and is
+// how a restaurant's rows are loaded and a single row is found. These are all of the others:
+//
+//   staff_token_hash_key                  staff (token_hash), unique
+//   option_ingredient_only_by_ingredient  option_ingredient (ingredient_id, restaurant_id), partial
+//   dish_ingredient_only_by_ingredient    dish_ingredient (ingredient_id, restaurant_id), partial
+//   recipe_part_by_part                   recipe_part (part_id, restaurant_id)
+//   dish_choice_by_group                  dish_choice (group_id, restaurant_id)
+//
+// The first finds who is signing in. The next three find what names an ingredient, to delete or
+// merge it, and the last finds what uses a group, to delete it. Those four also serve the checks
+// of their foreign keys.
+//
+// A request has to stay quick however stale Postgres's statistics are, which takes three rules.
+// test/rows_read.py and test/rows_read_grown.py check the result.
+//
+// 1. Only a table's primary key may begin with restaurant_id. If a restaurant is newer than the
+//    statistics, Postgres expects it to have no rows, and takes any such index to be as good as
+//    the key. It then goes through all of the restaurant's rows for each one that it looks up.
+// 2. A table that's looked up once for each row has no other index that could serve for that, or
+//    Postgres may read the whole of that index each time. So the two partial indexes say `where
+//    ingredient_id is not null`. That's true of every row, but it keeps them from any statement
+//    that names no ingredient, and leaves only the primary key to find an option's or a dish's
+//    rows.
+// 3. Each kind of caller calls `prefer_indexes`.
 
 // A subquery or a foreign key's check runs once for each row. If Postgres remembers a table as
 // small, it reads all of it each time, however that has grown since. Admitting any of a
@@ -7,6 +35,8 @@ import server/db { Tx }
 pub fn prefer_indexes(edit tx: Tx) {
   _ = tx.one<Text>("select set_config('enable_seqscan', 'off', true)")
 }
+
+// ## The migrations
 
 pub type Migrations {}
 
@@ -146,9 +176,7 @@ pub Migrations is db.Schema {
           foreign key (restaurant_id, meal_id, course_id) references course on delete cascade)
         """,
     ),
-    // Only a table's primary key may begin with restaurant_id. If a restaurant is newer than the
-    // statistics, Postgres expects it to have no rows, and takes any such index to be as good as
-    // the key. It then goes through all of the restaurant's rows for each one that it looks up.
+    // These six steps bring the indexes into line with rule 1 above.
     db.step(
       "index_option_ingredient_by_ingredient",
       """
@@ -204,9 +232,7 @@ pub Migrations is db.Schema {
         add column has_batch boolean not null default false check (in_stock or not has_batch)
         """,
     ),
-    // The condition is true of every row, but it keeps the index from any statement that names no
-    // ingredient. That leaves only the primary key for finding an option's or a dish's rows. With
-    // stale statistics, Postgres could otherwise read the whole of this index for each.
+    // These four steps bring them into line with rule 2.
     db.step(
       "index_option_ingredient_only_by_ingredient",
       """
