@@ -1,62 +1,136 @@
 # Taking It Off the Menu
 
-An HTTP service on Postgres that hosts menus for several restaurants. When a cook marks an ingredient as gone, or an owner hides or deletes something, it follows that through the kitchen's own recipes, options, dishes and set meals. It replaces missing defaults, hides only what can't be ordered, and updates each starting price. Staff see why each item went, and what restocking one ingredient would bring back.
+This is an HTTP service that hosts the menus of several restaurants, and keeps them true as the kitchen runs out of things. It keeps its data in Postgres.
+
+An owner writes down ingredients, groups of options, dishes and set meals. When a cook marks an ingredient as gone, or an owner hides or deletes something, the service follows that through the kitchen's own recipes to everything that needs it. It replaces missing defaults, hides only what can't be ordered, and updates each starting price. Guests read the menu and ask what an order would cost. Staff see why each item went, and what restocking one ingredient would bring back.
+
+SPEC.md is the owner's brief, NOTES.md has the rules, and AGENTS.md says how to work on the code.
 
 ## Running it
-Build it with `stet build`. It needs Postgres 14 or later, and makes its own tables.
+You need Stet, Postgres 14 or later, and curl 7.82 or later. Paste the commands below into bash, in order, from the project's top folder.
 
-    export ADMIN_TOKEN=$(openssl rand -hex 16)   # the host's token
-    kit/bin/with-database tmp/main &             # on a development database
+First build the server, start it on a new development database, and wait until it answers. The *host* is whoever runs the service, and ADMIN_TOKEN is their token.
 
-It listens on 127.0.0.1:8080, or on HOST and PORT. In production, run the program by itself, with DATABASE_URL naming the database and HOSTS listing the server's names.
+```sh
+stet build
+export ADMIN_TOKEN=$(openssl rand -hex 16)
+DATA=$(mktemp -d) kit/bin/with-database tmp/main > tmp/server.log 2>&1 &
+SERVER=$!
+curl -fs --retry 60 --retry-delay 1 --retry-connrefused -o /dev/null 127.0.0.1:8080/healthz
+```
 
-**Never run a build from before recipes.** It still starts on today's database, but it ignores recipes, and so sells what can't be made.
+As the host, open a diner and hire a cook. The diner sells a burger with one side, which is fries unless the guest picks slaw, and a lunch that's made of that burger.
 
-    R=127.0.0.1:8080/restaurants
-    api() { curl -sS -X "$1" "$R$2" -H "Authorization: Bearer $ADMIN_TOKEN" ${3:+--json "$3"}; echo; }
+```sh
+R=127.0.0.1:8080/restaurants
+api() { curl -sS -X "$2" "$R$3" -H "Authorization: Bearer $1" ${4:+--json "$4"} | awk 1; }
+owner() { api "$ADMIN_TOKEN" "$@"; }
+cook() { api "$COOK_TOKEN" "$@"; }
 
-    api POST "" '{"id": "diner", "name": "The Diner"}'
-    api POST /diner/staff '{"name": "Sam", "role": "cook"}'   # shows Sam's token, once
-    api PUT /diner/ingredients/potato '{"name": "Potatoes"}'
-    api PUT /diner/groups/sides '{"name": "Sides", "options": {
-      "fries": {"name": "Fries", "price_cents": 100, "ingredients": ["potato"]},
-      "slaw": {"name": "Slaw", "price_cents": 150}}}'
-    api PUT /diner/dishes/burger '{"name": "Burger", "price_cents": 900,
-      "choices": {"sides": {"min": 1, "max": 1, "defaults": ["fries"]}}}'
-    api PUT /diner/meals/lunch '{"name": "Lunch", "price_cents": 700, "courses": {"main": {
-      "name": "Main", "choice": {"min": 1, "max": 1}, "dishes": {"burger": {"supplement_cents": 50}}}}}'
+owner POST "" '{"id": "diner", "name": "The Diner"}'
+COOK_TOKEN=$(owner POST /diner/staff '{"name": "Sam", "role": "cook"}' | sed 's/.*"token":"\([^"]*\)".*/\1/')
+owner PUT /diner/ingredients/potato '{"name": "Potatoes"}'
+owner PUT /diner/groups/sides '{"name": "Sides", "options": {
+  "fries": {"name": "Fries", "price_cents": 100, "ingredients": ["potato"]},
+  "slaw": {"name": "Slaw", "price_cents": 150}}}'
+owner PUT /diner/dishes/burger '{"name": "Burger", "price_cents": 900,
+  "choices": {"sides": {"min": 1, "max": 1, "defaults": ["fries"]}}}'
+owner PUT /diner/meals/lunch '{"name": "Lunch", "price_cents": 700, "courses": {"main": {
+  "name": "Main", "choice": {"min": 1, "max": 1}, "dishes": {"burger": {"supplement_cents": 50}}}}}'
+```
 
-    api PUT /diner/ingredients/potato/stock '{"in_stock": false}'
-    curl $R/diner/menu                          # slaw is the default, and lunch is from 900
-    api GET /diner/off-menu                     # the fries lack potato
-    api GET /diner/ingredients/potato/restock   # they'd be back, and lunch from 850
-    curl $R/diner/menu/meals/lunch/quote --json '{"picks": {"main": {"burger": {"sides": ["slaw"]}}}}'
+A dish costs its price plus the options picked, so the burger starts at 1,000 cents. A set meal costs its price plus each picked dish's supplement and options, but not that dish's own price, so lunch starts at 850.
 
-A dish costs its price plus the options picked. A set meal costs its price plus each picked dish's supplement and options, but not that dish's own price.
+### When the potatoes go
+The cook marks them as gone, and is told what that did to the menu. The replies here have line breaks added.
+
+```sh
+cook PUT /diner/ingredients/potato/stock '{"in_stock": false}'
+```
+```json
+{"taken_off":[{"option":["sides","fries"]}],
+ "brought_back":[],
+ "prices":[{"item":{"dish":"burger"},"was_cents":1000,"now_cents":1050},
+           {"item":{"meal":"lunch"},"was_cents":850,"now_cents":900}],
+ "defaults":[{"item":{"dish":"burger"},"choice":"sides","was":["fries"],"now":["slaw"]}]}
+```
+
+A guest needs no token. Their menu now has no fries, slaw is the default, and both starting prices have risen.
+
+```sh
+curl -sS -w '\n' $R/diner/menu
+```
+```json
+{"name":"The Diner",
+ "dishes":[{"id":"burger","name":"Burger","from_cents":1050,"price_cents":900,
+            "choices":[{"group":"sides","min":1,"max":1,"defaults":["slaw"]}]}],
+ "meals":[{"id":"lunch","name":"Lunch","from_cents":900,"price_cents":700,
+           "courses":[{"id":"main","name":"Main","min":1,"max":1,"defaults":["burger"],
+                       "dishes":[{"id":"burger","supplement_cents":50}]}]}],
+ "groups":[{"id":"sides","name":"Sides","options":[{"id":"slaw","name":"Slaw","price_cents":150}]}]}
+```
+
+They can ask what lunch with slaw would cost.
+
+```sh
+curl -sS -w '\n' $R/diner/menu/meals/lunch/quote --json '{"picks": {"main": {"burger": {"sides": ["slaw"]}}}}'
+```
+```json
+{"total_cents":900}
+```
+
+The cook can ask why the fries are off, and what a delivery of potatoes would bring back.
+
+```sh
+cook GET /diner/off-menu
+cook GET /diner/ingredients/potato/restock
+```
+```json
+{"gone_ingredients":["potato"],"batches":[],"cannot_make":[],
+ "off_menu":[{"item":{"option":["sides","fries"]},"name":"Fries",
+              "reasons":[{"reason":"missing_ingredients","ingredients":["potato"]}]}]}
+
+{"taken_off":[],
+ "brought_back":[{"option":["sides","fries"]}],
+ "prices":[{"item":{"dish":"burger"},"was_cents":1050,"now_cents":1000},
+           {"item":{"meal":"lunch"},"was_cents":900,"now_cents":850}],
+ "defaults":[{"item":{"dish":"burger"},"choice":"sides","was":["slaw"],"now":["fries"]}]}
+```
 
 ### What the kitchen makes itself
 An ingredient's `made_from` is a list of needs, and any one of a need's parts will do. A part may have a recipe too.
 
-    for part in egg sunflower rapeseed; do api PUT /diner/ingredients/$part "{\"name\": \"$part\"}"; done
-    api PUT /diner/ingredients/mayo '{"name": "Mayonnaise", "made_from": [["egg"], ["sunflower", "rapeseed"]]}'
-    api PUT /diner/ingredients/mayo/batch '{"has_batch": true}'    # there's a tub in the fridge
-    api PUT /diner/ingredients/egg/stock '{"in_stock": false}'     # so mayo is still usable
-    api PUT /diner/ingredients/mayo/batch '{"has_batch": false}'   # and now it isn't
-    api GET /diner/off-menu                                        # mayo is waiting for egg
+```sh
+for part in egg sunflower rapeseed; do owner PUT /diner/ingredients/$part "{\"name\": \"$part\"}"; done
+owner PUT /diner/ingredients/mayo '{"name": "Mayonnaise", "made_from": [["egg"], ["sunflower", "rapeseed"]]}'
+cook PUT /diner/ingredients/mayo/batch '{"has_batch": true}'    # There's a tub in the fridge,
+cook PUT /diner/ingredients/egg/stock '{"in_stock": false}'     # so mayo is still usable.
+cook PUT /diner/ingredients/mayo/batch '{"has_batch": false}'   # Now it isn't,
+cook GET /diner/off-menu                                        # and it's waiting for egg.
+```
 
 An ingredient is *usable* if it isn't marked as gone, and it has no recipe, or a batch, or a usable part in each of its needs. An option or a dish needs all of its ingredients to be usable.
 
 ### An ingredient that was entered twice
+An owner merges the duplicate into the one to keep.
 
-    api PUT /diner/ingredients/eggs '{"name": "Eggs"}'
-    api POST /diner/ingredients/eggs/merge '{"into": "egg"}'
+```sh
+owner PUT /diner/ingredients/eggs '{"name": "Eggs"}'
+owner POST /diner/ingredients/eggs/merge '{"into": "egg"}'
+```
 
 Every option, dish and recipe that named `eggs` now names `egg`. The duplicate is deleted, with its own recipe, stock mark and batch. If `egg` is made from `eggs`, at any depth, the merge gets 409 `circular` and changes nothing, so edit that recipe first.
 
-### Editing from a copy
-`GET /catalog` has an `ETag`, which changes just when its body does, so stock, batches and hiding leave it alone. Send it back in `If-Match`, quotes and all, with a PUT or a DELETE of an ingredient, group, dish or meal, or with a merge. If anything in the catalog has changed since, that gets 412 `out_of_date` and changes nothing, so read it again.
+That's the end of the example, so stop the server.
 
-A PUT with `If-None-Match: *` only creates, and gets 412 `taken` if its id is in use. With neither header, the last PUT wins.
+```sh
+kill $SERVER
+```
+
+### In production
+Run the program by itself, with ADMIN_TOKEN set, DATABASE_URL naming the database and HOSTS listing the server's names. It makes its own tables, and listens on 127.0.0.1:8080, or on HOST and PORT. It doesn't cache menus or limit guests' requests, so one busy restaurant can slow the others.
+
+**Never run a build from before recipes.** It still starts on today's database, but it ignores recipes, and so sells what can't be made.
 
 ## Routes
 The host calls `POST /restaurants` and `GET /restaurants`, and is an owner of each. An owner may do all that a cook may. These paths follow `/restaurants/:restaurant`.
@@ -82,12 +156,18 @@ A web page on any origin may call the routes that are for anyone, and read their
 
 † Replies with what's `taken_off` and `brought_back`, and the `prices` and `defaults` that change.
 
+### Editing from a copy
+`GET /catalog` has an `ETag`, which changes just when its body does, so stock, batches and hiding leave it alone. Send it back in `If-Match`, quotes and all, with a PUT or a DELETE of an ingredient, group, dish or meal, or with a merge. If anything in the catalog has changed since, that gets 412 `out_of_date` and changes nothing, so read it again.
+
+A PUT with `If-None-Match: *` only creates, and gets 412 `taken` if its id is in use. With neither header, the last PUT wins.
+
+### Removing an owner
 **When you remove an owner, replace the tokens that they gave out.** Only their own token ends, and they were shown that of each person they added. In `GET /staff`, each person's `added_by` is the id of the owner who added them, even once that owner is removed, or `"host"`. Remove each person whom the leaver added, and add them again. Do the same for those whom any of *them* added, and so on down.
 
 If an `added_by` is `null`, that person was added before this was recorded. If it's an id that's no longer listed, the leaver may have added and then removed that owner. Replace those tokens too, unless you know who gave them out.
 
 ## What's proved
-These hold for every *catalog*, which is all that a restaurant has written, hidden and marked as gone. src/orders.stet defines a valid order, its price and the right defaults, and src/recipes.stet what's usable.
+`stet prove` checks these. They hold for every *catalog*, which is all that a restaurant has written, hidden and marked as gone. src/orders.stet defines a valid order, its price and the right defaults, and src/recipes.stet what's usable.
 
 The proofs cover what's worked out from a catalog once it's loaded, and they don't rule out a 500. Loading and saving are only tested, and so is what each write changes, such as a stock PUT or a merge.
 
@@ -117,23 +197,26 @@ The proofs cover what's worked out from a catalog once it's loaded, and they don
 - A restock's preview has just the items that would come back and the starting prices that would change. It never brings back what's hidden by hand.
 
 ## What's only tested
-The first three are compared with a model that lists every possible order's price (src/model.tests), on drawn restaurants and drawn edits, and through the running server.
-- Saving and loading the catalog, the routes and their JSON, what a merge changes, leaves alone and refuses, that a restock does what its preview said, and that sending back each body in `GET /catalog` changes nothing.
-- The order of each list, that nothing is listed twice, which replacement wins a tie, and that the menu leaves out empty choices and unused groups.
-- That an item has every reason that applies, the rest of the report (names, `gone_ingredients`, `batches`, `waiting_for`, `unavailable` and `deleted`), and the `defaults` in a list of changes.
-- That `/orders` replies with the right two orders, and the reason that's given for a refused quote.
-- Which deleted dishes, departed options and parts a PUT may name, and what starts and ends a batch.
-- Who may see and change what. A generated test tries each of a restaurant's routes as another restaurant's staff, as a cook and as someone who has left.
-- That `GET /staff` says who added each person, as drawn owners add and remove each other.
-- That other sites' pages can call the guests' routes, and can't call a sample of the others.
-- That a guest can't tell an item that's off the menu from one that was deleted.
-- That a merge happens whole or not at all, when the server is killed or loses its database.
-- That the catalog's tag follows its body, and that an edit with an old tag changes nothing, on drawn edits and for each pair of edits that race.
-- Reads and writes that arrive at the same time, and that generated requests get no 500.
-- That no request has Postgres read more than three times the rows that are stored, whether its statistics are missing, current or older than the restaurant (test/rows_read.py), or from when it was tiny (test/rows_read_grown.py). An `If-Match` adds what `GET /catalog` reads to that. test/after_import.py times the menu and a stock PUT straight after a large import.
-- A new restaurant at every limit, with drawn prices and ingredients, in test/largest.py. There's no cache, so on a four-core machine a read then takes up to about a second, and a write that replies with changes takes 1 to 2 s. The test fails if a request takes over 5 s on three tries. test/largest_recipes.py gives that restaurant the largest recipes too, and merges a duplicate that nearly everything names. test/deepest.py has a chain of 1,000.
+`stet test --scripts` runs all of these tests. Its scripts need Python 3 and psql.
 
-Those scripts need Python 3 and psql.
+**Answers.** A slow model lists the price of every possible order (src/model.tests). The program is compared with it on drawn restaurants and drawn edits, both directly and through the running server. That covers:
+- how the catalog is saved and loaded, and the JSON of each reply;
+- what each write changes, what a merge refuses, and that a restock does what its preview said;
+- the order of each list, that nothing is listed twice, which replacement wins a tie, and that the menu leaves out empty choices and unused groups;
+- that an item has every reason that applies, and the parts of the staff's report and of a list of changes that aren't proved above;
+- that sending back each body in `GET /catalog` changes nothing.
+
+**Refusals.** Tests with chosen examples check the reason that's given for a refused quote, the order in which an edit is refused, the limits, and which deleted dishes, departed options and parts a PUT may name. They also check what starts and ends a batch, and which two orders `/orders` suggests. Generated requests check that none gets a 500.
+
+**Access.** A generated test tries each of a restaurant's routes as another restaurant's staff, as a cook and as someone who has left. Another checks `added_by` as drawn owners add and remove each other. Examples check that a guest can't tell an item that's off the menu from one that was deleted, and that other sites' pages can call the guests' routes but not a sample of the others.
+
+**Races and failures.** Tests send reads and writes at the same time. They check that the catalog's tag follows its body, and that an edit with an old tag changes nothing, on drawn edits and for each pair of edits that race. A merge is shown to happen whole or not at all when the server is killed or loses its database.
+
+**Speed.** The scripts in test/ run the built server.
+- rows_read.py checks that no request has Postgres read more than three times the rows that are stored, whether its statistics are missing, current or older than the restaurant. rows_read_grown.py does the same with statistics from when the restaurant was tiny. An `If-Match` adds what `GET /catalog` reads to that.
+- largest.py fills a new restaurant to every limit, and fails if a request takes over 5 s on three tries. On a four-core machine a read there takes up to about a second, and a write that replies with changes takes 1 to 2 s.
+- largest_recipes.py gives that restaurant the largest recipes too, and merges a duplicate that nearly everything names.
+- deepest.py times a chain of 1,000 recipes, and after_import.py times the menu and a stock PUT straight after a large import.
 
 ## What's checked at run time
 The database itself refuses a negative price, a batch of something that's marked as gone, and the deletion of an ingredient or a group that's in use. So a merge can't leave anything naming the duplicate.
